@@ -1,0 +1,90 @@
+// A slow, plain version of the rules, and helpers for the other tests. It knows nothing of rays or
+// recipes: it compares coordinates, and multiplies every group of pieces.
+import random
+import ./position { Move, Piece, Position }
+import ./spiral { Point, Square, point_of }
+
+pub fn set_out(azure: [Square], coral: [Square]) -> Position {
+  Position.set_out(azure, coral) else panic("the test's position is unsound")
+}
+
+pub fn move(from: Square, to: Square) -> Move { Move { from, to } }
+
+pub fn after_moves(start: Position, moves: [(Square, Square)]) -> Position {
+  var now = copy start
+  for (from, to) in moves { now = now.after(move(from, to)) }
+  now
+}
+
+pub fn squares(army: [Piece]) -> List<Square> { army.map(piece => piece.square) }
+
+// A position from the middle of a random game. Low squares are favored, since captures need them.
+pub fn random_position(seed: Int) -> Position {
+  var rng = random.new(seed)
+  loop {
+    places: List<Square> = List.filled_by(10, i => 1 + rng.below(if i % 5 < 3 { 16 } else { 81 }))
+    var now = Position.set_out(places[..5], places[5..]) else continue
+    for _ in 0..rng.below(8) { now = now.after(rng.choice(now.moves()) else break) }
+    return now
+  }
+}
+
+// Every group of two or more of the numbers that multiplies to the target.
+pub fn groups_making(target: Square, numbers: [Square]) -> List<List<Square>> {
+  var found = List<List<Square>>()
+  for choice in 0..1 << numbers.size {
+    var group = List<Square>(), total = 1
+    for i, number in numbers {
+      if (choice >> i) & 1 == 0 { continue }
+      group.push(number)
+      total *= number
+    }
+
+    if group.size >= 2 and total == target { found.push(group.sorted()) }
+  }
+
+  found
+}
+
+fn is_safe_square(square: Square) -> Bool {
+  var divisors = 0
+  for divisor in 1..=square {
+    if square % divisor == 0 { divisors += 1 }
+  }
+
+  divisors <= 3
+}
+
+fn can_travel(from: Point, to: Point, taken: [Point]) -> Bool {
+  (dx, dy) = (to.x - from.x, to.y - from.y)
+  if taken.has(to) { return false }
+  if dx.abs() != dy.abs() { return dx.abs() + dy.abs() == 1 }
+  for step in 1..dx.abs() {
+    between = Point { x: from.x + step * dx / dx.abs(), y: from.y + step * dy / dy.abs() }
+    if taken.has(between) { return false }
+  }
+
+  true
+}
+
+pub fn plain_moves(now: Position) -> List<Move> {
+  if now.own.size < 3 or now.enemy.size < 3 { return [] }
+  taken = squares(now.own + now.enemy).map(point_of)
+  var found = List<Move>()
+  for from in squares(now.own).sorted() {
+    for to in 1..=81 {
+      if not can_travel(point_of(from), point_of(to), taken) { continue }
+      if now.own.any(it => it.rested == 3 and (it.square != from or is_safe_square(to))) {
+        continue
+      }
+
+      if groups_making(to, squares(now.enemy)).is_empty() { found.push(move(from, to)) }
+    }
+  }
+
+  found
+}
+
+pub fn squares_after(now: Position, made: Move) -> List<Square> {
+  squares(now.own).map(square => if square == made.from { made.to } else { square })
+}

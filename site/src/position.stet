@@ -1,0 +1,187 @@
+// Where the pieces stand, which moves are legal, and what a move does.
+import ./factors { Recipe, is_prime, is_recipe, is_shelter, recipes }
+import ./spiral { Square, rays }
+
+pub const army_size = 5
+pub const captures_to_win = 3
+
+// A piece may end this many of its side's turns in a row on shelters.
+pub const longest_rest = 3
+
+pub table Side | title: Str {
+  azure        | "Azure"
+  coral        | "Coral"
+}
+
+pub fn Side.other(self) -> Side {
+  if self == :azure { :coral } else { :azure }
+}
+
+// A piece is known by the square that it began on. `rested` counts the turns in a row that it has
+// ended on shelters, so hopping from one prime to another buys it no time.
+pub data Piece { key home: Square, square: Square, rested: Int }
+
+pub data Move { from: Square, to: Square }
+
+pub type Outcome = won(Side) | stalemate
+
+pub type Refusal = game_over | not_your_piece | must_leave_shelter(Square) | out_of_reach | besieged
+
+// `own` are the pieces of the side whose turn it is.
+pub type Position {
+  pub readonly turn: Side,
+  pub readonly own: List<Piece>,
+  pub readonly enemy: List<Piece>,
+}
+  claim is_orderly(@own) and is_orderly(@enemy)
+  claim stands_clear(@own, @enemy)
+  claim stands_clear(@enemy, @own)
+
+// Each piece has a square to itself, and none has overstayed in a shelter.
+fn is_orderly(army: [Piece]) -> Bool {
+  claim result == every i, piece in army {
+    0 <= piece.rested <= 3 and every earlier in 0..i { army[earlier].square != piece.square }
+  }
+
+  for i, piece in army {
+    if holds(army[..i], piece.square) or not (0 <= piece.rested <= longest_rest) { return false }
+  }
+
+  true
+}
+
+// No piece is on a square that the foes hold or besiege.
+fn stands_clear(army: [Piece], foes: [Piece]) -> Bool {
+  army.all(piece => not holds(foes, piece.square) and not besieges(foes, piece.square))
+}
+
+pub fn holds(army: [Piece], square: Square) -> Bool { army.any(piece => piece.square == square) }
+
+// Whether the numbers under two or more of the army's pieces multiply to the target.
+pub fn besieges(army: [Piece], target: Square) -> Bool {
+  claim result == any factors: Recipe {
+    is_recipe(factors, target) and factors.all(factor => holds(army, factor))
+  }
+
+  recipes(target).any(recipe => recipe.all(factor => holds(army, factor)))
+}
+
+// Sets out the pieces with Azure to move. Returns none if two share a square, or one is besieged.
+pub fn Position.set_out(azure: [Square], coral: [Square]) -> Position? {
+  (own, enemy) = (azure.map(new_piece), coral.map(new_piece))
+  if own.size != army_size or enemy.size != army_size { return none }
+  if not is_orderly(own) or not is_orderly(enemy) { return none }
+  if not stands_clear(own, enemy) or not stands_clear(enemy, own) { return none }
+  Position { turn: :azure, own, enemy }
+}
+
+fn new_piece(square: Square) -> Piece {
+  Piece { home: square, square, rested: if is_shelter(square) { 1 } else { 0 } }
+}
+
+pub fn Position.army(self, side: Side) -> [Piece] {
+  if side == @turn { @own } else { @enemy }
+}
+
+pub fn Position.score(self, side: Side) -> Int { army_size - @army(side.other()).size }
+
+pub fn Position.winner(self) -> Side? {
+  claim match result {
+    some(side) => @army(side.other()).size <= 2
+    none => @own.size > 2 and @enemy.size > 2
+  }
+
+  Side.all.first_where(side => @score(side) >= captures_to_win)
+}
+
+// Returns none while the game goes on.
+pub fn Position.outcome(self) -> Outcome? {
+  if @winner() is some(side) { return :won(side) }
+  if @moves().is_empty() { :stalemate } else { none }
+}
+
+pub fn Position.is_vacant(self, square: Square) -> Bool {
+  not holds(@own, square) and not holds(@enemy, square)
+}
+
+fn Position.has_clear_path(self, move: Move) -> Bool {
+  rays(move.from)
+    .any(ray => ray.find(move.to) is some(end) and ray[..end].all(square => @is_vacant(square)))
+}
+
+// Says why a move can't be made, or returns none if it can.
+pub fn Position.refusal(self, move: Move) -> Refusal? {
+  if @winner() is not none { return :game_over }
+  if not holds(@own, move.from) { return :not_your_piece }
+  if not @is_vacant(move.to) or not @has_clear_path(move) { return :out_of_reach }
+  if @own.first_where(piece => piece.after(move).rested > longest_rest) is some(late) {
+    return :must_leave_shelter(late.square)
+  }
+
+  if besieges(@enemy, move.to) { :besieged } else { none }
+}
+
+pub fn Position.is_legal(self, move: Move) -> Bool { @refusal(move) is none }
+
+pub fn Position.moves(self) -> List<Move> {
+  claim every move: Move { result.has(move) == @is_legal(move) }
+
+  @own.flat_map(piece => moves_on_empty_board(piece.square)).filter(move => @is_legal(move))
+}
+
+fn moves_on_empty_board(from: Square) -> List<Move> {
+  claim every ray in rays(from) {
+    every to in ray { result.has(Move { from, to }) }
+  }
+
+  rays(from).flat_map(ray => ray.map(to => Move { from, to }))
+}
+
+fn Piece.after(self, move: Move) -> Piece {
+  square = if @square == move.from { move.to } else { @square }
+  Piece { home: @home, square, rested: if is_shelter(square) { @rested + 1 } else { 0 } }
+}
+
+// Makes a move and removes every enemy that it besieges. The turn passes, so the pieces that moved
+// are the result's `enemy`.
+pub fn Position.after(self, move: Move) -> Position {
+  require @is_legal(move)
+  claim result.turn != @turn and result.enemy.size == @own.size
+  claim every square: Square {
+    holds(result.enemy, square)
+      == (square == move.to or (square != move.from and holds(@own, square)))
+  }
+
+  // An enemy falls exactly when different attackers multiply to its number.
+  claim every piece in @enemy {
+    result.own.has(piece) != besieges(result.enemy, piece.square)
+  }
+
+  // A piece on a prime is never taken, but each turn there uses up some of its rest.
+  claim every piece in @enemy {
+    if is_prime(piece.square) { result.own.has(piece) }
+  }
+
+  claim every i, piece in result.enemy {
+    if is_prime(piece.square) { @own[i].rested < piece.rested <= 3 }
+  }
+
+  moved = @own.map(piece => piece.after(move))
+  survivors = @enemy.filter(piece => not besieges(moved, piece.square))
+
+  // Losing pieces never gives a side a new product.
+  prove every square: Square {
+    if holds(survivors, square) { holds(@enemy, square) }
+  }
+
+  prove every square: Square {
+    if besieges(survivors, square) { besieges(@enemy, square) }
+  }
+
+  Position { turn: @turn.other(), own: survivors, enemy: moved }
+}
+
+// The same board with the other side to move. Nobody may pass, but this shows what's threatened.
+pub fn Position.passed(self) -> Position {
+  Position { turn: @turn.other(), own: @enemy, enemy: @own }
+}
