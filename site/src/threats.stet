@@ -1,0 +1,95 @@
+// Finds every capture that the side to move could make.
+import ./factors { Recipe, is_recipe, recipes }
+import ./position { Move, Position, besieges, holds }
+import ./spiral { Square }
+
+// One product that would take one piece. All but one of its factors are already held, and `moves`
+// are the ways to reach the last.
+pub data Threat { target: Square, factors: Recipe, moves: List<Move> } where moves.size > 0
+
+pub fn Threat.landing(self) -> Square { @moves[0].to }
+
+// The move is legal, and leaves one of the mover's pieces on each factor.
+spec fn completes(now: Position, move: Move, factors: [Square]) -> Bool {
+  now.is_legal(move) and every factor in factors { holds(now.after(move).enemy, factor) }
+}
+
+// This works back from each enemy's recipes, which is far quicker than trying every move.
+pub fn find_threats(now: Position) -> List<Threat> {
+  // What's listed is an exact product, and its moves do take the piece.
+  claim every threat in result {
+    holds(now.enemy, threat.target)
+      and is_recipe(threat.factors, threat.target)
+      and every move in threat.moves { completes(now, move, threat.factors) }
+  }
+
+  claim every threat in result {
+    every move in threat.moves { not holds(now.after(move).own, threat.target) }
+  }
+
+  // Nobody loses a piece to a move that wasn't listed.
+  claim every move: Move {
+    every piece in now.enemy {
+      if now.is_legal(move) and not now.after(move).own.has(piece) {
+        any threat in result { threat.target == piece.square and threat.moves.has(move) }
+      }
+    }
+  }
+
+  prove every move: Move {
+    every piece in now.enemy {
+      if now.is_legal(move) and besieges(now.after(move).enemy, piece.square) {
+        any threat in threats_to(now, piece.square) { threat.moves.has(move) }
+      }
+    }
+  }
+
+  now.enemy.flat_map(piece => threats_to(now, piece.square))
+}
+
+fn threats_to(now: Position, target: Square) -> List<Threat> {
+  proved require not besieges(now.own, target)
+  claim every threat in result {
+    threat.target == target
+      and is_recipe(threat.factors, target)
+      and every move in threat.moves { completes(now, move, threat.factors) }
+  }
+
+  claim every factors in recipes(target) {
+    every move: Move {
+      if completes(now, move, factors) {
+        any threat in result { threat.factors == factors and threat.moves.has(move) }
+      }
+    }
+  }
+
+  recipes(target).filter_map(factors => {
+    moves = moves_completing(now, factors)
+    if moves.is_empty() { none } else { some(Threat { target, factors, moves }) }
+  })
+}
+
+fn moves_completing(now: Position, factors: [Square]) -> List<Move> {
+  claim every move in result { completes(now, move, factors) }
+  claim if factors.any(factor => not holds(now.own, factor)) {
+    every move: Move {
+      if completes(now, move, factors) { result.has(move) }
+    }
+  }
+
+  gap = factors.first_where(factor => not holds(now.own, factor)) else return []
+  if factors.any(factor => factor != gap and not holds(now.own, factor)) { return [] }
+  now.own
+    .map(piece => Move { from: piece.square, to: gap })
+    .filter(move => not factors.has(move.from) and now.is_legal(move))
+}
+
+// The squares under threat, each named once.
+pub fn targets_of(threats: [Threat]) -> List<Square> {
+  var targets = List<Square>()
+  for threat in threats {
+    if not targets.has(threat.target) { targets.push(threat.target) }
+  }
+
+  targets
+}
