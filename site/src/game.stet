@@ -1,0 +1,89 @@
+// A game is a calm starting position and the turns that have been taken since.
+import random
+import ./factors { Recipe, is_shelter, recipes }
+import ./position { Move, Position, Side, army_size, holds }
+import ./spiral { Point, Square, last_square, point_of, square_at }
+import ./threats { find_threats }
+
+pub data Capture { target: Square, factors: Recipe }
+pub data Turn { side: Side, move: Move, captures: List<Capture> }
+
+pub type Game {
+  pub readonly start: Position,
+  pub readonly turns: List<Turn>,
+  pub readonly now: Position,
+}
+  // Whichever side moved first, its move would take nothing.
+  claim offers_no_capture(@start) and offers_no_capture(@start.passed())
+
+spec fn offers_no_capture(start: Position) -> Bool {
+  every move: Move {
+    every piece in start.enemy {
+      if start.is_legal(move) { start.after(move).own.has(piece) }
+    }
+  }
+}
+
+// Returns none unless the pieces can be set out there with no capture available to either side.
+pub fn Game.begin(azure: [Square], coral: [Square]) -> Game? {
+  start = try Position.set_out(azure, coral)
+  if not find_threats(start).is_empty() or not find_threats(start.passed()).is_empty() {
+    return none
+  }
+
+  Game { start, turns: [], now: start }
+}
+
+// Returns false, and changes nothing, if the move is illegal.
+pub fn Game.play(edit self, move: Move) -> Bool {
+  claim result == old @now.is_legal(move)
+  claim if result { @now == (old @now).after(move) } else { identical(self, old self) }
+
+  if not @now.is_legal(move) { return false }
+  @turns.push(turn_for(@now, move))
+  @now = @now.after(move)
+  true
+}
+
+// Describes a legal move. Where several products take a piece, this names one with fewest factors.
+pub fn turn_for(now: Position, move: Move) -> Turn {
+  attackers = now.after(move).enemy
+  captures = now.enemy.filter_map(piece => {
+    factors =
+      try recipes(piece.square).first_where(it => it.all(factor => holds(attackers, factor)))
+    some(Capture { target: piece.square, factors })
+  })
+
+  Turn { side: now.turn, move, captures }
+}
+
+// Deals Azure five squares in the south, and Coral the five that face them across the middle. The
+// numbers differ, so a deal is only kept if there are as many ways to take one army as the other.
+pub fn deal(seed: Int) -> Game {
+  var rng = random.new(seed)
+  loop {
+    azure = rng.sample(southern_camp, army_size)
+    coral = azure.map(opposite)
+    if exposure(azure) == exposure(coral) and Game.begin(azure, coral) is some(game) { return game }
+  }
+}
+
+const southern_camp = find_southern_camp()
+
+fn find_southern_camp() -> List<Square> {
+  var camp = List<Square>()
+  for square in 1..=last_square {
+    if point_of(square).y >= 2 and not is_shelter(square) and not is_shelter(opposite(square)) {
+      camp.push(square)
+    }
+  }
+
+  camp
+}
+
+fn opposite(square: Square) -> Square {
+  point = point_of(square)
+  square_at(Point { x: -point.x, y: -point.y }) else panic("the board is symmetric")
+}
+
+fn exposure(army: [Square]) -> Int { army.sum(square => recipes(square).size) }

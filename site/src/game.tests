@@ -1,0 +1,33 @@
+import ./model { move, squares }
+
+test "a deal has five pieces a side in the open, and no first move takes any" (seed: u32) {
+  start = deal(seed).start
+  for now in [start, start.passed()] {
+    expect now.own.size == 5 and now.own.all(piece => piece.rested == 0)
+    expect now.outcome() is none
+    for made in model.plain_moves(now) {
+      attackers = model.squares_after(now, made)
+      expect now.enemy.all(piece => model.groups_making(piece.square, attackers).is_empty())
+    }
+  }
+}
+
+test "deals differ" {
+  expect Set.of(List.filled_by(20, seed => squares(deal(seed).start.own).sorted())).size >= 15
+}
+
+test "a game can't begin with a capture open to either side" {
+  (attackers, victims): (List<Square>, List<Square>) = ([6, 16, 74, 75, 76], [24, 62, 63, 65, 69])
+  expect Game.begin(attackers, victims) is none
+  expect Game.begin(victims, attackers) is none
+}
+
+test "a game records each turn with what it took, and ignores an illegal move" {
+  var game = Game.begin([20, 16, 74, 75, 76], [24, 62, 63, 65, 69]) else panic("it's calm")
+  expect game.play(move(20, 6)) and game.play(move(69, 70))
+  expect not game.play(move(16, 3))
+  expect game.play(move(16, 4))
+  expect game.turns.map(turn => turn.side) == [:azure, :coral, :azure]
+  expect game.turns.flat_map(turn => copy turn.captures)
+    == [Capture { target: 24, factors: [4, 6] }]
+}
