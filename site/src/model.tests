@@ -19,12 +19,18 @@ pub fn after_moves(start: Position, moves: [(Square, Square)]) -> Position {
 pub fn squares(army: [Piece]) -> List<Square> { army.map(piece => piece.square) }
 
 // A position from the middle of a random game. Low squares are favored, since captures need them.
+// Only one piece a side starts in shelter, because two would be due out together and jam the game.
 pub fn random_position(seed: Int) -> Position {
   var rng = random.new(seed)
   loop {
-    places: List<Square> = List.filled_by(10, i => 1 + rng.below(if i % 5 < 3 { 16 } else { 81 }))
+    places: List<Square> = List.filled_by(10, i => 1 + rng.below(if i % 5 == 0 { 12 } else { 60 }))
     var now = Position.set_out(places[..5], places[5..]) else continue
-    for _ in 0..rng.below(8) { now = now.after(rng.choice(now.moves()) else break) }
+    if [now.own, now.enemy].any(army => army.count(piece => piece.rested > 0) > 1) { continue }
+    for _ in 0..rng.below(8) {
+      moves = now.moves()
+      now = now.after(rng.sample(moves, min(6, moves.size)).min_by(it => it.to) else break)
+    }
+
     return now
   }
 }
