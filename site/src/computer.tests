@@ -1,0 +1,38 @@
+import ./game { deal }
+import ./model { move, random_position, set_out }
+import ./position { Outcome }
+
+fn play_match(azure: Level, coral: Level, seed: Int) -> Outcome? {
+  var now = deal(seed).start
+  for turn in 0..200 {
+    level = if now.turn == :azure { azure } else { coral }
+    now = now.after(choose_move(now, level, seed + turn) else break)
+  }
+
+  now.outcome()
+}
+
+test "it finds a legal move whenever there is one" (seed: u32) {
+  now = random_position(seed)
+  match choose_move(now, each(Level.pupil, Level.scholar), seed) {
+    some(chosen) => expect now.is_legal(chosen)
+    none => expect now.outcome() is not none
+  }
+}
+
+test "every level sees a win in one" {
+  now = set_out([2, 6, 16, 75, 76], [8, 24, 48, 65, 69])
+  expect choose_move(now, each(Level.all), 1) == move(16, 4)
+}
+
+test "the scholar gets out of the way of a threat" {
+  now = set_out([24, 62, 63, 65, 69], [6, 16, 74, 75, 76])
+  chosen = choose_move(now, :scholar, each(0..10)) else panic("there are moves")
+  expect find_threats(now.after(chosen)).is_empty()
+}
+
+test "each level beats the one below it, even moving second" {
+  set_time_limit(120s)
+  expect play_match(:pupil, :scholar, 1) == :won(:coral)
+  expect play_match(:scholar, :professor, 1) == :won(:coral)
+}
