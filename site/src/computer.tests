@@ -14,15 +14,15 @@ fn play_match(azure: Level, coral: Level, seed: Int) -> Outcome? {
 
 test "it finds a legal move whenever there is one" (seed: u32) {
   now = random_position(seed)
-  match choose_move(now, each(Level.pupil, Level.scholar), seed) {
-    some(chosen) => expect now.is_legal(chosen)
-    none => expect now.outcome() is not none
-  }
+  chosen = choose_move(now, each(Level.pupil, Level.scholar), seed)
+  expect (chosen is none) == now.moves().is_empty()
+  if chosen is some(made) { expect now.is_legal(made) }
 }
 
 test "every level sees a win in one" {
   now = set_out([2, 6, 16, 75, 76], [8, 24, 48, 65, 69])
   expect choose_move(now, each(Level.all), 1) == move(16, 4)
+  expect choose_move(now.after(move(16, 4)), :scholar, 1) is none
 }
 
 test "the scholar gets out of the way of a threat" {
