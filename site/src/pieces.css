@@ -1,0 +1,18 @@
+.piece { transition: transform 0.4s cubic-bezier(0.3, 0, 0.2, 1) }
+.piece text { fill: var(--night); font-size: 36px; font-weight: 700 }
+
+.body {
+  fill: var(--side);
+  stroke: color-mix(in srgb, var(--side), white 55%);
+  stroke-width: 3;
+  filter: drop-shadow(0 5px 4px #000a);
+}
+
+.clock rect { fill: var(--night); stroke: var(--gold); stroke-width: 2 }
+.pip { fill: var(--line) }
+.pip.lit { fill: var(--gold) }
+.due rect { animation: run-out 0.7s infinite alternate }
+
+@keyframes run-out {
+  to { fill: var(--gold) }
+}
