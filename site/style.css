@@ -33,9 +33,30 @@ svg text {
 }
 
 .siege {
-  max-width: 88rem;
+  max-width: 44rem;
   margin-inline: auto;
   padding: 0 clamp(0.5rem, 2.5vw, 2rem) 1rem;
+}
+
+.masthead { display: flex; flex-wrap: wrap; align-items: center; gap: 0.25rem 1rem; padding-block: 0.7rem }
+.masthead h1 { margin: 0 auto 0 0; color: var(--gold); font-size: 1.7rem; letter-spacing: 0 }
+.masthead h1 span { color: var(--ink); font-size: 0.8em; font-style: italic; font-weight: 400 }
+
+/* A screen has a standing, a field with the board, and reports. They stack on a narrow window. */
+.layout { display: grid; grid-template-columns: minmax(0, 1fr); gap: 0.5rem 2rem }
+.standing { display: grid; gap: 0.6rem }
+
+.news h2 { margin: 0; font-size: 1.35rem }
+.news p { min-height: 2.7rem; margin: 0; color: var(--faint); line-height: 1.35rem }
+
+@media (min-width: 52rem), (orientation: landscape) and (min-width: 42rem) {
+  .siege { --board-size: max(20rem, 100dvh - 8rem); max-width: calc(var(--board-size) + 38rem) }
+  .layout { grid-template: auto 1fr / minmax(0, var(--board-size)) minmax(21rem, 1fr) }
+  .field { grid-area: 1 / 1 / 3; position: sticky; top: 0.5rem; align-self: start }
+}
+
+@keyframes appear {
+  from { opacity: 0; scale: 0.6 }
 }
 
 @media (prefers-reduced-motion: reduce) {

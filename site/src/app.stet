@@ -1,8 +1,10 @@
-import ./board { Board }
-import ./game { deal }
-
-var current = deal(4)
+import ./play { Play }
 
 view Page() {
-  <main class="siege dark"><Board now={@current.now}/></main>
+  <main class="siege dark">
+    <header class="masthead">
+      <h1>"Siege " <span>"on the Number Spiral"</span></h1>
+    </header>
+    <Play/>
+  </main>
 }

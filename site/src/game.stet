@@ -1,7 +1,7 @@
 // A game is a calm starting position and the turns that have been taken since.
 import random
 import ./factors { Recipe, is_shelter, recipes }
-import ./position { Move, Position, Side, army_size, holds }
+import ./position { Move, Position, Side, army_size, recipe_held }
 import ./spiral { Point, Square, last_square, point_of, square_at }
 import ./threats { find_threats }
 
@@ -45,15 +45,17 @@ pub fn Game.play(edit self, move: Move) -> Bool {
   true
 }
 
-// Describes a legal move. Where several products take a piece, this names one with fewest factors.
+pub fn Game.captures_by(self, side: Side) -> List<Capture> {
+  @turns.filter(turn => turn.side == side).flat_map(turn => copy turn.captures)
+}
+
+// Describes a legal move.
 pub fn turn_for(now: Position, move: Move) -> Turn {
   attackers = now.after(move).enemy
-  captures = now.enemy.filter_map(piece => {
-    factors =
-      try recipes(piece.square).first_where(it => it.all(factor => holds(attackers, factor)))
-    some(Capture { target: piece.square, factors })
-  })
-
+  captures = now.enemy.filter_map(
+    piece => recipe_held(attackers, piece.square)
+      .map(factors => Capture { target: piece.square, factors })
+  )
   Turn { side: now.turn, move, captures }
 }
 

@@ -66,6 +66,16 @@ pub fn besieges(army: [Piece], target: Square) -> Bool {
   recipes(target).any(recipe => recipe.all(factor => holds(army, factor)))
 }
 
+// A product by which the army besieges the target. If there are several, it has the fewest factors.
+pub fn recipe_held(army: [Piece], target: Square) -> Recipe? {
+  claim (result is not none) == besieges(army, target)
+  claim if result is some(factors) {
+    is_recipe(factors, target) and factors.all(it => holds(army, it))
+  }
+
+  recipes(target).first_where(recipe => recipe.all(factor => holds(army, factor)))
+}
+
 // Sets out the pieces with Azure to move. Returns none if two share a square, or one is besieged.
 pub fn Position.set_out(azure: [Square], coral: [Square]) -> Position? {
   (own, enemy) = (azure.map(new_piece), coral.map(new_piece))

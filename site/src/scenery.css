@@ -6,6 +6,8 @@
   stroke-linejoin: round;
 }
 
+.flagstone { fill: #ffffff09 }
+
 .numeral text { fill: #aab6d8; font-size: 30px }
 .prime text { fill: #fff3d1; font-weight: 700 }
 .lamp { fill: url(#lamplight) }

@@ -25,6 +25,12 @@ pub view Road() {
     </radialGradient>
   </defs>
   <polyline class="road" points={road}/>
+
+  // The even squares form a checkerboard, which helps the eye along the diagonals.
+  for square in 2..last_square by 2 {
+    at = center_of(square)
+    <rect class="flagstone" x={at.x - 40} y={at.y - 40} width="80" height="80" rx="18"/>
+  }
 }
 
 pub view Numbers() {

@@ -1,0 +1,8 @@
+.hatch { fill: var(--side); opacity: 0.3 }
+.besieged.azure .tile { fill: url(#hatch-azure) }
+.besieged.coral .tile { fill: url(#hatch-coral) }
+
+.trail { stroke: var(--side); stroke-width: 44; stroke-linecap: round; opacity: 0.16 }
+
+.origin .tile { fill: var(--ink); filter: drop-shadow(0 0 12px var(--side)) }
+.destination .tile { fill: var(--side); fill-opacity: 0.16; stroke: var(--side); stroke-width: 3 }

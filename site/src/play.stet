@@ -1,0 +1,16 @@
+// The screen on which a game is played.
+import ./board { Board }
+import ./session
+import ./standing { Standing }
+
+pub view Play() {
+  <div class="layout">
+    <Standing/>
+    <Board
+      now={session.current.now}
+      last={session.current.turns.last()}
+      is_active={session.current.now.outcome() is none}
+      on.move={session.play(value)}
+    />
+  </div>
+}

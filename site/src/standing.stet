@@ -1,0 +1,58 @@
+// The score, and whose turn it is.
+import ./position { Side, captures_to_win, longest_rest }
+import ./session
+import ./wording
+
+pub view Standing() {
+  <section class="standing" aria-label="Score">
+    <div class="scores">
+      for side in Side.all { <Score side={side}/> }
+    </div>
+    <div class="news" role="status">
+      <h2>{headline()}</h2>
+      <p>{detail()}</p>
+    </div>
+  </section>
+}
+
+// Each capture fills a slot with the number of the piece that fell.
+view Score(side: Side) {
+  now = session.current.now
+  taken = session.current.captures_by(side)
+
+  <div class="score {side.name}" class.to-move={now.turn == side and now.outcome() is none}>
+    <strong>{side.title}</strong>
+    <span class="slots" role="img" aria-label="{taken.size} of {captures_to_win} captures">
+      for slot in 0..max(captures_to_win, taken.size) {
+        <span class="slot" class.filled={slot < taken.size}>
+          if taken.get(slot) is some(capture) { "{capture.target}" }
+        </span>
+      }
+    </span>
+  </div>
+}
+
+fn headline() -> Text {
+  now = session.current.now
+  match now.outcome() {
+    some(:won(side)) => "{side.title} wins, {now.score(side)}–{now.score(side.other())}"
+    some(:stalemate) => "A draw: {now.turn.title} has no legal move"
+    none => "{now.turn.title} to move"
+  }
+}
+
+fn detail() -> Text {
+  now = session.current.now
+  last = session.current.turns.last()
+    else return "Pick a round piece, and head for the small numbers in the middle."
+  var text = "{last.side.title} moved {last.move.from} to {last.move.to}."
+  for capture in last.captures {
+    text += " {wording.times(capture.factors)} took {capture.target}."
+  }
+
+  if now.outcome() is none and now.own.first_where(it => it.rested == longest_rest) is some(due) {
+    text += " {wording.must_leave(due.square)}"
+  }
+
+  text
+}

@@ -1,0 +1,23 @@
+// Steps that the page tests share.
+import test_tabs { BrowserTab, css }
+
+pub fn square(number: Int) -> Text { css("#square-{number}") }
+
+pub fn make_moves(tab: BrowserTab, moves: [(Int, Int)]) {
+  for (from, to) in moves {
+    tab.click(square(from))
+    tab.click(square(to))
+  }
+}
+
+// The squares that have a mark of this kind.
+pub fn marked(tab: BrowserTab, kind: Str) -> List<Int> {
+  List
+    .filled_by(81, i => i + 1)
+    .filter(number => tab.count(css("{kind} [data-square='{number}']")) > 0)
+}
+
+pub fn army(tab: BrowserTab, side: Str) -> Text { tab.texts(css(".army.{side} .piece")).join(" ") }
+pub fn headline(tab: BrowserTab) -> Text { tab.texts(css(".news h2")).join("") }
+pub fn news(tab: BrowserTab) -> Text { tab.texts(css(".news p")).join("") }
+pub fn caption(tab: BrowserTab) -> Text { tab.texts(css(".caption")).join("") }

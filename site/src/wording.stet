@@ -1,0 +1,50 @@
+// The sentences in which the page explains the board.
+import ./factors { is_prime, is_shelter }
+import ./position { Move, Piece, Position, Refusal, Side, longest_rest, recipe_held }
+import ./spiral { Square, rays }
+
+pub fn times(factors: [Square]) -> Text { factors.map(factor => "{factor}").join(" × ") }
+
+pub fn refusal(now: Position, move: Move, reason: Refusal) -> Text {
+  match reason {
+    :game_over => "The game is over."
+    :not_your_piece => "{now.turn.title} has no piece on {move.from}."
+    :must_leave_shelter(square) => must_leave(square)
+    :out_of_reach if not now.is_vacant(move.to) =>
+      "{move.to} is occupied. To take a piece, stand on its factors."
+    :out_of_reach if rays(move.from).any(ray => ray.has(move.to)) =>
+      "A piece is in the way between {move.from} and {move.to}."
+    :out_of_reach =>
+      "{move.from} can’t reach {move.to}. Slide along a diagonal, or step one square sideways."
+    :besieged => {
+      factors = recipe_held(now.enemy, move.to) else panic("a besieged square has a recipe")
+      "You can’t stop on {move.to}: {now.turn.other().title} besieges it with {times(factors)}."
+    }
+  }
+}
+
+pub fn must_leave(square: Square) -> Text {
+  "The piece on {square} has rested long enough, and must move out of shelter now."
+}
+
+// A square's name for a screen reader.
+pub fn label(now: Position, square: Square) -> Text {
+  var parts: List<Text> = ["{square}"]
+  if is_shelter(square) {
+    parts.push(if is_prime(square) { "prime" } else { "shelter" })
+  }
+
+  for side in Side.all {
+    if recipe_held(now.army(side), square) is not none { parts.push("besieged by {side.title}") }
+    piece = now.army(side).first_where(it => it.square == square) else continue
+    parts.push("{side.title} piece")
+    if piece.rested > 0 { parts.push(rest_left(piece)) }
+  }
+
+  parts.join(", ")
+}
+
+fn rest_left(piece: Piece) -> Text {
+  turns = longest_rest - piece.rested
+  if turns == 0 { "must leave" } else { "may stay {turns.with_noun("more turn", "more turns")}" }
+}
