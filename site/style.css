@@ -19,6 +19,7 @@
   --popover: var(--panel);
   --border: var(--line);
   --muted-foreground: var(--faint);
+  --font-size: 0.95rem;
   --font-heading: "Iowan Old Style", "Palatino Linotype", Palatino, "Liberation Serif", serif;
 }
 
@@ -48,6 +49,14 @@ svg text {
 
 .news h2 { margin: 0; font-size: 1.35rem }
 .news p { min-height: 2.7rem; margin: 0; color: var(--faint); line-height: 1.35rem }
+
+.reports { display: grid; align-content: start; gap: 0.7rem }
+.report { padding-top: 0.6rem; border-top: 1px solid var(--line) }
+.report h3 { margin: 0; color: var(--side, var(--ink)); font: 600 0.95rem / 1.4 var(--font-sans) }
+.report h3 .muted { font-weight: 400 }
+
+.trees { display: grid; grid-template-columns: repeat(auto-fill, minmax(8.5rem, 1fr)); gap: 0.5rem }
+.trees:has(*) { margin-top: 0.4rem }
 
 @media (min-width: 52rem), (orientation: landscape) and (min-width: 42rem) {
   .siege { --board-size: max(20rem, 100dvh - 8rem); max-width: calc(var(--board-size) + 38rem) }

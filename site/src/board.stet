@@ -7,6 +7,7 @@ import ./position { Move, Position }
 import ./scenery { Numbers, Road, cell }
 import ./spiral { width }
 import ./squares { Squares }
+import ./volleys { Plans, Sights }
 
 const extent = width * cell
 
@@ -26,7 +27,9 @@ pub view Board(now: Position, last: Turn?, is_active: Bool, on.move: Move) {
         if last is some(turn) { <Trail turn={turn}/> }
         if attention.selected is some(from) { <Destinations now={now} from={from}/> }
         <Numbers/>
+        if attention.spotlight is some((side, threats)) { <Plans side={side} threats={threats}/> }
         <Armies now={now}/>
+        <Sights now={now}/>
       </svg>
       <Squares
         now={now}

@@ -2,6 +2,7 @@
 import ./board { Board }
 import ./session
 import ./standing { Standing }
+import ./threat_list { ThreatList }
 
 pub view Play() {
   <div class="layout">
@@ -12,5 +13,8 @@ pub view Play() {
       is_active={session.current.now.outcome() is none}
       on.move={session.play(value)}
     />
+    <div class="reports">
+      <ThreatList now={session.current.now}/>
+    </div>
   </div>
 }

@@ -195,3 +195,7 @@ pub fn Position.after(self, move: Move) -> Position {
 pub fn Position.passed(self) -> Position {
   Position { turn: @turn.other(), own: @enemy, enemy: @own }
 }
+
+pub fn Position.with_turn(self, side: Side) -> Position {
+  if side == @turn { self } else { @passed() }
+}

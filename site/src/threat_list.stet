@@ -1,0 +1,50 @@
+// The threat display: every capture that either side could make on its next turn.
+import ./attention
+import ./factor_tree { FactorTree }
+import ./position { Position, Side }
+import ./threats { Threat, find_threats }
+import ./wording
+
+pub view ThreatList(now: Position) {
+  for side in Side.all {
+    threats = find_threats(now.with_turn(side))
+    <section class="report threats {side.name}">
+      <h3>
+        if side == now.turn { "{side.title} can take" } else { "{side.title} threatens" }
+        if threats.is_empty() { <span class="muted">" nothing"</span> }
+      </h3>
+      <div class="trees">
+        for i, threat in threats key i { <ThreatCard side={side} threat={threat}/> }
+      </div>
+    </section>
+  }
+}
+
+view ThreatCard(side: Side, threat: Threat) {
+  movers = threat.moves.map(move => "{move.from}").join(" or ")
+
+  <Lead side={side} threats={[copy threat]}>
+    <FactorTree
+      side={side}
+      target={threat.target}
+      factors={threat.factors}
+      missing={threat.landing()}
+    />
+    <strong>"{threat.target} = {wording.times(threat.factors)}"</strong>
+    <small>"{movers} → {threat.landing()}"</small>
+  </Lead>
+}
+
+// Draws its threats on the board while it's pointed at, focused or tapped.
+pub view Lead(side: Side, threats: List<Threat>, children: view()) {
+  <button
+    class="lead"
+    on.pointerenter={attention.shine(side, threats)}
+    on.focus={attention.shine(side, threats)}
+    on.click={attention.shine(side, threats)}
+    on.pointerleave={attention.dim()}
+    on.blur={attention.dim()}
+  >
+    children()
+  </button>
+}

@@ -1,0 +1,44 @@
+import test_tabs { css, open_tab }
+import ./steps { make_moves, marked }
+
+with test_tabs
+
+test "a game starts with no threats" {
+  tab = open_tab("/")
+  expect tab.texts(css(".threats h3")) == ["Azure can take nothing", "Coral threatens nothing"]
+  expect marked(tab, ".sight").is_empty()
+}
+
+// These leave Azure on 74, 80, 24, 76 and 2, and Coral on 58, 64, 16, 60 and 4.
+const skirmish = [(44, 2), (32, 4)]
+
+test "both sides' captures are listed, and their targets are ringed" {
+  tab = open_tab("/")
+  make_moves(tab, skirmish)
+  expect tab.texts(css(".threats.azure strong")) == ["16 = 2 × 8"]
+  expect tab.texts(css(".threats.azure small")) == ["74 or 24 → 8"]
+  expect tab.texts(css(".threats.coral strong")) == ["80 = 5 × 16"]
+  expect tab.texts(css(".threats.coral small")) == ["4 → 5"]
+  expect (marked(tab, ".sight.azure"), marked(tab, ".sight.coral")) == ([16], [80])
+}
+
+test "a threat's tree runs from the target through the attackers to their primes" {
+  tab = open_tab("/")
+  make_moves(tab, skirmish)
+  expect tab.texts(css(".threats.coral .target")) == ["80"]
+  expect tab.texts(css(".threats.coral .attacker")) == ["5", "16"]
+  expect tab.texts(css(".threats.coral .missing")) == ["5"]
+  expect tab.texts(css(".threats.coral .prime")) == ["2", "2", "2", "2"]
+}
+
+test "pointing at a threat draws it on the board" {
+  tab = open_tab("/")
+  make_moves(tab, skirmish)
+  tab.hover(css(".threats.coral .lead"))
+  expect marked(tab, ".plans.coral") == [5]
+  expect tab.count(css(".plans .shot")) == 2
+  expect ["x1", "y1", "x2", "y2"].map(it => tab.attribute(css(".arrow"), it) else "")
+    == ["-42", "-100", "-60", "-100"]
+  tab.hover(css("h1"))
+  expect tab.count(css(".plans")) == 0
+}

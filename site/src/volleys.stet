@@ -1,0 +1,69 @@
+// Attacks, drawn on the board.
+import ./position { Move, Position, Side }
+import ./scenery { center_of }
+import ./spiral { Square }
+import ./threats { Threat, find_threats, targets_of }
+
+// Rings every piece that could be taken next turn.
+pub view Sights(now: Position) {
+  for side in Side.all {
+    for target in targets_of(find_threats(now.with_turn(side))) {
+      at = center_of(target)
+      <g class="sight {side.name}" transform="translate({at.x} {at.y})">
+        <circle data-square="{target}" r="50" pathLength="16"/>
+      </g>
+    }
+  }
+}
+
+pub view Plans(side: Side, threats: [Threat]) {
+  <g class="plans {side.name}">
+    <marker
+      id="arrowhead"
+      viewBox="0 0 6 6"
+      refX="3"
+      refY="3"
+      markerWidth="3.5"
+      markerHeight="3.5"
+      orient="auto"
+    >
+      <path d="M0 0 6 3 0 6Z"/>
+    </marker>
+    for i, threat in threats key i {
+      landing = center_of(threat.landing())
+      <circle
+        class="landing"
+        data-square="{threat.landing()}"
+        cx={landing.x}
+        cy={landing.y}
+        r="38"
+      />
+      for factor in threat.factors { <Shot from={factor} to={threat.target}/> }
+      for move in threat.moves key move.from { <Arrow move={move}/> }
+    }
+  </g>
+}
+
+view Arrow(move: Move) {
+  (x1, y1) = rim(move.from, move.to, 42.0)
+  (x2, y2) = rim(move.to, move.from, 40.0)
+
+  <line class="arrow" x1={x1} y1={y1} x2={x2} y2={y2}/>
+}
+
+// A shot bows to one side like a lobbed stone, so that it isn't taken for a move.
+view Shot(from: Square, to: Square) {
+  (x1, y1) = rim(from, to, 34.0)
+  (x2, y2) = rim(to, from, 34.0)
+  (bend_x, bend_y) = ((x1 + x2) / 2.0 + (y2 - y1) / 4.0, (y1 + y2) / 2.0 - (x2 - x1) / 4.0)
+
+  <path class="shot" d="M{x1} {y1} Q{bend_x} {bend_y} {x2} {y2}" pathLength="1"/>
+}
+
+// The point that lies `radius` from the middle of one square, on the way to another.
+fn rim(square: Square, toward: Square, radius: F64) -> (F64, F64) {
+  (here, there) = (center_of(square), center_of(toward))
+  (dx, dy) = (F64(there.x - here.x), F64(there.y - here.y))
+  share = radius / (dx * dx + dy * dy).sqrt()
+  (F64(here.x) + dx * share, F64(here.y) + dy * share)
+}
