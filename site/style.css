@@ -50,6 +50,10 @@ svg text {
 .news h2 { margin: 0; font-size: 1.35rem }
 .news p { min-height: 2.7rem; margin: 0; color: var(--faint); line-height: 1.35rem }
 
+.controls { display: flex; flex-wrap: wrap; align-items: center; gap: 0.5rem }
+.controls label { display: flex; align-items: center; gap: 0.4rem; margin-right: auto }
+.controls select { width: auto }
+
 .reports { display: grid; align-content: start; gap: 0.7rem }
 .report { padding-top: 0.6rem; border-top: 1px solid var(--line) }
 .report h3 { margin: 0; color: var(--side, var(--ink)); font: 600 0.95rem / 1.4 var(--font-sans) }

@@ -1,3 +1,4 @@
+import widgets/dialog
 import ./play { Play }
 
 view Page() {
@@ -6,5 +7,6 @@ view Page() {
       <h1>"Siege " <span>"on the Number Spiral"</span></h1>
     </header>
     <Play/>
+    <dialog.ConfirmDialog/>
   </main>
 }

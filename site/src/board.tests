@@ -1,12 +1,12 @@
-import test_tabs { css, open_tab }
-import ./steps { army, caption, headline, make_moves, marked, news, square }
+import test_tabs { css }
+import ./steps { army, caption, headline, make_moves, marked, news, square, open_with_friend }
 
 with test_tabs
 
 // The first game has Azure on 74, 80, 24, 76 and 44, and Coral on 58, 64, 16, 60 and 32.
 
 test "a piece that's picked up shows where it can go, until it's put back" {
-  tab = open_tab("/")
+  tab = open_with_friend()
   tab.click(square(24))
   expect marked(tab, ".destination") == [6, 8, 9, 10, 18, 23, 25, 28, 38, 46, 47, 48, 54, 66]
   tab.click(square(74))
@@ -18,7 +18,7 @@ test "a piece that's picked up shows where it can go, until it's put back" {
 }
 
 test "a refused move is explained, and the piece stays in hand" {
-  tab = open_tab("/")
+  tab = open_with_friend()
   make_moves(tab, [(80, 8)])
   expect caption(tab) == "A piece is in the way between 80 and 8."
   tab.click(square(7))
@@ -31,7 +31,7 @@ test "a refused move is explained, and the piece stays in hand" {
 }
 
 test "a product takes a piece, scores, and keeps the enemy off that square" {
-  tab = open_tab("/")
+  tab = open_with_friend()
   make_moves(tab, [(44, 2), (58, 57), (24, 8)])
   expect army(tab, "coral") == "57 64 60 32"
   expect news(tab) == "Azure moved 24 to 8. 2 × 8 took 16."
@@ -43,7 +43,7 @@ test "a product takes a piece, scores, and keeps the enemy off that square" {
 }
 
 test "a piece on a prime counts down, and then has to leave" {
-  tab = open_tab("/")
+  tab = open_with_friend()
   make_moves(tab, [(24, 23), (58, 57)])
   expect tab.name_of(square(23)) == "23, prime, Azure piece, may stay 2 more turns"
   expect tab.count(css(".pip.lit")) == 2
@@ -58,7 +58,7 @@ test "a piece on a prime counts down, and then has to leave" {
 }
 
 test "the board can be played from the keyboard" {
-  tab = open_tab("/")
+  tab = open_with_friend()
   tab.focus(square(74))
   for key in ["down", "enter", "escape"] { tab.press(key) }
   expect marked(tab, ".origin").is_empty()

@@ -5,10 +5,10 @@ import ./threats { find_threats, targets_of }
 
 // `depth` is how many moves it plays out after its own. `glance` limits how many quiet moves it
 // considers, which is what makes the pupil overlook things.
-pub table Level | title: Str  | depth: Int | glance: Int? {
-  pupil         | "Pupil"     | 0          | 5
-  scholar       | "Scholar"   | 0          | none
-  professor     | "Professor" | 2          | none
+pub table Level | depth: Int | glance: Int? {
+  pupil         | 0          | 5
+  scholar       | 0          | none
+  professor     | 2          | none
 }
 
 const win_value = 10_000

@@ -45,6 +45,13 @@ pub fn Game.play(edit self, move: Move) -> Bool {
   true
 }
 
+// The game as it was after this many turns.
+pub fn Game.first_turns(self, count: Size) -> Game {
+  var game = Game { start: @start, turns: [], now: @start }
+  for turn in @turns[..count] { _ = game.play(turn.move) }
+  game
+}
+
 pub fn Game.captures_by(self, side: Side) -> List<Capture> {
   @turns.filter(turn => turn.side == side).flat_map(turn => copy turn.captures)
 }

@@ -1,5 +1,6 @@
 // The screen on which a game is played.
 import ./board { Board }
+import ./controls { Controls }
 import ./session
 import ./standing { Standing }
 import ./threat_list { ThreatList }
@@ -10,10 +11,11 @@ pub view Play() {
     <Board
       now={session.current.now}
       last={session.current.turns.last()}
-      is_active={session.current.now.outcome() is none}
+      is_active={session.outcome is none and not session.is_computers_turn}
       on.move={session.play(value)}
     />
     <div class="reports">
+      <Controls/>
       <ThreatList now={session.current.now}/>
     </div>
   </div>

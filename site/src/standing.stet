@@ -20,7 +20,7 @@ view Score(side: Side) {
   now = session.current.now
   taken = session.current.captures_by(side)
 
-  <div class="score {side.name}" class.to-move={now.turn == side and now.outcome() is none}>
+  <div class="score {side.name}" class.to-move={now.turn == side and session.outcome is none}>
     <strong>{side.title}</strong>
     <span class="slots" role="img" aria-label="{taken.size} of {captures_to_win} captures">
       for slot in 0..max(captures_to_win, taken.size) {
@@ -34,9 +34,11 @@ view Score(side: Side) {
 
 fn headline() -> Text {
   now = session.current.now
-  match now.outcome() {
+  match session.outcome {
     some(:won(side)) => "{side.title} wins, {now.score(side)}–{now.score(side.other())}"
     some(:stalemate) => "A draw: {now.turn.title} has no legal move"
+    none if session.is_computers_turn => "{now.turn.title} is thinking…"
+    none if session.opponent != :friend => "Your move"
     none => "{now.turn.title} to move"
   }
 }
@@ -50,7 +52,7 @@ fn detail() -> Text {
     text += " {wording.times(capture.factors)} took {capture.target}."
   }
 
-  if now.outcome() is none and now.own.first_where(it => it.rested == longest_rest) is some(due) {
+  if session.outcome is none and now.own.first_where(it => it.rested == longest_rest) is some(due) {
     text += " {wording.must_leave(due.square)}"
   }
 

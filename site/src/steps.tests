@@ -1,5 +1,16 @@
 // Steps that the page tests share.
-import test_tabs { BrowserTab, css }
+import test_tabs { BrowserTab, css, open_tab }
+
+// Azure takes 60 with 6 × 10 and 16 with 2 × 8, and then lands on 4 to take both 32 and 64.
+pub const quick_win = [
+  (24, 6), (58, 57), (44, 8), (57, 58), (76, 10), (58, 57), (10, 2), (57, 58), (6, 4),
+]
+
+pub fn open_with_friend() -> BrowserTab {
+  tab = open_tab("/")
+  tab.type("Against", "A friend")
+  tab
+}
 
 pub fn square(number: Int) -> Text { css("#square-{number}") }
 

@@ -1,10 +1,10 @@
-import test_tabs { css, open_tab }
-import ./steps { make_moves, marked }
+import test_tabs { css }
+import ./steps { make_moves, marked, open_with_friend }
 
 with test_tabs
 
 test "a game starts with no threats" {
-  tab = open_tab("/")
+  tab = open_with_friend()
   expect tab.texts(css(".threats h3")) == ["Azure can take nothing", "Coral threatens nothing"]
   expect marked(tab, ".sight").is_empty()
 }
@@ -13,7 +13,7 @@ test "a game starts with no threats" {
 const skirmish = [(44, 2), (32, 4)]
 
 test "both sides' captures are listed, and their targets are ringed" {
-  tab = open_tab("/")
+  tab = open_with_friend()
   make_moves(tab, skirmish)
   expect tab.texts(css(".threats.azure strong")) == ["16 = 2 × 8"]
   expect tab.texts(css(".threats.azure small")) == ["74 or 24 → 8"]
@@ -23,7 +23,7 @@ test "both sides' captures are listed, and their targets are ringed" {
 }
 
 test "a threat's tree runs from the target through the attackers to their primes" {
-  tab = open_tab("/")
+  tab = open_with_friend()
   make_moves(tab, skirmish)
   expect tab.texts(css(".threats.coral .target")) == ["80"]
   expect tab.texts(css(".threats.coral .attacker")) == ["5", "16"]
@@ -32,7 +32,7 @@ test "a threat's tree runs from the target through the attackers to their primes
 }
 
 test "pointing at a threat draws it on the board" {
-  tab = open_tab("/")
+  tab = open_with_friend()
   make_moves(tab, skirmish)
   tab.hover(css(".threats.coral .lead"))
   expect marked(tab, ".plans.coral") == [5]

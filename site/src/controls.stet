@@ -1,0 +1,36 @@
+import icons { Icon }
+import widgets/dialog
+import ./session { Opponent }
+
+pub view Controls() {
+  <div class="controls">
+    <label>
+      <span class="muted">"Against"</span>
+      <select value={session.opponent} on.change={session.choose_opponent(value)}>
+        for choice in Opponent.all { <option value={choice.name}>{choice.title}</option> }
+      </select>
+    </label>
+    <button disabled={session.current.turns.is_empty()} on.click={session.undo()}>
+      <Icon name={icons.undo_2}/>"Undo"
+    </button>
+    <button class.primary={session.outcome is not none} on.click={offer_new_game()}>
+      "New game"
+    </button>
+  </div>
+}
+
+action offer_new_game() {
+  skip if running
+
+  is_under_way = session.outcome is none and not session.current.turns.is_empty()
+  if is_under_way
+      and not await dialog.confirm(
+        "Abandon this game?",
+        accept: "Abandon it",
+        decline: "Keep playing",
+      ) {
+    return
+  }
+
+  session.start_again()
+}
