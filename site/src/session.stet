@@ -1,8 +1,10 @@
 // The game that's being played, and the computer's part in it.
+import storage
 import worker
 import ./computer { Level, choose_move }
-import ./game { deal }
+import ./game { Game, deal }
 import ./position { Move }
+import ./saved_game { SavedGame }
 
 // Who plays Coral.
 pub table Opponent | title: Str         | level: Level? {
@@ -12,22 +14,31 @@ pub table Opponent | title: Str         | level: Level? {
   friend           | "A friend"         | none
 }
 
-pub var current = deal(4)
-pub var opponent = Opponent.pupil
+// Everyone's first game is the same, and has the armies close enough for an early fight.
+const first_game = deal(4)
 
+live saved_game = storage.slot("game", SavedGame.of(first_game))
+live saved_opponent = storage.slot<Text>("opponent", "pupil")
+
+pub live current = @saved_game.value.replay() else first_game
+pub live opponent = Opponent.from_name(@saved_opponent.value) else :pupil
 pub live outcome = @current.now.outcome()
 
 pub live is_computers_turn =
   @opponent != :friend and @current.now.turn == :coral and @outcome is none
 
-pub fn play(move: Move) { _ = @current.play(move) }
-pub fn choose_opponent(choice: Opponent) { @opponent = choice }
-pub fn start_again() { @current = deal(new_seed()) }
+pub fn play(move: Move) {
+  var game = copy @current
+  if game.play(move) { keep(game) }
+}
+
+pub fn choose_opponent(choice: Opponent) { @saved_opponent.set(choice.name) }
+pub fn start_again() { keep(deal(new_seed())) }
 
 // Against the computer this takes back its reply too, or it would just play again.
 pub fn undo() {
   last = @current.turns.find_last_where(turn => @opponent == :friend or turn.side == :azure)
-  @current = @current.first_turns(last else return)
+  keep(@current.first_turns(last else return))
 }
 
 task reply {
@@ -43,4 +54,5 @@ task reply {
   if chosen is some(move) { play(move) }
 }
 
+fn keep(game: Game) { @saved_game.set(SavedGame.of(game)) }
 fn new_seed() -> Int { Random.below(1 << 30) }

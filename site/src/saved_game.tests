@@ -1,0 +1,48 @@
+import test_tabs { css, open_tab, wait }
+import ./steps { army, headline, make_moves, open_with_friend }
+
+with test_tabs
+
+test "a reload keeps the game, its history and the opponent" {
+  tab = open_with_friend()
+  make_moves(tab, [(44, 2), (58, 57), (24, 8)])
+  tab.reload()
+  expect (army(tab, "azure"), army(tab, "coral")) == ("74 80 8 76 2", "57 64 60 32")
+  expect headline(tab) == "Coral to move" and tab.texts(css(".filled")) == ["16"]
+  tab.click("Undo")
+  expect army(tab, "coral") == "57 64 16 60 32"
+}
+
+test "a save that's damaged or breaks the rules isn't played" {
+  tab = open_tab("/")
+  tab.store(
+    :local,
+    "game",
+    each(
+      "nonsense",
+      `{"azure":[99,80,24,76,44],"coral":[58,64,16,60,32],"moves":[]}`,
+      `{"azure":[6,16,74,75,76],"coral":[24,62,63,65,69],"moves":[]}`,
+      `{"azure":[74,80,24,76,44],"coral":[58,64,16,60,32],"moves":[[24,1],[44,2]]}`,
+    ),
+  )
+  tab.reload()
+  expect army(tab, "azure") == "74 80 24 76 44"
+  make_moves(tab, [(24, 8)])
+  expect army(tab, "azure") == "74 80 8 76 44"
+}
+
+test "two tabs share one game, and the computer moves only once" {
+  (first, second) = (open_tab("/"), open_tab("/"))
+  make_moves(first, [(44, 2)])
+  wait(5s)
+  expect army(second, "azure") == "74 80 24 76 2" and army(first, "coral") == army(second, "coral")
+  expect json.decode<SavedGame>(first.stored(:local, "game") else "").moves.size == 2
+}
+
+test "the game goes on when nothing can be saved" {
+  tab = open_tab("/")
+  tab.set_storage_full(true)
+  tab.type("Against", "A friend")
+  make_moves(tab, [(44, 2), (58, 57), (24, 8)])
+  expect army(tab, "coral") == "57 64 60 32"
+}
