@@ -6,16 +6,27 @@ import ./wording
 
 pub var selected: Square? = none
 
+// The square that has the pointer or the focus.
+pub var inspected: Square? = none
+
 // Why the last press didn't make a move.
 pub var complaint: Text? = none
 
-// Threats from the lists, and the side that makes them, to draw on the board.
-pub var spotlight: (Side, List<Threat>)? = none
+// Threats to draw on the board. If they come of a fork, `preparation` is the move that makes it.
+pub data Plan { side: Side, threats: List<Threat>, preparation: Move? = none }
 
-pub fn shine(side: Side, threats: List<Threat>) { @spotlight = (side, threats) }
+pub var spotlight: Plan? = none
+
+pub fn shine(plan: Plan) { @spotlight = plan }
 pub fn dim() { @spotlight = none }
 
+pub fn inspect(square: Square?) {
+  if square is not none and square != @inspected { @complaint = none }
+  @inspected = square
+}
+
 pub fn clear() {
+  @inspected = none
   @spotlight = none
   @selected = none
   @complaint = none
@@ -25,6 +36,7 @@ pub fn clear() {
 pub fn press(now: Position, square: Square) -> Move? {
   @complaint = none
   @spotlight = none
+  @inspected = square
   if holds(now.own, square) {
     @selected = if @selected == square { none } else { square }
     return none

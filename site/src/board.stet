@@ -8,11 +8,12 @@ import ./scenery { Numbers, Road, cell }
 import ./spiral { width }
 import ./squares { Squares }
 import ./volleys { Plans, Sights }
+import ./wording
 
 const extent = width * cell
 
 // `last` is the turn that led to this position. Pieces can only be moved while `is_active`.
-pub view Board(now: Position, last: Turn?, is_active: Bool, on.move: Move) {
+pub view Board(now: Position, last: Turn?, is_active: Bool, shows_hints: Bool, on.move: Move) {
   task forget_old_position {
     restart on now
 
@@ -25,9 +26,11 @@ pub view Board(now: Position, last: Turn?, is_active: Bool, on.move: Move) {
         <Road/>
         <BesiegedGround now={now}/>
         if last is some(turn) { <Trail turn={turn}/> }
-        if attention.selected is some(from) { <Destinations now={now} from={from}/> }
+        if attention.selected is some(from) {
+          <Destinations now={now} from={from} shows_hints={shows_hints}/>
+        }
         <Numbers/>
-        if attention.spotlight is some((side, threats)) { <Plans side={side} threats={threats}/> }
+        if attention.spotlight is some(plan) { <Plans plan={plan}/> }
         <Armies now={now}/>
         <Sights now={now}/>
       </svg>
@@ -37,6 +40,22 @@ pub view Board(now: Position, last: Turn?, is_active: Bool, on.move: Move) {
         on.press={if attention.press(now, value) is some(move) { on.move(move) }}
       />
     </div>
-    <p class="caption"><span class="complaint" role="alert">{attention.complaint else ""}</span></p>
+    <Caption now={now} shows_hints={shows_hints}/>
   </div>
+}
+
+view Caption(now: Position, shows_hints: Bool) {
+  <p class="caption">
+    <span class="complaint" role="alert">{attention.complaint else ""}</span>
+    if attention.complaint is none { {commentary(now, shows_hints)} }
+  </p>
+}
+
+fn commentary(now: Position, shows_hints: Bool) -> Text {
+  to = attention.inspected else return "Point at any square to see its factors."
+  if shows_hints and attention.selected is some(from) and now.is_legal(Move { from, to }) {
+    return wording.advice(now, Move { from, to })
+  }
+
+  wording.about(to)
 }

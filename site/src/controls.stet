@@ -10,6 +10,15 @@ pub view Controls() {
         for choice in Opponent.all { <option value={choice.name}>{choice.title}</option> }
       </select>
     </label>
+    <label>
+      <input
+        type="checkbox"
+        role="switch"
+        checked={session.shows_hints}
+        on.change={session.set_hints(checked)}
+      />
+      "Hints"
+    </label>
     <button disabled={session.current.turns.is_empty()} on.click={session.undo()}>
       <Icon name={icons.undo_2}/>"Undo"
     </button>

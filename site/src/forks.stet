@@ -13,15 +13,16 @@ pub fn Fork.targets(self) -> List<Square> { targets_of(@threats).sorted() }
 
 // The forks that the side to move can make, with the most promising first.
 pub fn find_forks(now: Position) -> List<Fork> {
-  already = targets_of(find_threats(now))
-  var forks = List<Fork>()
-  for move in now.moves() {
-    next = now.after(move)
-    threats = find_threats(next.passed()).filter(threat => not already.has(threat.target))
-    if targets_of(threats).size >= 2 { forks.push(Fork { move, threats, prospect: judge(next) }) }
-  }
+  now.moves().filter_map(move => fork_by(now, move)).sorted_by(fork => Int(fork.prospect))
+}
 
-  forks.sorted_by(fork => (Int(fork.prospect), fork.move.from, fork.move.to))
+// Returns none if this legal move isn't a fork.
+pub fn fork_by(now: Position, move: Move) -> Fork? {
+  already = targets_of(find_threats(now))
+  next = now.after(move)
+  threats = find_threats(next.passed()).filter(threat => not already.has(threat.target))
+  if targets_of(threats).size < 2 { return none }
+  Fork { move, threats, prospect: judge(next) }
 }
 
 fn judge(forked: Position) -> Prospect {

@@ -1,6 +1,7 @@
 // Marks on the ground, under the pieces.
 import ./game { Turn }
-import ./position { Position, Side, besieges }
+import ./outlook { Outlook }
+import ./position { Move, Position, Side, besieges }
 import ./scenery { center_of }
 import ./spiral { Square, last_square }
 
@@ -31,11 +32,37 @@ pub view Trail(turn: Turn) {
   <line class="trail {turn.side.name}" x1={from.x} y1={from.y} x2={to.x} y2={to.y}/>
 }
 
-pub view Destinations(now: Position, from: Square) {
+pub view Destinations(now: Position, from: Square, shows_hints: Bool) {
   <g class={now.turn.name}>
     <g class="origin"><Tile square={from}/></g>
     for move in now.moves().filter(it => it.from == from) key move.to {
-      <g class="destination"><Tile square={move.to}/></g>
+      <g class="destination">
+        if shows_hints { <JudgedTile now={now} move={move}/> } else { <Tile square={move.to}/> }
+      </g>
+    }
+  </g>
+}
+
+// A times sign marks a capture, a Y a fork, and an exclamation mark a move that exposes a piece.
+view JudgedTile(now: Position, move: Move) {
+  outlook = Outlook.of(now, move)
+  (captures, forks, exposes) =
+    (outlook.captures.size > 0, outlook.forked.size > 0, outlook.exposed.size > 0)
+  at = center_of(move.to)
+
+  <g class.captures={captures} class.forking={forks} class.exposes={exposes}>
+    <Tile square={move.to}/>
+    if captures or forks {
+      <g class="flag" transform="translate({at.x - 33} {at.y - 33})">
+        <circle r="15"/>
+        <path d={if captures { "M-6-6 6 6M6-6-6 6" } else { "M-6-7 0 0 6-7M0 0V8" }}/>
+      </g>
+    }
+    if exposes {
+      <g class="flag peril" transform="translate({at.x + 33} {at.y - 33})">
+        <circle r="13"/>
+        <path d="M0-7V1M0 7V7"/>
+      </g>
     }
   </g>
 }

@@ -1,6 +1,7 @@
 // The screen on which a game is played.
 import ./board { Board }
 import ./controls { Controls }
+import ./fork_list { ForkList }
 import ./session
 import ./standing { Standing }
 import ./threat_list { ThreatList }
@@ -12,11 +13,13 @@ pub view Play() {
       now={session.current.now}
       last={session.current.turns.last()}
       is_active={session.outcome is none and not session.is_computers_turn}
+      shows_hints={session.shows_hints}
       on.move={session.play(value)}
     />
     <div class="reports">
       <Controls/>
       <ThreatList now={session.current.now}/>
+      if session.shows_hints { <ForkList now={session.current.now}/> }
     </div>
   </div>
 }

@@ -19,9 +19,11 @@ const first_game = deal(4)
 
 live saved_game = storage.slot("game", SavedGame.of(first_game))
 live saved_opponent = storage.slot<Text>("opponent", "pupil")
+live saved_hints = storage.slot("hints", true)
 
 pub live current = @saved_game.value.replay() else first_game
 pub live opponent = Opponent.from_name(@saved_opponent.value) else :pupil
+pub live shows_hints = @saved_hints.value
 pub live outcome = @current.now.outcome()
 
 pub live is_computers_turn =
@@ -33,6 +35,7 @@ pub fn play(move: Move) {
 }
 
 pub fn choose_opponent(choice: Opponent) { @saved_opponent.set(choice.name) }
+pub fn set_hints(is_on: Bool) { @saved_hints.set(is_on) }
 pub fn start_again() { keep(deal(new_seed())) }
 
 // Against the computer this takes back its reply too, or it would just play again.

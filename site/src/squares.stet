@@ -28,6 +28,7 @@ pub view Squares(now: Position, is_active: Bool, on.press: Square) {
     class="squares"
     role="group"
     aria-label="Board"
+    on.pointerleave={attention.inspect(none)}
     on.keydown={steer(event)}
     on.keydown.escape={attention.clear()}
   >
@@ -42,7 +43,11 @@ pub view Squares(now: Position, is_active: Bool, on.press: Square) {
         tabindex={if square == @cursor { 0 } else { -1 }}
         aria-label={wording.label(now, square)}
         aria-pressed={if is_own { some(attention.selected == square) } else { none }}
-        on.focus={@cursor = square}
+        on.focus={
+          @cursor = square
+          attention.inspect(square)
+        }
+        on.pointerenter={attention.inspect(square)}
         on.click={if is_active { on.press(square) }}
       ></button>
     }

@@ -1,5 +1,5 @@
 // The threat display: every capture that either side could make on its next turn.
-import ./attention
+import ./attention { Plan }
 import ./factor_tree { FactorTree }
 import ./position { Position, Side }
 import ./threats { Threat, find_threats }
@@ -21,9 +21,9 @@ pub view ThreatList(now: Position) {
 }
 
 view ThreatCard(side: Side, threat: Threat) {
-  movers = threat.moves.map(move => "{move.from}").join(" or ")
+  movers = wording.listed(threat.moves.map(move => move.from), joiner: "or")
 
-  <Lead side={side} threats={[copy threat]}>
+  <Lead plan={Plan { side, threats: [threat] }}>
     <FactorTree
       side={side}
       target={threat.target}
@@ -35,13 +35,13 @@ view ThreatCard(side: Side, threat: Threat) {
   </Lead>
 }
 
-// Draws its threats on the board while it's pointed at, focused or tapped.
-pub view Lead(side: Side, threats: List<Threat>, children: view()) {
+// Draws its plan on the board while it's pointed at, focused or tapped.
+pub view Lead(plan: Plan, children: view()) {
   <button
     class="lead"
-    on.pointerenter={attention.shine(side, threats)}
-    on.focus={attention.shine(side, threats)}
-    on.click={attention.shine(side, threats)}
+    on.pointerenter={attention.shine(plan)}
+    on.focus={attention.shine(plan)}
+    on.click={attention.shine(plan)}
     on.pointerleave={attention.dim()}
     on.blur={attention.dim()}
   >

@@ -10,5 +10,6 @@
 
 .landing { fill: var(--side); fill-opacity: 0.2; stroke: var(--side); stroke-width: 5; stroke-dasharray: 10 7 }
 .arrow { stroke: var(--ink); stroke-width: 7; stroke-linecap: round; marker-end: url(#arrowhead) }
+.later { stroke-width: 5; stroke-dasharray: 1 12 }
 marker { fill: var(--ink) }
 .shot { fill: none; stroke: var(--side); stroke-width: 6; stroke-linecap: round; filter: drop-shadow(0 0 6px var(--side)) }

@@ -1,4 +1,5 @@
 // Attacks, drawn on the board.
+import ./attention { Plan }
 import ./position { Move, Position, Side }
 import ./scenery { center_of }
 import ./spiral { Square }
@@ -16,8 +17,8 @@ pub view Sights(now: Position) {
   }
 }
 
-pub view Plans(side: Side, threats: [Threat]) {
-  <g class="plans {side.name}">
+pub view Plans(plan: Plan) {
+  <g class="plans {plan.side.name}">
     <marker
       id="arrowhead"
       viewBox="0 0 6 6"
@@ -29,7 +30,8 @@ pub view Plans(side: Side, threats: [Threat]) {
     >
       <path d="M0 0 6 3 0 6Z"/>
     </marker>
-    for i, threat in threats key i {
+    if plan.preparation is some(move) { <Arrow move={move}/> }
+    for i, threat in plan.threats key i {
       landing = center_of(threat.landing())
       <circle
         class="landing"
@@ -39,16 +41,18 @@ pub view Plans(side: Side, threats: [Threat]) {
         r="38"
       />
       for factor in threat.factors { <Shot from={factor} to={threat.target}/> }
-      for move in threat.moves key move.from { <Arrow move={move}/> }
+      for move in threat.moves key move.from {
+        <Arrow move={move} is_later={plan.preparation is not none}/>
+      }
     }
   </g>
 }
 
-view Arrow(move: Move) {
+view Arrow(move: Move, is_later: Bool = false) {
   (x1, y1) = rim(move.from, move.to, 42.0)
   (x2, y2) = rim(move.to, move.from, 40.0)
 
-  <line class="arrow" x1={x1} y1={y1} x2={x2} y2={y2}/>
+  <line class="arrow" class.later={is_later} x1={x1} y1={y1} x2={x2} y2={y2}/>
 }
 
 // A shot bows to one side like a lobbed stone, so that it isn't taken for a move.

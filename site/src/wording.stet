@@ -1,9 +1,44 @@
 // The sentences in which the page explains the board.
-import ./factors { is_prime, is_shelter }
+import ./factors { is_prime, is_shelter, recipes }
+import ./outlook { Outlook }
 import ./position { Move, Piece, Position, Refusal, Side, longest_rest, recipe_held }
 import ./spiral { Square, rays }
 
 pub fn times(factors: [Square]) -> Text { factors.map(factor => "{factor}").join(" × ") }
+
+// Writes a list such as "16, 32 and 64".
+pub fn listed(squares: [Square], joiner: Str = "and") -> Text {
+  names = squares.map(square => "{square}")
+  if names.size < 2 { return names.join("") }
+  "{names[..names.size - 1].join(", ")} {joiner} {names[names.size - 1]}"
+}
+
+pub fn about(square: Square) -> Text {
+  if is_prime(square) {
+    return "{square} is prime. A piece is safe here, for three turns at most."
+  }
+
+  if is_shelter(square) {
+    return "No two other squares multiply to {square}, so it shelters a piece as a prime does."
+  }
+
+  "{square} = {recipes(square).map(factors => times(factors)).join(" = ")}"
+}
+
+pub fn advice(now: Position, move: Move) -> Text {
+  outlook = Outlook.of(now, move)
+  var gains = outlook.captures.map(it => "takes {it.target} with {times(it.factors)}")
+  if outlook.forked.size > 0 { gains.push("forks {listed(outlook.forked)}") }
+  losses = if outlook.exposed.is_empty() {
+    "nothing"
+  } else {
+    listed(outlook.exposed, joiner: "or")
+  }
+
+  reply = "{now.turn.other().title} could take {losses} in reply."
+  name = "{move.from} → {move.to}"
+  if gains.is_empty() { "After {name}, {reply}" } else { "{name} {gains.join(" and ")}. {reply}" }
+}
 
 pub fn refusal(now: Position, move: Move, reason: Refusal) -> Text {
   match reason {

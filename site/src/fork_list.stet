@@ -1,0 +1,31 @@
+import ./attention { Plan }
+import ./forks { Prospect, find_forks }
+import ./position { Position }
+import ./threat_list { Lead }
+import ./wording
+
+table verdict(prospect: Prospect) -> Str {
+  :sure    => "wins a piece"
+  :parried => "can be parried"
+  :risky   => "allows a capture"
+}
+
+pub view ForkList(now: Position) {
+  forks = find_forks(now)
+
+  <section class="report forks {now.turn.name}">
+    <h3>
+      "{now.turn.title} can fork"
+      if forks.is_empty() { <span class="muted">" nothing"</span> }
+    </h3>
+    <div class="trees">
+      for fork in forks key (fork.move.from, fork.move.to) {
+        <Lead plan={Plan { side: now.turn, threats: fork.threats, preparation: fork.move }}>
+          <strong>"{fork.move.from} → {fork.move.to}"</strong>
+          <small>"forks {wording.listed(fork.targets())}"</small>
+          <small class={fork.prospect.name}>{verdict(fork.prospect)}</small>
+        </Lead>
+      }
+    </div>
+  </section>
+}

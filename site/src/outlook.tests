@@ -1,0 +1,55 @@
+import test_tabs { css }
+import ./steps { caption, make_moves, marked, open_with_friend, square }
+
+with test_tabs
+
+test "pointing at a square says how it can be made" {
+  tab = open_with_friend()
+  tab.hover(square(30))
+  expect caption(tab) == "30 = 2 × 15 = 3 × 10 = 5 × 6 = 2 × 3 × 5"
+  tab.hover(square(23))
+  expect caption(tab) == "23 is prime. A piece is safe here, for three turns at most."
+  tab.hover(square(49))
+  expect caption(tab)
+    == "No two other squares multiply to 49, so it shelters a piece as a prime does."
+}
+
+test "a piece's moves are marked where they capture or expose a piece" {
+  tab = open_with_friend()
+  make_moves(tab, [(44, 2), (32, 4)])
+  tab.click(square(24))
+  expect marked(tab, ".captures") == [8]
+  tab.hover(square(8))
+  expect caption(tab) == "24 → 8 takes 16 with 2 × 8. Coral could take nothing in reply."
+
+  // Coral's 4 can step to 3, and 3 × 16 is 48.
+  tab.click(square(80))
+  expect marked(tab, ".exposes") == [48]
+  tab.hover(square(48))
+  expect caption(tab) == "After 80 → 48, Coral could take 48 in reply."
+}
+
+// With another piece on 8, Azure's 10 can slide to 2 or to 4, making 16 or 32. If Coral blocks
+// that diagonal, the 8 goes on to 6 and takes 60.
+test "a fork is listed, traced and marked" {
+  tab = open_with_friend()
+  expect tab.texts(css(".forks")) == ["Azure can fork nothing"]
+  make_moves(tab, [(24, 10), (58, 57)])
+  expect tab.texts(css(".forks strong")) == ["80 → 8", "44 → 8"]
+  expect tab.texts(css(".forks small"))[..2] == ["forks 16 and 32", "wins a piece"]
+  tab.hover(css(".forks .lead", showing: "44 → 8"))
+  expect marked(tab, ".plans") == [2, 4]
+  tab.click(square(44))
+  expect marked(tab, ".forking") == [8]
+}
+
+test "with hints off the threats are still listed, but moves and forks aren't judged" {
+  tab = open_with_friend()
+  make_moves(tab, [(44, 2), (32, 4)])
+  tab.click("Hints")
+  tab.click(square(24))
+  tab.hover(square(8))
+  expect caption(tab) == "8 = 2 × 4"
+  expect tab.count(css(".captures, .exposes, .forks")) == 0
+  expect tab.count(css(".threats .lead")) == 2
+}
