@@ -4,9 +4,10 @@ import ./game { Turn }
 import ./marks { BesiegedGround, Destinations, Trail }
 import ./pieces { Armies }
 import ./position { Move, Position }
-import ./scenery { Numbers, Road, cell }
+import ./scenery { Numbers, Road, Triumph, cell }
 import ./spiral { width }
 import ./squares { Squares }
+import ./strike { Strike }
 import ./volleys { Plans, Sights }
 import ./wording
 
@@ -14,16 +15,23 @@ const extent = width * cell
 
 // `last` is the turn that led to this position. Pieces can only be moved while `is_active`.
 pub view Board(now: Position, last: Turn?, is_active: Bool, shows_hints: Bool, on.move: Move) {
-  task forget_old_position {
+  // A capture is only played out as the piece goes, and not again after Undo or a reload.
+  var piece_count = 0
+  var has_just_fallen = false
+
+  task follow_position {
     restart on now
 
     attention.clear()
+    @has_just_fallen = now.own.size + now.enemy.size < @piece_count
+    @piece_count = now.own.size + now.enemy.size
   }
 
   <div class="field">
     <div class="board">
       <svg viewBox="{-extent / 2} {-extent / 2} {extent} {extent}" aria-hidden="true">
         <Road/>
+        if now.winner() is some(side) { <Triumph side={side}/> }
         <BesiegedGround now={now}/>
         if last is some(turn) { <Trail turn={turn}/> }
         if attention.selected is some(from) {
@@ -33,6 +41,7 @@ pub view Board(now: Position, last: Turn?, is_active: Bool, shows_hints: Bool, o
         if attention.spotlight is some(plan) { <Plans plan={plan}/> }
         <Armies now={now}/>
         <Sights now={now}/>
+        if @has_just_fallen and last is some(turn) { <Strike key={@piece_count} turn={turn}/> }
       </svg>
       <Squares
         now={now}

@@ -34,7 +34,7 @@ test "a product takes a piece, scores, and keeps the enemy off that square" {
   tab = open_with_friend()
   make_moves(tab, [(44, 2), (58, 57), (24, 8)])
   expect army(tab, "coral") == "57 64 60 32"
-  expect news(tab) == "Azure moved 24 to 8. 2 × 8 took 16."
+  expect news(tab) == "Azure moved 24 to 8, taking 16 with 2 × 8."
   expect tab.texts(css(".score.azure .filled")) == ["16"]
   expect tab.count(css(".score.coral .filled")) == 0
   expect marked(tab, ".besieged.azure") == [16]

@@ -2,6 +2,8 @@
 import ./board { Board }
 import ./controls { Controls }
 import ./fork_list { ForkList }
+import ./history { MoveLog, Spoils }
+import ./position { Side }
 import ./session
 import ./standing { Standing }
 import ./threat_list { ThreatList }
@@ -18,8 +20,15 @@ pub view Play() {
     />
     <div class="reports">
       <Controls/>
-      <ThreatList now={session.current.now}/>
-      if session.shows_hints { <ForkList now={session.current.now}/> }
+      if session.outcome is none {
+        <ThreatList now={session.current.now}/>
+        if session.shows_hints { <ForkList now={session.current.now}/> }
+      } else {
+        for side in Side.all {
+          <Spoils side={side} captures={session.current.captures_by(side)}/>
+        }
+      }
+      if not session.current.turns.is_empty() { <MoveLog turns={session.current.turns}/> }
     </div>
   </div>
 }

@@ -6,9 +6,15 @@
   stroke-linejoin: round;
 }
 
+.triumph { stroke: var(--side); stroke-dasharray: 1 2; opacity: 0.22; animation: flood 2.5s 1s ease-in backwards }
+
+@keyframes flood {
+  from { stroke-dashoffset: 1 }
+}
+
 .flagstone { fill: #ffffff09 }
 
-.numeral text { fill: #aab6d8; font-size: 30px }
+.numeral text { fill: #c0cae6; font-size: 30px }
 .prime text { fill: #fff3d1; font-weight: 700 }
 .lamp { fill: url(#lamplight) }
 

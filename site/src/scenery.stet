@@ -1,5 +1,6 @@
 // The parts of the board that never change: the winding road, its numbers and its lamps.
 import ./factors { is_prime, is_shelter }
+import ./position { Side }
 import ./spiral { Point, Square, last_square, point_of }
 
 // The width of a square, in the drawing's units.
@@ -31,6 +32,11 @@ pub view Road() {
     at = center_of(square)
     <rect class="flagstone" x={at.x - 40} y={at.y - 40} width="80" height="80" rx="18"/>
   }
+}
+
+// The winner's color floods the road from the middle outward.
+pub view Triumph(side: Side) {
+  <polyline class="road triumph {side.name}" points={road} pathLength="1"/>
 }
 
 pub view Numbers() {

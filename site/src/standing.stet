@@ -47,11 +47,7 @@ fn detail() -> Text {
   now = session.current.now
   last = session.current.turns.last()
     else return "Pick a round piece, and head for the small numbers in the middle."
-  var text = "{last.side.title} moved {last.move.from} to {last.move.to}."
-  for capture in last.captures {
-    text += " {wording.times(capture.factors)} took {capture.target}."
-  }
-
+  var text = wording.report(last)
   if session.outcome is none and now.own.first_where(it => it.rested == longest_rest) is some(due) {
     text += " {wording.must_leave(due.square)}"
   }

@@ -56,7 +56,7 @@ view Arrow(move: Move, is_later: Bool = false) {
 }
 
 // A shot bows to one side like a lobbed stone, so that it isn't taken for a move.
-view Shot(from: Square, to: Square) {
+pub view Shot(from: Square, to: Square) {
   (x1, y1) = rim(from, to, 34.0)
   (x2, y2) = rim(to, from, 34.0)
   (bend_x, bend_y) = ((x1 + x2) / 2.0 + (y2 - y1) / 4.0, (y1 + y2) / 2.0 - (x2 - x1) / 4.0)

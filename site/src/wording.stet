@@ -1,5 +1,6 @@
 // The sentences in which the page explains the board.
 import ./factors { is_prime, is_shelter, recipes }
+import ./game { Turn }
 import ./outlook { Outlook }
 import ./position { Move, Piece, Position, Refusal, Side, longest_rest, recipe_held }
 import ./spiral { Square, rays }
@@ -23,6 +24,12 @@ pub fn about(square: Square) -> Text {
   }
 
   "{square} = {recipes(square).map(factors => times(factors)).join(" = ")}"
+}
+
+pub fn report(turn: Turn) -> Text {
+  moved = "{turn.side.title} moved {turn.move.from} to {turn.move.to}"
+  taken = turn.captures.map(it => "{it.target} with {times(it.factors)}").join(" and ")
+  if taken.is_empty() { "{moved}." } else { "{moved}, taking {taken}." }
 }
 
 pub fn advice(now: Position, move: Move) -> Text {

@@ -1,0 +1,37 @@
+// Looking back over the game.
+import ./factor_tree { FactorTree }
+import ./game { Capture, Turn }
+import ./position { Side }
+import ./wording
+
+pub view Spoils(side: Side, captures: [Capture]) {
+  <section class="report spoils {side.name}">
+    <h3>
+      "{side.title} took" if captures.is_empty() { <span class="muted">" nothing"</span> }
+    </h3>
+    <div class="trees">
+      for i, capture in captures key i {
+        <figure>
+          <FactorTree side={side} target={capture.target} factors={capture.factors}/>
+          <figcaption>"{capture.target} = {wording.times(capture.factors)}"</figcaption>
+        </figure>
+      }
+    </div>
+  </section>
+}
+
+pub view MoveLog(turns: [Turn]) {
+  <section class="report">
+    <h3>"Moves"</h3>
+    <ol class="log">
+      for i, turn in turns key i {
+        <li class={turn.side.name}>
+          "{turn.move.from}→{turn.move.to}"
+          if not turn.captures.is_empty() {
+            <strong>" takes {wording.listed(turn.captures.map(it => it.target))}"</strong>
+          }
+        </li>
+      }
+    </ol>
+  </section>
+}

@@ -1,0 +1,23 @@
+import test_tabs { css }
+import ./steps { make_moves, open_with_friend, quick_win }
+
+with test_tabs
+
+test "a capture is played out on the board once, and logged" {
+  tab = open_with_friend()
+  make_moves(tab, [(44, 2), (58, 57), (24, 8)])
+  expect tab.texts(css(".equation")) == ["2 × 8 = 16"] and tab.count(css(".strike .shot")) == 2
+  make_moves(tab, [(57, 58)])
+  tab.click("Undo")
+  expect tab.count(css(".strike")) == 0
+  expect tab.texts(css(".log li")) == ["44→2", "58→57", "24→8 takes 16"]
+}
+
+test "a finished game lights the road, and shows the tree of each capture" {
+  tab = open_with_friend()
+  make_moves(tab, quick_win)
+  expect tab.count(css(".triumph.azure")) == 1
+  expect tab.texts(css(".spoils h3")) == ["Azure took", "Coral took nothing"]
+  expect tab.texts(css(".spoils figcaption"))
+    == ["60 = 6 × 10", "16 = 2 × 8", "64 = 2 × 4 × 8", "32 = 4 × 8"]
+}
