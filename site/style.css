@@ -17,6 +17,8 @@
   --foreground: var(--ink);
   --card: var(--panel);
   --popover: var(--panel);
+  --secondary: #222b49;
+  --accent: var(--line);
   --border: var(--line);
   --muted-foreground: var(--faint);
   --font-size: 0.95rem;

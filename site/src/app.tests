@@ -1,4 +1,5 @@
 import test_tabs { css, open_tab }
+import ./steps
 
 with test_tabs
 
@@ -10,4 +11,15 @@ test "the board shows 81 numbers with the primes lit, and five pieces a side" {
   expect tab.attribute(css(".numeral", text: "57"), "transform") == "translate(400 -400)"
   expect tab.texts(css(".army.azure .piece")) == ["74", "80", "24", "76", "44"]
   expect tab.texts(css(".army.coral .piece")) == ["58", "64", "16", "60", "32"]
+}
+
+test "the rules are summed up until the first move, and can always be opened in full" {
+  tab = open_tab("/")
+  expect tab.count(css(".primer")) == 1
+  steps.make_moves(tab, [(24, 8)])
+  expect tab.count(css(".primer")) == 0
+  tab.click("Rules")
+  expect tab.is_visible("The finer points")
+  tab.press("escape")
+  expect not tab.is_visible("The finer points")
 }

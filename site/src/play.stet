@@ -2,6 +2,7 @@
 import ./board { Board }
 import ./controls { Controls }
 import ./fork_list { ForkList }
+import ./guide { Primer }
 import ./history { MoveLog, Spoils }
 import ./position { Side }
 import ./session
@@ -20,6 +21,7 @@ pub view Play() {
     />
     <div class="reports">
       <Controls/>
+      if session.current.turns.is_empty() { <Primer/> }
       if session.outcome is none {
         <ThreatList now={session.current.now}/>
         if session.shows_hints { <ForkList now={session.current.now}/> }

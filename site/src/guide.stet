@@ -1,0 +1,64 @@
+// The rules, in brief and in full.
+import widgets/dialog
+import ./factor_tree { FactorTree }
+
+pub view Primer() {
+  <div class="primer">
+    <figure>
+      <FactorTree side={:azure} target={60} factors={[6, 10]}/>
+      <figcaption>"Pieces on 6 and 10 take an enemy on 60, from anywhere."</figcaption>
+    </figure>
+    <ul>
+      <li>
+        <strong>"Move"</strong>
+        " one piece a turn: any distance along a clear diagonal, or one step up, down, left or right."
+      </li>
+      <li>
+        <strong>"Capture"</strong>
+        " when the numbers under two or more of your pieces multiply to an enemy’s. Three captures win."
+      </li>
+      <li>
+        <strong>"Shelter"</strong>
+        " on a lit prime, where nothing can take you. You can stay for three turns."
+      </li>
+    </ul>
+  </div>
+}
+
+pub view Rules(on.close) {
+  <dialog.Dialog class="rules" aria-label="Rules" on.close={on.close()}>
+    <header>
+      <h2>"Rules"</h2>
+      <button on.click={on.close()}>"Close"</button>
+    </header>
+    <Primer/>
+    <h3>"The finer points"</h3>
+    <ul>
+      <li>
+        "A product has to be exact, and uses each piece once, so one piece on 6 can’t take 36. Every enemy whose number you make falls at once."
+      </li>
+      <li>"Nobody can make 1, 4, 9, 25 or 49, so those dotted squares are shelters too."</li>
+      <li>
+        "A piece may end three of your turns in a row in shelter, counting the one on which it arrives. Then you have to move it to an ordinary square. Hopping between shelters buys no time."
+      </li>
+      <li>
+        "You can slide across a square that the enemy’s pieces already multiply to, but can’t stop there."
+      </li>
+      <li>"If the side to move has no legal move, the game is a draw."</li>
+    </ul>
+    <h3>"Reading the board"</h3>
+    <ul>
+      <li>
+        "A broken ring means that a piece could be taken next turn. In its factor tree, the hollow number is the square that the attacker has yet to reach."
+      </li>
+      <li>"A hatched square is besieged: that color’s pieces already multiply to it."</li>
+      <li>"The pips under a piece are the turns that it has left in shelter."</li>
+      <li>
+        "With hints on, × marks a capture, and ! a move after which you could lose a piece. Y marks a fork, which makes new threats on two or more pieces at once."
+      </li>
+      <li>
+        "On a keyboard, use the arrow keys, Enter to pick up or put down, and Escape to cancel."
+      </li>
+    </ul>
+  </dialog.Dialog>
+}
