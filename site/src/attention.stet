@@ -1,10 +1,15 @@
 // What the player has picked up or is looking at. None of it outlasts a position.
 import ./position { Move, Position, Side, holds }
-import ./spiral { Square }
+import ./spiral { Point, Square, point_of, square_at, width }
 import ./threats { Threat }
 import ./wording
 
 pub var selected: Square? = none
+
+// A pointer that's down on a piece. Once it drags the piece, `offset` is how far, in squares.
+pub data Grip { square: Square, pointer: Int, offset: (F64, F64)? = none }
+
+pub var grip: Grip? = none
 
 // The square that has the pointer or the focus.
 pub var inspected: Square? = none
@@ -25,7 +30,21 @@ pub fn inspect(square: Square?) {
   @inspected = square
 }
 
+pub fn grasp(square: Square, pointer: Int) { @grip = Grip { square, pointer } }
+pub fn let_go() { @grip = none }
+
+pub fn carry(dx: F64, dy: F64) {
+  held = @grip else return
+  origin = point_of(held.square)
+  @selected = held.square
+  @grip = Grip { ..held, offset: (dx, dy) }
+  inspect(square_at(Point { x: origin.x + nearest(dx), y: origin.y + nearest(dy) }))
+}
+
+fn nearest(squares: F64) -> Int { squares.round().to_int_clamped(-width, width) }
+
 pub fn clear() {
+  @grip = none
   @inspected = none
   @spotlight = none
   @selected = none

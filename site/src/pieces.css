@@ -1,4 +1,5 @@
 .piece { transition: transform 0.4s cubic-bezier(0.3, 0, 0.2, 1) }
+.carried { transition-duration: 0.04s }
 .piece text { fill: var(--night); font-size: 36px; font-weight: 700 }
 
 .body {

@@ -1,5 +1,6 @@
+import ./attention
 import ./position { Piece, Position, Side, longest_rest }
-import ./scenery { center_of }
+import ./scenery { cell, center_of }
 
 pub view Armies(now: Position) {
   for side in Side.all {
@@ -12,7 +13,11 @@ pub view Armies(now: Position) {
 view Counter(side: Side, piece: Piece) {
   at = center_of(piece.square)
 
-  <g class="piece" style.transform="translate({at.x}px, {at.y}px)">
+  offset = if attention.grip?.square == piece.square { attention.grip?.offset } else { none }
+  (dx, dy) = offset else (0.0, 0.0)
+  (x, y) = (F64(at.x) + dx * F64(cell), F64(at.y) + dy * F64(cell))
+
+  <g class="piece" class.carried={offset is not none} style.transform="translate({x}px, {y}px)">
     <g class="body"><Token side={side} radius={36}/></g>
     <text>"{piece.square}"</text>
     if piece.rested > 0 { <RestClock turns_left={longest_rest - piece.rested}/> }

@@ -16,6 +16,35 @@ pub view Squares(now: Position, is_active: Bool, on.press: Square) {
   // The Tab key stops at only this square, and the arrow keys go on from it.
   var cursor: Square = 1
 
+  // A browser follows a drag with a click on the square where it began, which has to be ignored.
+  var was_dragged = false
+
+  fn grasp(square: Square, event: PointerEvent) {
+    @was_dragged = false
+    if is_active and event.button == 0 and holds(now.own, square) {
+      attention.grasp(square, event.id)
+    }
+  }
+
+  // The pointer has to leave the piece's square first, so an unsteady click is still a click.
+  fn drag(square: Square, event: PointerEvent) {
+    if attention.grip?.pointer != event.id or attention.grip?.square != square { return }
+    (dx, dy) = (event.x / event.width - 0.5, event.y / event.height - 0.5)
+    if max(dx.abs(), dy.abs()) > 0.5 { @was_dragged = true }
+    if @was_dragged { attention.carry(dx, dy) }
+  }
+
+  fn drop(event: PointerEvent) {
+    if attention.grip?.pointer != event.id { return }
+    attention.let_go()
+    if @was_dragged and attention.inspected is some(to) and not holds(now.own, to) { on.press(to) }
+  }
+
+  fn click(square: Square, event: PointerEvent) {
+    is_echo = @was_dragged and event.click_count > 0
+    if is_active and not is_echo { on.press(square) }
+  }
+
   fn steer(event: KeyEvent) {
     (dx, dy) = arrow(event.key) else return
     event.prevent_default()
@@ -48,7 +77,11 @@ pub view Squares(now: Position, is_active: Bool, on.press: Square) {
           attention.inspect(square)
         }
         on.pointerenter={attention.inspect(square)}
-        on.click={if is_active { on.press(square) }}
+        on.pointerdown={grasp(square, event)}
+        on.pointermove={drag(square, event)}
+        on.pointerup={drop(event)}
+        on.pointercancel={attention.let_go()}
+        on.click={click(square, event)}
       ></button>
     }
   </div>

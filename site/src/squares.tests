@@ -1,0 +1,47 @@
+import test_tabs { BrowserTab, css, open_blank_tab }
+import ./steps { army, caption, marked, open_with_friend, square }
+
+with test_tabs
+
+fn carry(tab: BrowserTab, from: Int, to: Str) {
+  tab.point_at(square(from), 20.0, 20.0)
+  tab.pointer_down()
+  tab.point_at(to, 20.0, 20.0)
+}
+
+test "a piece can be dragged, and a refused drop leaves it selected" {
+  tab = open_with_friend()
+  carry(tab, 24, square(1))
+  expect tab.texts(css(".carried")) == ["24"]
+  tab.pointer_up()
+  expect caption(tab).starts_with("24 can’t reach 1.") and marked(tab, ".origin") == [24]
+  carry(tab, 44, square(2))
+  tab.pointer_up()
+  expect army(tab, "azure") == "74 80 24 76 2" and tab.count(css(".carried")) == 0
+}
+
+test "a drag that's escaped, or ends off the board, makes no move" {
+  tab = open_with_friend()
+  carry(tab, 24, square(8))
+  tab.press("escape")
+  tab.pointer_up()
+  carry(tab, 24, square(8))
+  tab.point_at(css(".news"), 20.0, 20.0)
+  tab.pointer_up()
+  expect army(tab, "azure") == "74 80 24 76 44" and tab.count(css(".carried")) == 0
+}
+
+test "on a phone the page fits, and a canceled touch doesn't spoil the next" {
+  tab = open_blank_tab()
+  tab.add_touch_screen()
+  tab.resize(360, 740)
+  tab.visit("/")
+  expect not tab.overflows_horizontally(css("html"))
+  tab.finger_down(square(24), 15.0, 15.0)
+  tab.finger_move(square(8), 15.0, 15.0)
+  tab.cancel_touch()
+  expect army(tab, "azure") == "74 80 24 76 44" and tab.count(css(".carried")) == 0
+  tab.tap(square(44))
+  tab.tap(square(2))
+  expect army(tab, "azure") == "74 80 24 76 2"
+}
