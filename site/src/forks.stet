@@ -25,7 +25,8 @@ pub fn fork_by(now: Position, move: Move) -> Fork? {
   Fork { move, threats, prospect: judge(next) }
 }
 
-fn judge(forked: Position) -> Prospect {
+// The prospect for the side that has just moved.
+pub fn judge(forked: Position) -> Prospect {
   if not find_threats(forked).is_empty() { return :risky }
   replies = forked.moves()
 
