@@ -44,6 +44,8 @@ svg text {
 .masthead { display: flex; flex-wrap: wrap; align-items: center; gap: 0.25rem 1rem; padding-block: 0.7rem }
 .masthead h1 { margin: 0 auto 0 0; color: var(--gold); font-size: 1.7rem; letter-spacing: 0 }
 .masthead h1 span { color: var(--ink); font-size: 0.8em; font-style: italic; font-weight: 400 }
+.masthead [role="tablist"] { border: none; box-shadow: none }
+[role="tabpanel"] { margin: 0; padding: 0 }
 
 /* A screen has a standing, a field with the board, and reports. They stack on a narrow window. */
 .layout { display: grid; grid-template-columns: minmax(0, 1fr); gap: 0.5rem 2rem }

@@ -23,3 +23,8 @@ test "the rules are summed up until the first move, and can always be opened in 
   tab.press("escape")
   expect not tab.is_visible("The finer points")
 }
+
+test "random clicks and reloads break nothing" {
+  set_time_limit(120s)
+  open_tab("/").run_random_steps(150)
+}

@@ -1,0 +1,64 @@
+import test_tabs { BrowserTab, css, open_tab, wait }
+import ./steps { army, headline, make_moves, marked, square }
+
+with test_tabs
+
+// In the first puzzle Azure is on 11, 8, 40, 34 and 80, and Coral is on 18, 45, 35, 59 and 57.
+// Sliding 11 to 3 threatens 3 × 6, 3 × 15 and 3 × 19.
+fn open_puzzles() -> BrowserTab {
+  tab = open_tab("/")
+  tab.click("Puzzles")
+  tab
+}
+
+test "the fork and then a capture solve a puzzle, and the next one is remembered" {
+  tab = open_puzzles()
+  make_moves(tab, [(11, 3)])
+  wait(1s)
+  expect headline(tab) == "That’s the fork. Now take a piece"
+  make_moves(tab, [(34, 15)])
+  expect headline(tab) == "Solved!" and tab.texts(css("figcaption")) == ["45 = 3 × 15"]
+  tab.click("Next puzzle")
+  expect headline(tab) == "Find the fork" and army(tab, "azure") == "6 12 13 32 28"
+  tab.reload()
+  tab.click("Puzzles")
+  expect tab.texts(css(".eyebrow")) == ["Puzzle 2"]
+}
+
+test "a wrong move is answered, and Show me gives the fork away" {
+  tab = open_puzzles()
+  expect tab.count(css(".forks")) == 0
+  expect tab.texts(css(".workings p"))[..2] == ["18 = 2 × 9 = 3 × 6", "35 = 5 × 7"]
+  make_moves(tab, [(80, 81)])
+  wait(1s)
+  make_moves(tab, [(81, 80)])
+  expect headline(tab) == "Coral has an answer to that"
+  tab.click("Show me")
+  expect tab.texts(css(".forks strong"))[0] == "11 → 3"
+  expect tab.texts(css(".forks small"))[..2] == ["forks 18, 45 and 57", "wins a piece"]
+}
+
+test "a fork that isn't followed by a capture solves nothing" {
+  tab = open_puzzles()
+  make_moves(tab, [(11, 3)])
+  wait(1s)
+  make_moves(tab, [(80, 81)])
+  expect headline(tab) == "You let the capture slip"
+}
+
+test "trying again before Coral replies cancels the reply" {
+  tab = open_puzzles()
+  make_moves(tab, [(80, 81)])
+  tab.click("Try again")
+  wait(5s)
+  expect (army(tab, "azure"), army(tab, "coral")) == ("11 8 40 34 80", "18 45 35 59 57")
+}
+
+test "a visit to the puzzles leaves the game as it was, with nothing in hand" {
+  tab = steps.open_with_friend()
+  make_moves(tab, [(44, 2), (58, 57)])
+  tab.click("Puzzles")
+  tab.click(square(80))
+  tab.click("Play")
+  expect army(tab, "azure") == "74 80 24 76 2" and marked(tab, ".origin").is_empty()
+}
