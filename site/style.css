@@ -13,6 +13,12 @@
   --azure: #62ccff;
   --coral: #ff8672;
 
+  --font-size: 0.95rem;
+  --font-heading: "Iowan Old Style", "Palatino Linotype", Palatino, "Liberation Serif", serif;
+}
+
+/* The look's own controls and dialogs take the same colors. */
+:root:has(.dark) {
   --background: var(--night);
   --foreground: var(--ink);
   --card: var(--panel);
@@ -21,8 +27,6 @@
   --accent: var(--line);
   --border: var(--line);
   --muted-foreground: var(--faint);
-  --font-size: 0.95rem;
-  --font-heading: "Iowan Old Style", "Palatino Linotype", Palatino, "Liberation Serif", serif;
 }
 
 /* Anything that belongs to a side draws itself in these two colors. */
@@ -70,6 +74,16 @@ svg text {
   .siege { --board-size: max(20rem, 100dvh - 8rem); max-width: calc(var(--board-size) + 38rem) }
   .layout { grid-template: auto 1fr / minmax(0, var(--board-size)) minmax(21rem, 1fr) }
   .field { grid-area: 1 / 1 / 3; position: sticky; top: 0.5rem; align-self: start }
+}
+
+/* On a phone, the threats should show on the same screen as the board. */
+@media (max-width: 34rem) {
+  .masthead { gap: 0.5rem; padding-block: 0.5rem }
+  .masthead h1 { font-size: 1.5rem; line-height: 1 }
+  .masthead h1 span { display: block; margin-top: 0.15rem; font-size: 0.62em }
+  .reports { grid-template-columns: 1fr 1fr; column-gap: 0.5rem }
+  .reports > :not(.threats) { grid-column: span 2 }
+  .game-controls { order: 1 }
 }
 
 @keyframes appear {

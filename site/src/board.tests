@@ -49,7 +49,7 @@ test "a piece on a prime counts down, and then has to leave" {
   expect tab.count(css(".pip.lit")) == 2
   make_moves(tab, [(80, 81), (57, 58), (81, 80), (58, 57)])
   expect tab.count(css(".pip.lit")) == 0
-  warning = "The piece on 23 has rested long enough, and must move out of shelter now."
+  warning = "Time’s up: the piece on 23 must leave shelter now."
   expect news(tab) == "Coral moved 58 to 57. {warning}"
   make_moves(tab, [(80, 81), (23, 7)])
   expect caption(tab) == warning

@@ -12,8 +12,4 @@
 .clock rect { fill: var(--night); stroke: var(--gold); stroke-width: 2 }
 .pip { fill: var(--line) }
 .pip.lit { fill: var(--gold) }
-.due rect { animation: run-out 0.7s infinite alternate }
-
-@keyframes run-out {
-  to { fill: var(--gold) }
-}
+.due rect { stroke: #ff4d4d; stroke-width: 4 }

@@ -11,7 +11,7 @@ import ./wording
 live reached = storage.slot("puzzle", 1)
 
 const challenge =
-  "Just one of Azure’s moves wins a piece by force. It threatens two or more enemies at once."
+  "Just one move safely wins Azure a piece next turn. It threatens two or more at once."
 
 table prompt(stage: Stage?) -> Str {
   some(:find_fork)  => "Find the fork"
@@ -89,7 +89,7 @@ view Attempt(number: Int, start: Game, on.next) {
 
 view Workings(game: Game) {
   <section class="report workings">
-    <h3>"Look for a factor that Coral’s squares share"</h3>
+    <h3>"Coral’s squares, factored"</h3>
     for piece in game.start.enemy.sorted_by(it => it.square) {
       <p>{wording.about(piece.square)}</p>
     }

@@ -46,7 +46,7 @@ fn headline() -> Text {
 fn detail() -> Text {
   now = session.current.now
   last = session.current.turns.last()
-    else return "Pick a round piece, and head for the small numbers in the middle."
+    else return "Pick a blue piece, and head for the small numbers in the middle."
   var text = wording.report(last)
   if session.outcome is none and now.own.first_where(it => it.rested == longest_rest) is some(due) {
     text += " {wording.must_leave(due.square)}"

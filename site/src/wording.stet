@@ -66,7 +66,7 @@ pub fn refusal(now: Position, move: Move, reason: Refusal) -> Text {
 }
 
 pub fn must_leave(square: Square) -> Text {
-  "The piece on {square} has rested long enough, and must move out of shelter now."
+  "Time’s up: the piece on {square} must leave shelter now."
 }
 
 // A square's name for a screen reader.
