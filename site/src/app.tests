@@ -9,6 +9,9 @@ test "the board shows 81 numbers with the primes lit, and five pieces a side" {
   expect tab.texts(css(".numeral.prime")).join(" ")
     == "2 3 5 7 11 13 17 19 23 29 31 37 41 43 47 53 59 61 67 71 73 79"
   expect tab.attribute(css(".numeral", text: "57"), "transform") == "translate(400 -400)"
+  expect (tab.attribute(css(".piece", text: "24"), "style") else "").contains(
+    "translate(100px, 200px)"
+  )
   expect tab.texts(css(".army.azure .piece")) == ["74", "80", "24", "76", "44"]
   expect tab.texts(css(".army.coral .piece")) == ["58", "64", "16", "60", "32"]
 }

@@ -167,6 +167,8 @@ pub fn Position.after(self, move: Move) -> Position {
     result.own.has(piece) != besieges(result.enemy, piece.square)
   }
 
+  claim every piece in result.own { @enemy.has(piece) }
+
   // A piece on a prime is never taken, but each turn there uses up some of its rest.
   claim every piece in @enemy {
     if is_prime(piece.square) { result.own.has(piece) }
@@ -193,6 +195,8 @@ pub fn Position.after(self, move: Move) -> Position {
 
 // The same board with the other side to move. Nobody may pass, but this shows what's threatened.
 pub fn Position.passed(self) -> Position {
+  claim result.turn != @turn and result.own == @enemy and result.enemy == @own
+
   Position { turn: @turn.other(), own: @enemy, enemy: @own }
 }
 

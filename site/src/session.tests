@@ -62,3 +62,11 @@ test "reaching three captures wins, and then nothing moves" {
   tab.click("New game")
   expect headline(tab) == "Azure to move"
 }
+
+test "a side with no legal move draws" {
+  tab = open_with_friend()
+  tab.store(:local, "game", `{"azure":[72,74,75,76,77],"coral":[21,71,63,65,69],"moves":[]}`)
+  tab.reload()
+  make_moves(tab, [(72, 73), (71, 72), (77, 78), (63, 64), (78, 77), (64, 63)])
+  expect headline(tab) == "A draw: Azure has no legal move"
+}

@@ -42,3 +42,10 @@ test "pointing at a threat draws it on the board" {
   tab.hover(css("h1"))
   expect tab.count(css(".plans")) == 0
 }
+
+test "a piece that can be taken by several products gets a tree for each" {
+  tab = open_with_friend()
+  make_moves(tab, [(24, 10), (58, 57), (44, 12), (57, 58), (80, 18), (58, 57)])
+  expect tab.texts(css(".threats.azure strong")) == ["60 = 5 × 12", "60 = 6 × 10"]
+  expect tab.texts(css(".threats.azure small")) == ["18 → 5", "18 → 6"]
+}
