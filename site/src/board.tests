@@ -27,6 +27,8 @@ test "a refused move is explained, and the piece stays in hand" {
   expect caption(tab) == "16 is occupied. To take a piece, stand on its factors."
   tab.click(square(48))
   expect army(tab, "azure") == "74 48 24 76 44"
+  expect ["x1", "y1", "x2", "y2"].map(it => tab.attribute(css(".trail"), it) else "")
+    == ["300", "400", "200", "300"]
   expect headline(tab) == "Coral to move"
 }
 

@@ -1,4 +1,5 @@
 import test_tabs { css }
+import ./spiral
 import ./steps { make_moves, marked, open_with_friend }
 
 with test_tabs
@@ -31,12 +32,25 @@ test "a threat's tree runs from the target through the attackers to their primes
   expect tab.texts(css(".threats.coral .prime")) == ["2", "2", "2", "2"]
 }
 
+// The square under a point of the drawing.
+fn square_under(x: Str, y: Str) -> Int? {
+  column = try ((try x.to_float()) / 100.0).round().to_int()
+  row = try ((try y.to_float()) / 100.0).round().to_int()
+  Int(try spiral.square_at(spiral.Point { x: column, y: row }))
+}
+
 test "pointing at a threat draws it on the board" {
   tab = open_with_friend()
   make_moves(tab, skirmish)
   tab.hover(css(".threats.coral .lead"))
   expect marked(tab, ".plans.coral") == [5]
   expect tab.count(css(".plans .shot")) == 2
+  for i, factor in [5, 16] {
+    path = tab.attribute(css(".plans .shot:nth-of-type({i + 1})"), "d") else ""
+    parts = path.replace("M", "").split(' ').list()
+    expect square_under(parts[0], parts[1]) == factor and square_under(parts[4], parts[5]) == 80
+  }
+
   expect ["x1", "y1", "x2", "y2"].map(it => tab.attribute(css(".arrow"), it) else "")
     == ["-42", "-100", "-60", "-100"]
   tab.hover(css("h1"))
