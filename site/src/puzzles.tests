@@ -25,6 +25,24 @@ test "the fork and then a capture solve a puzzle, and the next one is remembered
   expect tab.texts(css(".eyebrow")) == ["Puzzle 2"]
 }
 
+test "the threats follow a puzzle as it's played, and go when it's tried again" {
+  tab = open_puzzles()
+  calm: List<Text> = ["Azure can take nothing", "Coral threatens nothing"]
+  expect tab.texts(css(".threats")) == calm
+  make_moves(tab, [(11, 3)])
+  expect tab.texts(css(".threats h3")) == ["Azure threatens", "Coral can take nothing"]
+  expect tab.texts(css(".threats strong")) == ["18 = 3 × 6", "45 = 3 × 15", "57 = 3 × 19"]
+  expect marked(tab, ".sight") == [18, 45, 57]
+
+  // Coral's step from 18 to 19 saves that piece, and keeps Azure off a factor of 57.
+  wait(1s)
+  expect army(tab, "coral") == "19 45 35 59 57"
+  expect tab.texts(css(".threats strong")) == ["45 = 3 × 15"]
+  expect marked(tab, ".sight") == [45]
+  tab.click("Try again")
+  expect tab.texts(css(".threats")) == calm and marked(tab, ".sight").is_empty()
+}
+
 test "a wrong move is answered, and Show me gives the fork away" {
   tab = open_puzzles()
   expect tab.count(css(".forks")) == 0

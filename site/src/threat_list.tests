@@ -1,6 +1,6 @@
-import test_tabs { css }
+import test_tabs { BrowserTab, css }
 import ./spiral
-import ./steps { make_moves, marked, open_with_friend }
+import ./steps { make_moves, marked, open_with_friend, square }
 
 with test_tabs
 
@@ -39,18 +39,21 @@ fn square_under(x: Str, y: Str) -> Int? {
   Int(try spiral.square_at(spiral.Point { x: column, y: row }))
 }
 
+// The squares between which each traced shot flies.
+fn shots(tab: BrowserTab) -> List<(Int?, Int?)> {
+  List.filled_by(tab.count(css(".plans .shot")), i => {
+    path = tab.attribute(css(".plans .shot:nth-of-type({i + 1})"), "d") else ""
+    parts = path.replace("M", "").split(' ').list()
+    (square_under(parts[0], parts[1]), square_under(parts[4], parts[5]))
+  })
+}
+
 test "pointing at a threat draws it on the board" {
   tab = open_with_friend()
   make_moves(tab, skirmish)
   tab.hover(css(".threats.coral .lead"))
   expect marked(tab, ".plans.coral") == [5]
-  expect tab.count(css(".plans .shot")) == 2
-  for i, factor in [5, 16] {
-    path = tab.attribute(css(".plans .shot:nth-of-type({i + 1})"), "d") else ""
-    parts = path.replace("M", "").split(' ').list()
-    expect square_under(parts[0], parts[1]) == factor and square_under(parts[4], parts[5]) == 80
-  }
-
+  expect shots(tab) == [(5, 80), (16, 80)]
   expect ["x1", "y1", "x2", "y2"].map(it => tab.attribute(css(".arrow"), it) else "")
     == ["-42", "-100", "-60", "-100"]
   tab.hover(css("h1"))
@@ -62,4 +65,81 @@ test "a piece that can be taken by several products gets a tree for each" {
   make_moves(tab, [(24, 10), (58, 57), (44, 12), (57, 58), (80, 18), (58, 57)])
   expect tab.texts(css(".threats.azure strong")) == ["60 = 5 × 12", "60 = 6 × 10"]
   expect tab.texts(css(".threats.azure small")) == ["18 → 5", "18 → 6"]
+}
+
+// These leave Azure on 74, 80, 4, 76 and 2, and Coral on 58, 64, 16, 60 and 12.
+const melee = [(24, 6), (32, 31), (44, 2), (31, 3), (6, 4), (3, 12)]
+
+test "five threats on three pieces all show, including a product of three factors" {
+  tab = open_with_friend()
+  make_moves(tab, melee)
+  expect tab.texts(css(".threats h3")) == ["Azure can take", "Coral threatens nothing"]
+  expect tab.texts(css(".threats.azure strong"))
+    == ["64 = 2 × 32", "64 = 2 × 4 × 8", "16 = 2 × 8", "12 = 2 × 6", "12 = 3 × 4"]
+  expect tab.texts(css(".threats.azure small"))
+    == ["4 → 32", "74 or 80 → 8", "74 or 80 → 8", "80 or 4 → 6", "2 → 3"]
+  expect tab.texts(css(".threats .tree.azure .target")) == ["64", "64", "16", "12", "12"]
+  expect tab.texts(css(".threats .attacker")).join(" ") == "2 32 2 4 8 2 8 2 6 3 4"
+  expect tab.texts(css(".threats .missing")) == ["32", "8", "8", "6", "3"]
+  expect marked(tab, ".sight.azure") == [12, 16, 64] and marked(tab, ".sight.coral").is_empty()
+
+  // Coral's tokens are square, and Azure's are round.
+  expect (tab.count(css(".target rect")), tab.count(css(".attacker circle"))) == (5, 11)
+}
+
+// Names each line of a tree by the numbers that are drawn at its two ends.
+fn branches(tab: BrowserTab, tree: Str) -> List<Text> {
+  List.filled_by(tab.count(css("{tree} line")), i => {
+    line = css("{tree} line:nth-of-type({i + 1})")
+    ends = [1, 2].map(end => {
+      (x, y) = (tab.attribute(line, "x{end}") else "", tab.attribute(line, "y{end}") else "")
+      tab.texts(css("{tree} g[transform='translate({x} {y})']")).join(" ")
+    })
+
+    ends.join("-")
+  })
+}
+
+test "a tree's branches join each number to its factors" {
+  tab = open_with_friend()
+  make_moves(tab, melee)
+  expect branches(tab, ".threats.azure .lead:nth-of-type(2)")
+    == ["64-2", "64-4", "4-2", "4-2", "64-8", "8-2", "8-2", "8-2"]
+  expect branches(tab, ".threats.azure .lead:nth-of-type(4)") == ["12-2", "12-6", "6-2", "6-3"]
+}
+
+test "a traced threat has a shot from every factor, and an arrow for every move" {
+  tab = open_with_friend()
+  make_moves(tab, melee)
+  tab.focus(css(".threats .lead", showing: "2 × 4 × 8"))
+  arrows = List.filled_by(tab.count(css(".plans .arrow")), i => {
+    arrow = css(".plans .arrow:nth-of-type({i + 1})")
+    parts = ["x1", "y1", "x2", "y2"].map(it => tab.attribute(arrow, it) else "")
+    (square_under(parts[0], parts[1]), square_under(parts[2], parts[3]))
+  })
+
+  expect shots(tab) == [(2, 64), (4, 64), (8, 64)] and arrows == [(74, 8), (80, 8)]
+}
+
+fn is_centered_on(tab: BrowserTab, mark: Str, target: Str) -> Bool {
+  (a, b) = (tab.bounding_box(mark), tab.bounding_box(target))
+  (a.x - b.x + (a.width - b.width) / 2.0).abs() < 1.0
+    and (a.y - b.y + (a.height - b.height) / 2.0).abs() < 1.0
+}
+
+test "on a desk or a phone, each ring is around its square, and no tree covers another" {
+  tab = open_with_friend()
+  tab.resize(each(1280, 360), 800)
+  make_moves(tab, melee)
+  for target in [12, 16, 64] {
+    expect is_centered_on(tab, css(".sight [data-square='{target}']"), square(target))
+  }
+
+  trees = tab.bounding_boxes(css(".threats .tree"))
+  list = tab.bounding_box(css(".threats.azure"))
+  expect trees.size == 5 and not tab.overflows_horizontally(css("html"))
+  for i, tree in trees {
+    expect tree.width >= 100.0 and tree.y + tree.height <= list.y + list.height
+    expect not trees[..i].any(other => other.overlaps(tree))
+  }
 }
