@@ -94,3 +94,17 @@ pub fn plain_moves(now: Position) -> List<Move> {
 pub fn squares_after(now: Position, made: Move) -> List<Square> {
   squares(now.own).map(square => if square == made.from { made.to } else { square })
 }
+
+// Every capture that the side to move could make, as its target, its factors and the move's ends.
+pub fn plain_captures(now: Position) -> List<(Square, List<Square>, Square, Square)> {
+  var found = List<(Square, List<Square>, Square, Square)>()
+  for made in plain_moves(now) {
+    for piece in now.enemy {
+      for group in groups_making(piece.square, squares_after(now, made)) {
+        if not group.has(1) { found.push((piece.square, group, made.from, made.to)) }
+      }
+    }
+  }
+
+  found
+}

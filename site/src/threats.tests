@@ -24,17 +24,8 @@ test "there's no threat when another piece has to leave its shelter" {
 
 test "the threats are just the captures that trying every move finds" (seed: u32) {
   now = random_position(seed)
-  var expected = List<(Square, Recipe, Square, Square)>()
-  for made in model.plain_moves(now) {
-    for piece in now.enemy {
-      for group in model.groups_making(piece.square, model.squares_after(now, made)) {
-        if not group.has(1) { expected.push((piece.square, group, made.from, made.to)) }
-      }
-    }
-  }
-
   listed = find_threats(now).flat_map(
     threat => threat.moves.map(it => (threat.target, copy threat.factors, it.from, it.to))
   )
-  expect listed.sorted() == expected.sorted()
+  expect listed.sorted() == model.plain_captures(now).sorted()
 }

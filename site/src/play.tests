@@ -1,0 +1,142 @@
+// Plays whole games on the page, and compares what it shows with the plain rules after every step.
+import json
+import random
+import test_tabs { BrowserTab, css }
+import ./game { deal }
+import ./model { groups_making, plain_captures, plain_moves, set_out, squares }
+import ./position { Position }
+import ./saved_game { SavedGame }
+import ./spiral { Square }
+import ./steps { army, make_moves, open_with_friend }
+
+with test_tabs
+
+fn open_at(start: Position) -> BrowserTab {
+  tab = open_with_friend()
+  saved = SavedGame { azure: squares(start.own), coral: squares(start.enemy), moves: [] }
+  tab.store(:local, "game", json.encode(saved))
+  tab.reload()
+  tab
+}
+
+fn joined(numbers: [Square], joiner: Str) -> Text { numbers.map(it => "{it}").join(joiner) }
+
+// Has a line such as "16 = 2 × 8 by 74 → 8" for each move on each of a side's cards.
+fn listed_captures(tab: BrowserTab, side: Side) -> List<Text> {
+  var found = List<Text>()
+  for i, equation in tab.texts(css(".threats.{side.name} strong")) {
+    card = ".threats.{side.name} .lead:nth-of-type({i + 1})"
+    moves = tab.texts(css("{card} small"))[0].replace(" or ", ", ")
+    (movers, some(landing)) = moves.cut_text(" → ") else panic("a card names its moves")
+    for mover in movers.split_text(", ") { found.push("{equation} by {mover} → {landing}") }
+
+    tree = tab.texts(css("{card} .tree.{side.name} :is(.target, .attacker)"))
+    expect "{tree[0]} = {tree[1..].join(" × ")}" == equation
+    expect tab.texts(css("{card} .missing")) == [landing]
+  }
+
+  found
+}
+
+fn expect_shown(tab: BrowserTab, now: Position) {
+  for mover in [now, now.passed()] {
+    (side, attackers) = (mover.turn, squares(mover.own))
+    expect army(tab, side.name) == joined(attackers, " ")
+    expect tab.count(css(".score.{side.name} .filled")) == 5 - mover.enemy.size
+
+    captures = plain_captures(mover)
+    expected = captures.map(
+      ((target, factors, from, to)) => "{target} = {joined(factors, " × ")} by {from} → {to}"
+    )
+    expect listed_captures(tab, side).sorted() == expected.sorted()
+
+    board: List<Square> = List.filled_by(81, i => i + 1)
+    targets = board.filter(square => captures.any(capture => capture.0 == square))
+    besieged = board.filter(square => groups_making(square, attackers).any(it => not it.has(1)))
+    expect_marked(tab, ".sight.{side.name}", targets)
+    expect_marked(tab, ".besieged.{side.name}", besieged)
+  }
+}
+
+// This is quicker than `steps.marked`, which asks about all 81 squares.
+fn expect_marked(tab: BrowserTab, kind: Str, expected: [Square]) {
+  expect tab.count(css("{kind} [data-square]")) == expected.size
+  for square in expected {
+    expect tab.is_visible(css("{kind} [data-square='{square}']"))
+  }
+}
+
+// A search found these, since random play is seldom so crowded. The first ends with 17 threats on
+// all five of a side's pieces, the second with five or more for each side, and the third with one
+// that four different moves complete.
+const crowded_games: List<SavedGame> = [
+  SavedGame {
+    azure: [50, 74, 48, 26, 42],
+    coral: [66, 58, 36, 38, 30],
+    moves: [
+      (74, 2), (30, 12), (42, 41), (58, 20), (50, 80), (38, 8), (2, 10), (8, 2), (41, 42), (66, 6),
+      (10, 54), (2, 10), (48, 24), (12, 3), (26, 78), (10, 2), (80, 48),
+    ],
+  },
+  SavedGame {
+    azure: [46, 80, 76, 42, 24],
+    coral: [34, 64, 60, 30, 16],
+    moves: [
+      (42, 32), (30, 12), (24, 10), (16, 5), (46, 20), (34, 40), (32, 13), (5, 15), (10, 36),
+      (15, 5), (13, 14), (64, 63), (36, 10), (5, 16), (76, 24), (16, 5), (14, 15), (63, 36),
+    ],
+  },
+  SavedGame {
+    azure: [81, 46, 74, 26, 44],
+    coral: [65, 34, 58, 38, 32],
+    moves: [
+      (26, 2), (38, 18), (46, 23), (32, 42), (74, 72), (65, 5), (2, 30), (34, 15), (23, 55),
+      (5, 16), (30, 2), (15, 3), (55, 45), (42, 6), (44, 42), (3, 14), (2, 30), (14, 3), (81, 9),
+      (16, 2), (9, 24),
+    ],
+  },
+]
+
+test "every capture is listed and ringed, however crowded the game" {
+  set_time_limit(120s)
+  (index, last_count) = each((0, 17), (1, 11), (2, 15))
+  saved = crowded_games[index]
+  var now = set_out(saved.azure, saved.coral)
+  tab = open_at(now)
+  for (from, to) in saved.moves {
+    make_moves(tab, [(from, to)])
+    now = now.after(model.move(from, to))
+    expect_shown(tab, now)
+  }
+
+  expect tab.count(css(".threats .tree")) == last_count
+}
+
+test "the page follows a random game through its moves, Undo and reloads" {
+  set_time_limit(120s)
+  seed = each(0..4)
+  var rng = random.new(seed)
+  var now = deal(seed).start, earlier = List<Position>()
+  tab = open_at(now)
+  for _ in 0..60 {
+    match rng.below(10) {
+      0 => tab.reload()
+      1 => {
+        now = earlier.pop() else continue
+        tab.click("Undo")
+      }
+      else => {
+        // Low squares are favored, since captures need them.
+        moves = plain_moves(now)
+        made = rng.sample(moves, min(8, moves.size)).min_by(it => it.to) else continue
+        make_moves(tab, [(made.from, made.to)])
+        earlier.push(now)
+        now = now.after(made)
+      }
+    }
+
+    expect_shown(tab, now)
+  }
+
+  expect now.own.size + now.enemy.size < 10
+}
