@@ -1,6 +1,6 @@
 // Where the pieces stand, which moves are legal, and what a move does.
 import ./factors { Recipe, is_prime, is_recipe, is_shelter, recipes }
-import ./spiral { Square, rays }
+import ./spiral { Square, crosses, is_beside, is_diagonal, rays }
 
 pub const army_size = 5
 pub const captures_to_win = 3
@@ -36,6 +36,11 @@ pub type Position {
   claim is_orderly(@own) and is_orderly(@enemy)
   claim stands_clear(@own, @enemy)
   claim stands_clear(@enemy, @own)
+  claim rests_just_in_shelter(@own) and rests_just_in_shelter(@enemy)
+
+spec fn rests_just_in_shelter(army: [Piece]) -> Bool {
+  every piece in army { (piece.rested > 0) == is_shelter(piece.square) }
+}
 
 // Each piece has a square to itself, and none has overstayed in a shelter.
 fn is_orderly(army: [Piece]) -> Bool {
@@ -114,13 +119,39 @@ pub fn Position.is_vacant(self, square: Square) -> Bool {
   not holds(@own, square) and not holds(@enemy, square)
 }
 
+// The move is one step sideways, or a slide along a diagonal that passes over no piece.
+spec fn Position.is_step_or_slide(self, move: Move) -> Bool {
+  (is_beside(move.from, move.to) or is_diagonal(move.from, move.to)) and every square: Square {
+    if crosses(move.from, move.to, square) { not holds(@own, square) and not holds(@enemy, square) }
+  }
+}
+
+// The piece has had its three turns in shelter, and the move doesn't bring it out.
+spec fn overstays(piece: Piece, move: Move) -> Bool {
+  piece.rested == 3 and (piece.square != move.from or is_shelter(move.to))
+}
+
 fn Position.has_clear_path(self, move: Move) -> Bool {
+  claim result == @is_step_or_slide(move)
+
   rays(move.from)
     .any(ray => ray.find(move.to) is some(end) and ray[..end].all(square => @is_vacant(square)))
 }
 
 // Says why a move can't be made, or returns none if it can.
 pub fn Position.refusal(self, move: Move) -> Refusal? {
+  // The reason that the player is given is true.
+  claim match result {
+    some(:game_over) => @own.size <= 2 or @enemy.size <= 2
+    some(:not_your_piece) => not holds(@own, move.from)
+    some(:out_of_reach) => not @is_vacant(move.to) or not @is_step_or_slide(move)
+    some(:must_leave_shelter(square)) => any piece in @own {
+      piece.square == square and overstays(piece, move)
+    }
+    some(:besieged) => besieges(@enemy, move.to)
+    none => true
+  }
+
   if @winner() is not none { return :game_over }
   if not holds(@own, move.from) { return :not_your_piece }
   if not @is_vacant(move.to) or not @has_clear_path(move) { return :out_of_reach }
@@ -131,7 +162,19 @@ pub fn Position.refusal(self, move: Move) -> Refusal? {
   if besieges(@enemy, move.to) { :besieged } else { none }
 }
 
-pub fn Position.is_legal(self, move: Move) -> Bool { @refusal(move) is none }
+pub fn Position.is_legal(self, move: Move) -> Bool {
+  claim result
+    == (@own.size > 2
+      and @enemy.size > 2
+      and holds(@own, move.from)
+      and not holds(@own, move.to)
+      and not holds(@enemy, move.to)
+      and @is_step_or_slide(move)
+      and not besieges(@enemy, move.to)
+      and every piece in @own { not overstays(piece, move) })
+
+  @refusal(move) is none
+}
 
 pub fn Position.moves(self) -> List<Move> {
   claim every move: Move { result.has(move) == @is_legal(move) }
@@ -140,8 +183,10 @@ pub fn Position.moves(self) -> List<Move> {
 }
 
 fn moves_on_empty_board(from: Square) -> List<Move> {
-  claim every ray in rays(from) {
-    every to in ray { result.has(Move { from, to }) }
+  claim every move: Move {
+    if move.from == from and (is_beside(from, move.to) or is_diagonal(from, move.to)) {
+      result.has(move)
+    }
   }
 
   rays(from).flat_map(ray => ray.map(to => Move { from, to }))
