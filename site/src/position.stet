@@ -223,6 +223,21 @@ pub fn Position.after(self, move: Move) -> Position {
     if is_prime(piece.square) { @own[i].rested < piece.rested <= 3 }
   }
 
+  // Only the one piece moves. Every kind of shelter uses up one turn of rest, even for a piece that
+  // has hopped there from another, and only an ordinary square starts the count again.
+  claim every i, piece in result.enemy {
+    piece.home == @own[i].home
+      and piece.square == (if @own[i].square == move.from { move.to } else { @own[i].square })
+  }
+
+  claim every i, piece in result.enemy {
+    if is_prime(piece.square) or piece.square is 1 | 4 | 9 | 25 | 49 {
+      piece.rested == @own[i].rested + 1 and piece.rested <= 3
+    } else {
+      piece.rested == 0
+    }
+  }
+
   moved = @own.map(piece => piece.after(move))
   survivors = @enemy.filter(piece => not besieges(moved, piece.square))
 

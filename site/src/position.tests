@@ -40,6 +40,16 @@ test "after three turns in shelter a piece must leave, even if it has hopped bet
   expect after_moves(now, [(3, 12), (70, 69)]).is_legal(move(12, 3))
 }
 
+test "1, 4, 9, 25 and 49 have the same time limit as a prime" {
+  (door, shelter): (Square, Square) = each((8, 1), (15, 4), (10, 9), (24, 25), (48, 49))
+  start = set_out([door, 74, 75, 76, 77], [60, 62, 63, 65, 69])
+  second = after_moves(start, [(door, shelter), (69, 70), (77, 78), (70, 69)])
+  expect second.is_legal(move(78, 77))
+  third = after_moves(second, [(78, 77), (69, 70)])
+  expect third.refusal(move(77, 78)) == :must_leave_shelter(shelter)
+  expect third.is_legal(move(shelter, door))
+}
+
 test "a piece that must leave and can't is a stalemate" {
   start = set_out([72, 74, 75, 76, 77], [21, 70, 63, 65, 69])
   now = after_moves(start, [(72, 73), (70, 71), (77, 78), (71, 72), (78, 77), (69, 70)])
