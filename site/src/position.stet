@@ -37,6 +37,10 @@ pub type Position {
   claim stands_clear(@own, @enemy)
   claim stands_clear(@enemy, @own)
   claim rests_just_in_shelter(@own) and rests_just_in_shelter(@enemy)
+  claim @own.size <= 5 and @enemy.size <= 5
+
+  // Both sides can't have lost.
+  claim @own.size > 2 or @enemy.size > 2
 
 spec fn rests_just_in_shelter(army: [Piece]) -> Bool {
   every piece in army { (piece.rested > 0) == is_shelter(piece.square) }
@@ -60,7 +64,11 @@ fn stands_clear(army: [Piece], foes: [Piece]) -> Bool {
   army.all(piece => not holds(foes, piece.square) and not besieges(foes, piece.square))
 }
 
-pub fn holds(army: [Piece], square: Square) -> Bool { army.any(piece => piece.square == square) }
+pub fn holds(army: [Piece], square: Square) -> Bool {
+  claim result == any piece in army { piece.square == square }
+
+  army.any(piece => piece.square == square)
+}
 
 // Whether the numbers under two or more of the army's pieces multiply to the target.
 pub fn besieges(army: [Piece], target: Square) -> Bool {
@@ -83,6 +91,12 @@ pub fn recipe_held(army: [Piece], target: Square) -> Recipe? {
 
 // Sets out the pieces with Azure to move. Returns none if two share a square, or one is besieged.
 pub fn Position.set_out(azure: [Square], coral: [Square]) -> Position? {
+  claim if result is some(start) {
+    start.is_fresh()
+      and start.own.map(it => it.square) == azure
+      and start.enemy.map(it => it.square) == coral
+  }
+
   (own, enemy) = (azure.map(new_piece), coral.map(new_piece))
   if own.size != army_size or enemy.size != army_size { return none }
   if not is_orderly(own) or not is_orderly(enemy) { return none }
@@ -90,15 +104,30 @@ pub fn Position.set_out(azure: [Square], coral: [Square]) -> Position? {
   Position { turn: :azure, own, enemy }
 }
 
+// It's Azure's turn, each side has five pieces, and all of them are as they were put down.
+pub spec fn Position.is_fresh(self) -> Bool {
+  @turn == :azure and is_fresh_army(@own) and is_fresh_army(@enemy)
+}
+
+spec fn is_fresh_army(army: [Piece]) -> Bool {
+  army.size == 5 and every piece in army { piece.home == piece.square and piece.rested <= 1 }
+}
+
 fn new_piece(square: Square) -> Piece {
   Piece { home: square, square, rested: if is_shelter(square) { 1 } else { 0 } }
 }
 
 pub fn Position.army(self, side: Side) -> [Piece] {
+  claim if side == @turn { result == @own } else { result == @enemy }
+
   if side == @turn { @own } else { @enemy }
 }
 
-pub fn Position.score(self, side: Side) -> Int { army_size - @army(side.other()).size }
+pub fn Position.score(self, side: Side) -> Int {
+  claim result == 5 - (if side == @turn { @enemy.size } else { @own.size })
+
+  army_size - @army(side.other()).size
+}
 
 pub fn Position.winner(self) -> Side? {
   claim match result {
@@ -106,11 +135,16 @@ pub fn Position.winner(self) -> Side? {
     none => @own.size > 2 and @enemy.size > 2
   }
 
+  claim every side: Side { (result == side) == (@score(side) >= 3) }
+
   Side.all.first_where(side => @score(side) >= captures_to_win)
 }
 
 // Returns none while the game goes on.
 pub fn Position.outcome(self) -> Outcome? {
+  claim every side: Side { (result == :won(side)) == (@score(side) >= 3) }
+  claim (result is none) == any move: Move { @is_legal(move) }
+
   if @winner() is some(side) { return :won(side) }
   if @moves().is_empty() { :stalemate } else { none }
 }
@@ -179,7 +213,16 @@ pub fn Position.is_legal(self, move: Move) -> Bool {
 pub fn Position.moves(self) -> List<Move> {
   claim every move: Move { result.has(move) == @is_legal(move) }
 
-  @own.flat_map(piece => moves_on_empty_board(piece.square)).filter(move => @is_legal(move))
+  candidates = @own.flat_map(piece => moves_on_empty_board(piece.square))
+
+  // Other pieces can only rule a move out.
+  prove every move: Move {
+    if @is_legal(move) {
+      moves_on_empty_board(move.from).has(move) and candidates.has(move)
+    }
+  }
+
+  candidates.filter(move => @is_legal(move))
 }
 
 fn moves_on_empty_board(from: Square) -> List<Move> {
@@ -261,5 +304,8 @@ pub fn Position.passed(self) -> Position {
 }
 
 pub fn Position.with_turn(self, side: Side) -> Position {
+  claim result.turn == side and result.own == @army(side) and result.enemy == @army(side.other())
+  claim every either: Side { result.army(either) == @army(either) }
+
   if side == @turn { self } else { @passed() }
 }

@@ -14,6 +14,12 @@ spec fn completes(now: Position, move: Move, factors: [Square]) -> Bool {
   now.is_legal(move) and every factor in factors { holds(now.after(move).enemy, factor) }
 }
 
+spec fn lands_on_gap(now: Position, threat: Threat) -> Bool {
+  threat.factors.has(threat.landing())
+    and every move in threat.moves { move.to == threat.landing() }
+    and every factor in threat.factors { holds(now.own, factor) == (factor != threat.landing()) }
+}
+
 // This works back from each enemy's recipes, which is far quicker than trying every move.
 pub fn find_threats(now: Position) -> List<Threat> {
   // What's listed is an exact product, and its moves do take the piece.
@@ -25,6 +31,23 @@ pub fn find_threats(now: Position) -> List<Threat> {
 
   claim every threat in result {
     every move in threat.moves { not holds(now.after(move).own, threat.target) }
+  }
+
+  // The number that's drawn hollow is where every one of the moves lands, and is the only factor
+  // that isn't held yet.
+  claim every threat in result { lands_on_gap(now, threat) }
+
+  // Each product gets a threat, even if there's another way to take that piece.
+  claim every piece in now.enemy {
+    every factors in recipes(piece.square) {
+      every move: Move {
+        if completes(now, move, factors) {
+          any threat in result {
+            threat.target == piece.square and threat.factors == factors and threat.moves.has(move)
+          }
+        }
+      }
+    }
   }
 
   // Nobody loses a piece to a move that wasn't listed.
@@ -86,6 +109,12 @@ fn moves_completing(now: Position, factors: [Square]) -> List<Move> {
 
 // The squares under threat, each named once.
 pub fn targets_of(threats: [Threat]) -> List<Square> {
+  claim every square: Square {
+    result.has(square) == any threat in threats { threat.target == square }
+  }
+
+  claim result.all_distinct(square => square)
+
   var targets = List<Square>()
   for threat in threats {
     if not targets.has(threat.target) { targets.push(threat.target) }
