@@ -2,12 +2,12 @@
 import ./attention { Plan }
 import ./factor_tree { FactorTree }
 import ./position { Position, Side }
-import ./threats { Threat, find_threats }
+import ./threats { Threat, threats_by }
 import ./wording
 
 pub view ThreatList(now: Position) {
   for side in Side.all {
-    threats = find_threats(now.with_turn(side))
+    threats = threats_by(now, side)
     <section class="report threats {side.name}">
       <h3>
         if side == now.turn { "{side.title} can take" } else { "{side.title} threatens" }

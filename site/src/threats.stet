@@ -1,6 +1,6 @@
-// Finds every capture that the side to move could make.
+// Finds every capture that a side could make on its next turn.
 import ./factors { Recipe, is_recipe, recipes }
-import ./position { Move, Position, besieges, holds }
+import ./position { Move, Position, Side, besieges, holds }
 import ./spiral { Square }
 
 // One product that would take one piece. All but one of its factors are already held, and `moves`
@@ -105,6 +105,28 @@ fn moves_completing(now: Position, factors: [Square]) -> List<Move> {
   now.own
     .map(piece => Move { from: piece.square, to: gap })
     .filter(move => not factors.has(move.from) and now.is_legal(move))
+}
+
+// What the page lists and rings for a side. If it's the other's turn, these are the threats that it
+// has as the board stands.
+pub fn threats_by(now: Position, side: Side) -> List<Threat> {
+  claim if now.outcome() is not none { result.is_empty() }
+  claim if side == now.turn { result == find_threats(now) }
+  claim if side != now.turn and now.outcome() is none { result == find_threats(now.passed()) }
+
+  // A piece that isn't ringed survives the next move, whatever that is.
+  claim every move: Move {
+    every piece in now.army(side.other()) {
+      if side == now.turn and now.is_legal(move) and not targets_of(result).has(piece.square) {
+        now.after(move).army(side.other()).has(piece)
+      }
+    }
+  }
+
+  // A threat has a legal move, so the side to move has none once the game is over.
+  prove every threat in find_threats(now) { now.is_legal(threat.moves[0]) }
+
+  if now.outcome() is none { find_threats(now.with_turn(side)) } else { [] }
 }
 
 // The squares under threat, each named once.

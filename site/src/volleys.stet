@@ -3,12 +3,12 @@ import ./attention { Plan }
 import ./position { Move, Position, Side }
 import ./scenery { center_of }
 import ./spiral { Square }
-import ./threats { Threat, find_threats, targets_of }
+import ./threats { Threat, targets_of, threats_by }
 
 // Rings every piece that could be taken next turn.
 pub view Sights(now: Position) {
   for side in Side.all {
-    for target in targets_of(find_threats(now.with_turn(side))) {
+    for target in targets_of(threats_by(now, side)) {
       at = center_of(target)
       <g class="sight {side.name}" transform="translate({at.x} {at.y})">
         <circle data-square="{target}" r="50" pathLength="16"/>
