@@ -1,7 +1,7 @@
 // A game is a calm starting position and the turns that have been taken since.
 import random
-import ./factors { Recipe, is_shelter, recipes }
-import ./position { Move, Position, Side, army_size, recipe_held }
+import ./factors { Recipe, is_recipe, is_shelter, recipes }
+import ./position { Move, Position, Side, army_size, holds, recipe_held }
 import ./spiral { Point, Square, last_square, point_of, square_at }
 import ./threats { find_threats }
 
@@ -13,8 +13,17 @@ pub type Game {
   pub readonly turns: List<Turn>,
   pub readonly now: Position,
 }
+  claim @start.is_fresh()
+
   // Whichever side moved first, its move would take nothing.
   claim offers_no_capture(@start) and offers_no_capture(@start.passed())
+
+  // The captures on record are as many as the pieces that have left the board.
+  claim every side: Side { tally(@turns, side) == @now.score(side) }
+
+spec fn tally(turns: [Turn], side: Side) -> Int {
+  turns.sum(turn => if turn.side == side { turn.captures.size } else { 0 })
+}
 
 spec fn offers_no_capture(start: Position) -> Bool {
   every move: Move {
@@ -53,11 +62,40 @@ pub fn Game.first_turns(self, count: Size) -> Game {
 }
 
 pub fn Game.captures_by(self, side: Side) -> List<Capture> {
-  @turns.filter(turn => turn.side == side).flat_map(turn => copy turn.captures)
+  claim result.size == @now.score(side)
+  claim every turn in @turns {
+    if turn.side == side {
+      every capture in turn.captures { result.has(capture) }
+    }
+  }
+
+  var captures = List<Capture>()
+  for at, turn in @turns {
+    invariant captures.size == tally(@turns[..at], side)
+
+    if turn.side == side { captures.extend(turn.captures) }
+  }
+
+  captures
 }
 
 // Describes a legal move.
 pub fn turn_for(now: Position, move: Move) -> Turn {
+  require now.is_legal(move)
+  claim result.side == now.turn and result.move == move
+
+  // It names just the pieces that fall, once each, and a product that the mover then holds.
+  claim result.captures.size == now.enemy.size - now.after(move).own.size
+  claim every square: Square {
+    result.captures.any(capture => capture.target == square)
+      == (holds(now.enemy, square) and not holds(now.after(move).own, square))
+  }
+
+  claim every capture in result.captures {
+    is_recipe(capture.factors, capture.target)
+      and every factor in capture.factors { holds(now.after(move).enemy, factor) }
+  }
+
   attackers = now.after(move).enemy
   captures = now.enemy.filter_map(
     piece => recipe_held(attackers, piece.square)
