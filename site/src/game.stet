@@ -18,8 +18,22 @@ pub type Game {
   // Whichever side moved first, its move would take nothing.
   claim offers_no_capture(@start) and offers_no_capture(@start.passed())
 
+  // The turns on record are legal, say what each took, and lead from the start to this position.
+  claim position_after(@start, @turns) == @now
+
   // The captures on record are as many as the pieces that have left the board.
   claim every side: Side { tally(@turns, side) == @now.score(side) }
+
+// Returns none if a turn is illegal, or isn't described as it happened.
+pub spec fn position_after(start: Position, turns: [Turn]) -> Position? {
+  last = turns.last() else return start
+  follow(try position_after(start, turns[..turns.size - 1]), last)
+}
+
+pub spec fn follow(before: Position, turn: Turn) -> Position? {
+  if not before.is_legal(turn.move) or turn != turn_for(before, turn.move) { return none }
+  before.after(turn.move)
+}
 
 spec fn tally(turns: [Turn], side: Side) -> Int {
   turns.sum(turn => if turn.side == side { turn.captures.size } else { 0 })
@@ -47,6 +61,12 @@ pub fn Game.begin(azure: [Square], coral: [Square]) -> Game? {
 pub fn Game.play(edit self, move: Move) -> Bool {
   claim result == old @now.is_legal(move)
   claim if result { @now == (old @now).after(move) } else { identical(self, old self) }
+  claim if result {
+    @start == old @start and @turns == old @turns + [turn_for(old @now, move)]
+  }
+
+  // Undo brings back the very game that there was before.
+  claim @first_turns(old @turns.size) == old self
 
   if not @now.is_legal(move) { return false }
   @turns.push(turn_for(@now, move))
@@ -56,8 +76,16 @@ pub fn Game.play(edit self, move: Move) -> Bool {
 
 // The game as it was after this many turns.
 pub fn Game.first_turns(self, count: Size) -> Game {
+  claim result.start == @start and result.turns == @turns[..count]
+
   var game = Game { start: @start, turns: [], now: @start }
-  for turn in @turns[..count] { _ = game.play(turn.move) }
+  for at, turn in @turns[..count] {
+    invariant game.start == @start and game.turns == @turns[..at]
+
+    proof replays(@start, @turns, at)
+    _ = game.play(turn.move)
+  }
+
   game
 }
 
@@ -134,3 +162,11 @@ fn opposite(square: Square) -> Square {
 }
 
 fn exposure(army: [Square]) -> Int { army.sum(square => recipes(square).size) }
+
+// Each turn of a true record follows from the position that the earlier ones lead to.
+pub proof fn replays(start: Position, turns: [Turn], at: Int) {
+  require position_after(start, turns) is not none and 0 <= at < turns.size
+  claim position_after(start, turns[..at]) is some(before) and follow(before, turns[at]) is not none
+
+  if at < turns.size - 1 { replays(start, turns[..turns.size - 1], at) }
+}
