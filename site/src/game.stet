@@ -49,12 +49,32 @@ spec fn offers_no_capture(start: Position) -> Bool {
 
 // Returns none unless the pieces can be set out there with no capture available to either side.
 pub fn Game.begin(azure: [Square], coral: [Square]) -> Game? {
-  start = try Position.set_out(azure, coral)
-  if not find_threats(start).is_empty() or not find_threats(start.passed()).is_empty() {
-    return none
+  claim if result is some(game) {
+    game.start.is_set_out_on(azure, coral) and game.turns.is_empty()
   }
 
+  claim if Position.set_out(azure, coral) is some(start) {
+    (result is not none) == (offers_no_capture(start) and offers_no_capture(start.passed()))
+  }
+
+  start = try Position.set_out(azure, coral)
+  if not is_calm(start) or not is_calm(start.passed()) { return none }
   Game { start, turns: [], now: start }
+}
+
+fn is_calm(start: Position) -> Bool {
+  claim result == offers_no_capture(start)
+
+  threats = find_threats(start)
+  prove every threat in threats {
+    start.is_legal(threat.moves[0]) and not holds(start.after(threat.moves[0]).own, threat.target)
+  }
+
+  prove if threats.size > 0 {
+    holds(start.enemy, threats[0].target) and start.is_legal(threats[0].moves[0])
+  }
+
+  threats.is_empty()
 }
 
 // Returns false, and changes nothing, if the move is illegal.

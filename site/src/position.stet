@@ -91,10 +91,11 @@ pub fn recipe_held(army: [Piece], target: Square) -> Recipe? {
 
 // Sets out the pieces with Azure to move. Returns none if two share a square, or one is besieged.
 pub fn Position.set_out(azure: [Square], coral: [Square]) -> Position? {
-  claim if result is some(start) {
-    start.is_fresh()
-      and start.own.map(it => it.square) == azure
-      and start.enemy.map(it => it.square) == coral
+  claim if result is some(start) { start.is_set_out_on(azure, coral) }
+
+  // Only an unsound start is refused.
+  claim every start: Position {
+    if start.is_set_out_on(azure, coral) { result == start }
   }
 
   (own, enemy) = (azure.map(new_piece), coral.map(new_piece))
@@ -107,6 +108,12 @@ pub fn Position.set_out(azure: [Square], coral: [Square]) -> Position? {
 // It's Azure's turn, each side has five pieces, and all of them are as they were put down.
 pub spec fn Position.is_fresh(self) -> Bool {
   @turn == :azure and is_fresh_army(@own) and is_fresh_army(@enemy)
+}
+
+pub spec fn Position.is_set_out_on(self, azure: [Square], coral: [Square]) -> Bool {
+  @is_fresh()
+    and @own.map(piece => piece.square) == azure
+    and @enemy.map(piece => piece.square) == coral
 }
 
 spec fn is_fresh_army(army: [Piece]) -> Bool {
