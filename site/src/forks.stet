@@ -1,7 +1,7 @@
 // A fork is a move that makes new threats on two or more pieces at once.
 import ./position { Move, Position }
 import ./spiral { Square }
-import ./threats { Threat, find_threats, targets_of }
+import ./threats { Threat, find_threats, is_calm, offers_no_capture, targets_of }
 
 // A fork is sure if a capture is left after every reply, and no reply takes anything. It's risky if
 // some reply takes a piece, and otherwise the enemy can parry it.
@@ -9,31 +9,68 @@ pub type Prospect = sure | parried | risky
 
 pub data Fork { move: Move, threats: List<Threat>, prospect: Prospect }
 
-pub fn Fork.targets(self) -> List<Square> { targets_of(@threats).sorted() }
+pub fn Fork.targets(self) -> List<Square> {
+  claim every square: Square { result.has(square) == targets_of(@threats).has(square) }
+
+  targets_of(@threats).sorted()
+}
+
+spec fn is_new_target(now: Position, move: Move, square: Square) -> Bool {
+  targets_of(find_threats(now.after(move).passed())).has(square)
+    and not targets_of(find_threats(now)).has(square)
+}
 
 // The forks that the side to move can make, with the most promising first.
 pub fn find_forks(now: Position) -> List<Fork> {
+  claim every fork in result { now.is_legal(fork.move) and fork_by(now, fork.move) == fork }
+  claim every move: Move {
+    if now.is_legal(move) and fork_by(now, move) is some(fork) { result.has(fork) }
+  }
+
   now.moves().filter_map(move => fork_by(now, move)).sorted_by(fork => Int(fork.prospect))
 }
 
 // Returns none if this legal move isn't a fork.
 pub fn fork_by(now: Position, move: Move) -> Fork? {
+  require now.is_legal(move)
+  claim (result is not none) == any first: Square {
+    any second: Square {
+      first != second and is_new_target(now, move, first) and is_new_target(now, move, second)
+    }
+  }
+
+  claim if result is some(fork) {
+    fork.move == move and fork.prospect == judge(now.after(move)) and every square: Square {
+      fork.targets().has(square) == is_new_target(now, move, square)
+    }
+  }
+
   already = targets_of(find_threats(now))
   next = now.after(move)
   threats = find_threats(next.passed()).filter(threat => not already.has(threat.target))
-  if targets_of(threats).size < 2 { return none }
+  targets = targets_of(threats)
+  prove every square: Square { targets.has(square) == is_new_target(now, move, square) }
+  if targets.size < 2 { return none }
+  prove targets[0] != targets[1] and targets.has(targets[0]) and targets.has(targets[1])
   Fork { move, threats, prospect: judge(next) }
 }
 
 // The prospect for the side that has just moved.
 pub fn judge(forked: Position) -> Prospect {
-  if not find_threats(forked).is_empty() { return :risky }
+  claim (result == :risky) != offers_no_capture(forked)
+
+  // "Wins a piece" is said just when the game goes on, and no reply takes a piece or saves them
+  // all.
+  claim (result == :sure)
+    == (forked.outcome() is none and offers_no_capture(forked) and every reply: Move {
+      if forked.is_legal(reply) { not offers_no_capture(forked.after(reply)) }
+    })
+
+  if not is_calm(forked) { return :risky }
   replies = forked.moves()
 
   // With no reply at all the game is drawn, which saves the pieces too.
-  if replies.is_empty() or replies.any(reply => find_threats(forked.after(reply)).is_empty()) {
-    return :parried
-  }
+  if replies.is_empty() or replies.any(reply => is_calm(forked.after(reply))) { return :parried }
 
   :sure
 }

@@ -3,7 +3,7 @@ import random
 import ./factors { Recipe, is_recipe, is_shelter, recipes }
 import ./position { Move, Position, Side, army_size, holds, recipe_held }
 import ./spiral { Point, Square, last_square, point_of, square_at }
-import ./threats { find_threats }
+import ./threats { is_calm, offers_no_capture }
 
 pub data Capture { target: Square, factors: Recipe }
 pub data Turn { side: Side, move: Move, captures: List<Capture> }
@@ -39,14 +39,6 @@ spec fn tally(turns: [Turn], side: Side) -> Int {
   turns.sum(turn => if turn.side == side { turn.captures.size } else { 0 })
 }
 
-spec fn offers_no_capture(start: Position) -> Bool {
-  every move: Move {
-    every piece in start.enemy {
-      if start.is_legal(move) { start.after(move).own.has(piece) }
-    }
-  }
-}
-
 // Returns none unless the pieces can be set out there with no capture available to either side.
 pub fn Game.begin(azure: [Square], coral: [Square]) -> Game? {
   claim if result is some(game) {
@@ -62,21 +54,6 @@ pub fn Game.begin(azure: [Square], coral: [Square]) -> Game? {
   Game { start, turns: [], now: start }
 }
 
-fn is_calm(start: Position) -> Bool {
-  claim result == offers_no_capture(start)
-
-  threats = find_threats(start)
-  prove every threat in threats {
-    start.is_legal(threat.moves[0]) and not holds(start.after(threat.moves[0]).own, threat.target)
-  }
-
-  prove if threats.size > 0 {
-    holds(start.enemy, threats[0].target) and start.is_legal(threats[0].moves[0])
-  }
-
-  threats.is_empty()
-}
-
 // Returns false, and changes nothing, if the move is illegal.
 pub fn Game.play(edit self, move: Move) -> Bool {
   claim result == old @now.is_legal(move)
@@ -84,9 +61,6 @@ pub fn Game.play(edit self, move: Move) -> Bool {
   claim if result {
     @start == old @start and @turns == old @turns + [turn_for(old @now, move)]
   }
-
-  // Undo brings back the very game that there was before.
-  claim @first_turns(old @turns.size) == old self
 
   if not @now.is_legal(move) { return false }
   @turns.push(turn_for(@now, move))
@@ -97,6 +71,11 @@ pub fn Game.play(edit self, move: Move) -> Bool {
 // The game as it was after this many turns.
 pub fn Game.first_turns(self, count: Size) -> Game {
   claim result.start == @start and result.turns == @turns[..count]
+
+  // So Undo brings back the very game that there was then, down to each piece's count of rests.
+  claim every earlier: Game {
+    if earlier.start == @start and earlier.turns == @turns[..count] { result == earlier }
+  }
 
   var game = Game { start: @start, turns: [], now: @start }
   for at, turn in @turns[..count] {

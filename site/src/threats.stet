@@ -107,6 +107,29 @@ fn moves_completing(now: Position, factors: [Square]) -> List<Move> {
     .filter(move => not factors.has(move.from) and now.is_legal(move))
 }
 
+pub spec fn offers_no_capture(now: Position) -> Bool {
+  every move: Move {
+    every piece in now.enemy {
+      if now.is_legal(move) { now.after(move).own.has(piece) }
+    }
+  }
+}
+
+pub fn is_calm(now: Position) -> Bool {
+  claim result == offers_no_capture(now)
+
+  threats = find_threats(now)
+  prove every threat in threats {
+    now.is_legal(threat.moves[0]) and not holds(now.after(threat.moves[0]).own, threat.target)
+  }
+
+  prove if threats.size > 0 {
+    holds(now.enemy, threats[0].target) and now.is_legal(threats[0].moves[0])
+  }
+
+  threats.is_empty()
+}
+
 // What the page lists and rings for a side. If it's the other's turn, these are the threats that it
 // has as the board stands.
 pub fn threats_by(now: Position, side: Side) -> List<Threat> {
