@@ -17,13 +17,22 @@ const piece_value = 100
 
 // The seed decides between moves that look equally good.
 pub fn choose_move(now: Position, level: Level, seed: Int) -> Move? {
+  // Otherwise the page would say that Coral is thinking for ever.
+  claim if result is some(move) { now.is_legal(move) } else { now.outcome() is not none }
+
   var rng = random.new(seed)
   var moves = now.moves()
   rng.shuffle(edit moves)
   if level.glance is some(limit) { moves.truncate(limit) }
 
   var best: Move? = none, best_value = -unbounded
-  for move in with_captures_first(now, moves) {
+  for tried, move in with_captures_first(now, moves) {
+    invariant if best is some(found) {
+      now.is_legal(found)
+    } else {
+      tried == 0 and best_value == -unbounded
+    }
+
     value = -search(now.after(move), level.depth, -unbounded, -best_value)
     if value > best_value {
       best = move
@@ -36,6 +45,9 @@ pub fn choose_move(now: Position, level: Level, seed: Int) -> Move? {
 
 // The position's value to the side to move. It's exact only between `floor` and `ceiling`.
 fn search(now: Position, depth: Int, floor: Int, ceiling: Int) -> Int {
+  proved require 0 <= depth and floor < ceiling
+  claim min(ceiling, -win_value - depth) <= result <= max(floor, win_value + depth)
+
   // Only the side that has just moved can have won, and a sooner win is worth more.
   if now.winner() is not none { return -win_value - depth }
   if depth == 0 { return estimate(now) }
@@ -54,6 +66,9 @@ fn search(now: Position, depth: Int, floor: Int, ceiling: Int) -> Int {
 
 // Every capture, and then whichever of the given moves are quiet.
 fn with_captures_first(now: Position, moves: [Move]) -> List<Move> {
+  claim every move in result { moves.has(move) or now.is_legal(move) }
+  claim every move in moves { result.has(move) }
+
   captures = find_threats(now).flat_map(threat => copy threat.moves)
   captures + moves.filter(move => not captures.has(move))
 }

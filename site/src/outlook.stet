@@ -1,7 +1,7 @@
 // What would come of a move that the player is considering.
 import ./forks { fork_by }
 import ./game { Capture, turn_for }
-import ./position { Move, Position }
+import ./position { Move, Position, holds }
 import ./spiral { Square }
 import ./threats { find_threats, targets_of }
 
@@ -9,6 +9,18 @@ import ./threats { find_threats, targets_of }
 pub data Outlook { captures: List<Capture>, forked: List<Square>, exposed: List<Square> }
 
 pub fn Outlook.of(now: Position, move: Move) -> Outlook {
+  require now.is_legal(move)
+  claim result.captures == turn_for(now, move).captures
+
+  // A piece is called exposed just if some reply would take it.
+  spec next = now.after(move)
+  claim every square: Square {
+    result.exposed.has(square)
+      == (holds(next.enemy, square) and any reply: Move {
+        next.is_legal(reply) and not holds(next.after(reply).own, square)
+      })
+  }
+
   Outlook {
     captures: turn_for(now, move).captures,
     forked: fork_by(now, move)?.targets() else [],

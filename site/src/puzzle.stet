@@ -1,6 +1,6 @@
 // A puzzle is a calm position in which exactly one move wins a piece by force, and it's a fork.
 import random
-import ./forks { find_forks, judge }
+import ./forks { find_forks, fork_by, judge }
 import ./game { Game }
 import ./position { Move, Position }
 import ./spiral { Square }
@@ -12,8 +12,17 @@ pub type Stage = find_fork | take_piece | solved | foiled | missed
 const attacker_limits: List<Square> = [12, 20, 40, 81, 81]
 const defender_limits: List<Square> = [40, 60, 81, 81, 81]
 
+// The move is a fork that's sure to win a piece, and no other move is sure to.
+spec fn is_only_answer(start: Position, answer: Move) -> Bool {
+  start.is_legal(answer) and fork_by(start, answer) is not none and every move: Move {
+    if start.is_legal(move) { (judge(start.after(move)) == :sure) == (move == answer) }
+  }
+}
+
 // The same number always gives the same puzzle.
 pub fn compose(number: Int) -> Game {
+  claim result.turns.is_empty() and any answer: Move { is_only_answer(result.start, answer) }
+
   var rng = random.new(number)
   loop {
     azure = attacker_limits.map(limit => Square(1 + rng.below(limit)))
@@ -23,17 +32,30 @@ pub fn compose(number: Int) -> Game {
 }
 
 fn is_puzzle(start: Position) -> Bool {
+  claim if result {
+    any answer: Move { is_only_answer(start, answer) }
+  }
+
   // In a real game, no two of a side's pieces can have entered shelter on the same turn.
   if [start.own, start.enemy].any(army => army.count(piece => piece.rested > 0) > 1) {
     return false
   }
 
-  find_forks(start).any(fork => fork.prospect == :sure)
-    and start.moves().count(move => judge(start.after(move)) == :sure) == 1
+  fork = find_forks(start).first_where(it => it.prospect == :sure) else return false
+  answers = start.moves().filter(move => judge(start.after(move)) == :sure)
+  prove every move: Move {
+    if start.is_legal(move) { answers.has(move) == (judge(start.after(move)) == :sure) }
+  }
+
+  prove answers.has(fork.move)
+  prove if answers.size == 1 { is_only_answer(start, fork.move) }
+  answers.size == 1
 }
 
 // Coral takes a piece if it can, and otherwise leaves as few threats as possible.
 pub fn best_defense(now: Position) -> Move? {
+  claim if result is some(move) { now.is_legal(move) } else { now.outcome() is not none }
+
   now.moves().min_by(move => (now.after(move).own.size, find_threats(now.after(move)).size))
 }
 
