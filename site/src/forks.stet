@@ -27,6 +27,8 @@ pub fn find_forks(now: Position) -> List<Fork> {
     if now.is_legal(move) and fork_by(now, move) is some(fork) { result.has(fork) }
   }
 
+  claim every i in 1..result.size { Int(result[i - 1].prospect) <= Int(result[i].prospect) }
+
   now.moves().filter_map(move => fork_by(now, move)).sorted_by(fork => Int(fork.prospect))
 }
 

@@ -3,6 +3,9 @@ import ./steps { caption, make_moves, marked, open_with_friend, square }
 
 with test_tabs
 
+const times_sign = "M-6-6 6 6M6-6-6 6"
+const letter_y = "M-6-7 0 0 6-7M0 0V8"
+
 test "pointing at a square says how it can be made" {
   tab = open_with_friend()
   tab.hover(square(30))
@@ -19,6 +22,7 @@ test "a piece's moves are marked where they capture or expose a piece" {
   make_moves(tab, [(44, 2), (32, 4)])
   tab.click(square(24))
   expect marked(tab, ".captures") == [8]
+  expect tab.attribute(css(".captures .flag path"), "d") == times_sign
   tab.hover(square(8))
   expect caption(tab) == "24 → 8 takes 16 with 2 × 8. Coral could take nothing in reply."
 
@@ -39,8 +43,12 @@ test "a fork is listed, traced and marked" {
   expect tab.texts(css(".forks small"))[..2] == ["forks 16 and 32", "wins a piece"]
   tab.hover(css(".forks .lead", showing: "44 → 8"))
   expect marked(tab, ".plans") == [2, 4]
+  expect tab.count(css(".plans .arrow:not(.later)")) == 1
   tab.click(square(44))
   expect marked(tab, ".forking") == [8]
+  expect tab.attribute(css(".forking .flag path"), "d") == letter_y
+  tab.hover(square(8))
+  expect caption(tab) == "44 → 8 forks 16 and 32. Coral could take nothing in reply."
 }
 
 test "with hints off the threats are still listed, but moves and forks aren't judged" {

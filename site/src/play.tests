@@ -2,6 +2,7 @@
 import json
 import random
 import test_tabs { BrowserTab, css }
+import ./forks { find_forks }
 import ./game { deal }
 import ./model { groups_making, plain_captures, plain_moves, set_out, squares }
 import ./position { Position }
@@ -110,6 +111,46 @@ test "every capture is listed and ringed, however crowded the game" {
   }
 
   expect tab.count(css(".threats .tree")) == last_count
+}
+
+// This ends with 15 forks, of all three kinds.
+const forking_game = SavedGame {
+  azure: [80, 24, 44, 76, 22],
+  coral: [64, 16, 32, 60, 14],
+  moves: [
+    (22, 20), (14, 12), (44, 74), (16, 70), (24, 18), (12, 3), (18, 8), (3, 12), (8, 22), (64, 4),
+    (74, 44),
+  ],
+}
+
+test "every fork is listed with its targets and its own verdict" {
+  set_time_limit(120s)
+  saved = forking_game
+  var now = set_out(saved.azure, saved.coral), most = 0, verdicts = Set<Text>()
+  tab = open_at(now)
+  for (from, to) in saved.moves {
+    make_moves(tab, [(from, to)])
+    now = now.after(model.move(from, to))
+    var expected = List<Text>()
+    for fork in find_forks(now) {
+      verdict = match fork.prospect {
+        :sure => "wins a piece"
+        :parried => "can be parried"
+        :risky => "allows a capture"
+      }
+
+      verdicts.add(verdict)
+      expected.push(
+        "{fork.move.from} → {fork.move.to} forks {joined(fork.targets(), ", ")} {verdict}"
+      )
+    }
+
+    cards = tab.texts(css(".forks.{now.turn.name} .lead"))
+    expect cards.map(card => card.replace(" and ", ", ")) == expected
+    most = max(most, cards.size)
+  }
+
+  expect most == 15 and verdicts.size == 3
 }
 
 test "the page follows a random game through its moves, Undo and reloads" {
