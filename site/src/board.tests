@@ -11,6 +11,8 @@ test "a piece that's picked up shows where it can go, until it's put back" {
   expect marked(tab, ".destination") == [6, 8, 9, 10, 18, 23, 25, 28, 38, 46, 47, 48, 54, 66]
   tab.click(square(74))
   expect marked(tab, ".destination") == [43, 72, 73, 75]
+  tile = css(".destination [data-square='72']")
+  expect ["x", "y"].map(it => tab.attribute(tile, it) else "") == ["-442", "258"]
   tab.click(square(74))
   expect marked(tab, ".destination").is_empty()
   tab.click(square(16))
@@ -40,6 +42,7 @@ test "a product takes a piece, scores, and keeps the enemy off that square" {
   expect tab.texts(css(".score.azure .filled")) == ["16"]
   expect tab.count(css(".score.coral .filled")) == 0
   expect marked(tab, ".besieged.azure") == [16]
+  expect tab.name_of(square(16)) == "16, besieged by Azure"
   make_moves(tab, [(64, 16)])
   expect caption(tab) == "You can’t stop on 16: Azure besieges it with 2 × 8."
 }

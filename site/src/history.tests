@@ -20,4 +20,14 @@ test "a finished game lights the road, and shows the tree of each capture" {
   expect tab.texts(css(".spoils h3")) == ["Azure took", "Coral took nothing"]
   expect tab.texts(css(".spoils figcaption"))
     == ["60 = 6 × 10", "16 = 2 × 8", "64 = 2 × 4 × 8", "32 = 4 × 8"]
+  expect tab.texts(css(".spoils .target")) == ["60", "16", "64", "32"]
+  expect tab.texts(css(".spoils .attacker")).join(" ") == "6 10 2 8 2 4 8 4 8"
+}
+
+test "a move that takes two pieces plays out, reports and logs both" {
+  tab = open_with_friend()
+  make_moves(tab, quick_win)
+  expect tab.texts(css(".equation")) == ["2 × 4 × 8 = 64", "4 × 8 = 32"]
+  expect steps.news(tab) == "Azure moved 6 to 4, taking 64 with 2 × 4 × 8 and 32 with 4 × 8."
+  expect tab.texts(css(".log li")).last() == "6→4 takes 64 and 32"
 }

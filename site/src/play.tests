@@ -40,23 +40,42 @@ fn listed_captures(tab: BrowserTab, side: Side) -> List<Text> {
 }
 
 fn expect_shown(tab: BrowserTab, now: Position) {
+  is_over = plain_moves(now).is_empty()
+  expect tab.texts(css(".to-move strong")).join(" ") == if is_over { "" } else { now.turn.title }
+  if is_over { expect tab.count(css(".threats, .sight")) == 0 }
   for mover in [now, now.passed()] {
-    (side, attackers) = (mover.turn, squares(mover.own))
-    expect army(tab, side.name) == joined(attackers, " ")
-    expect tab.count(css(".score.{side.name} .filled")) == 5 - mover.enemy.size
-
-    captures = plain_captures(mover)
-    expected = captures.map(
-      ((target, factors, from, to)) => "{target} = {joined(factors, " × ")} by {from} → {to}"
-    )
-    expect listed_captures(tab, side).sorted() == expected.sorted()
-
-    board: List<Square> = List.filled_by(81, i => i + 1)
-    targets = board.filter(square => captures.any(capture => capture.0 == square))
-    besieged = board.filter(square => groups_making(square, attackers).any(it => not it.has(1)))
-    expect_marked(tab, ".sight.{side.name}", targets)
-    expect_marked(tab, ".besieged.{side.name}", besieged)
+    expect_army_shown(tab, mover)
+    if not is_over { expect_threats_shown(tab, mover) }
   }
+}
+
+const every_square: List<Square> = List.filled_by(81, i => i + 1)
+
+fn expect_army_shown(tab: BrowserTab, mover: Position) {
+  (side, held) = (mover.turn.name, squares(mover.own))
+  expect army(tab, side) == joined(held, " ")
+  for i, piece in mover.own {
+    pips = tab.count(css(".army.{side} .piece:nth-of-type({i + 1}) .pip.lit"))
+    expect pips == if piece.rested == 0 { 0 } else { 3 - piece.rested }
+  }
+
+  score = 5 - mover.enemy.size
+  expect tab.count(css(".score.{side} .filled")) == score
+  expect tab.name_of(css(".score.{side} .slots")) == "{score} of 3 captures"
+
+  besieged = every_square.filter(square => groups_making(square, held).any(it => not it.has(1)))
+  expect_marked(tab, ".besieged.{side}", besieged)
+}
+
+fn expect_threats_shown(tab: BrowserTab, mover: Position) {
+  captures = plain_captures(mover)
+  expected = captures.map(
+    ((target, factors, from, to)) => "{target} = {joined(factors, " × ")} by {from} → {to}"
+  )
+  expect listed_captures(tab, mover.turn).sorted() == expected.sorted()
+
+  targets = every_square.filter(square => captures.any(capture => capture.0 == square))
+  expect_marked(tab, ".sight.{mover.turn.name}", targets)
 }
 
 // This is quicker than `steps.marked`, which asks about all 81 squares.
