@@ -64,6 +64,15 @@ test "a fork that isn't followed by a capture solves nothing" {
   expect headline(tab) == "You let the capture slip"
 }
 
+test "the solver can't move Coral's pieces, while it's thinking or afterward" {
+  tab = open_puzzles()
+  make_moves(tab, [(11, 3), (35, 36)])
+  expect army(tab, "coral") == "18 45 35 59 57"
+  wait(1s)
+  make_moves(tab, [(34, 15), (35, 36)])
+  expect army(tab, "coral") == "19 35 59 57"
+}
+
 test "trying again before Coral replies cancels the reply" {
   tab = open_puzzles()
   make_moves(tab, [(80, 81)])

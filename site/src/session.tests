@@ -13,6 +13,19 @@ test "the computer replies once, and its pieces can't be moved meanwhile" {
   expect army(tab, "azure") == "74 80 24 76 2"
 }
 
+test "each opponent plays at the level that it's named for" {
+  expect Opponent.all.map(it => it.level) == [:pupil, :scholar, :professor, none]
+
+  // These are the first puzzle's armies with the colors swapped, so Coral has one winning fork.
+  tab = open_tab("/")
+  tab.type("Against", "Professor (hard)")
+  tab.store(:local, "game", `{"azure":[18,45,35,59,58],"coral":[11,8,40,34,80],"moves":[]}`)
+  tab.reload()
+  make_moves(tab, [(58, 57)])
+  wait(10s)
+  expect news(tab) == "Coral moved 11 to 3."
+}
+
 test "Undo takes back a move, with the reply if that has come" {
   tab = open_tab("/")
   make_moves(tab, [(44, 2)])
@@ -21,6 +34,33 @@ test "Undo takes back a move, with the reply if that has come" {
   wait(5s)
   expect (army(tab, "azure"), army(tab, "coral")) == ("74 80 24 76 44", "58 64 16 60 32")
   expect tab.is_disabled("Undo")
+}
+
+test "against the computer, each Undo goes back one round" {
+  tab = open_with_friend()
+  var rounds = List<(Text, Text)>()
+  for moves in steps.quick_win[..8].chunks(2) {
+    rounds.push((army(tab, "azure"), army(tab, "coral")))
+    make_moves(tab, moves)
+  }
+
+  tab.type("Against", "Pupil (easy)")
+  for round, armies in reverse rounds {
+    tab.click("Undo")
+    expect (army(tab, "azure"), army(tab, "coral")) == armies
+    expect tab.count(css(".log li")) == 2 * round and headline(tab) == "Your move"
+  }
+}
+
+test "a reply is dropped if another tab takes the move back meanwhile" {
+  (first, second) = (open_tab("/"), open_tab("/"))
+  make_moves(first, [(44, 2)])
+  wait(each(100ms, 699ms, 705ms))
+  second.click("Undo")
+  wait(5s)
+  for tab in [first, second] {
+    expect (army(tab, "azure"), army(tab, "coral")) == ("74 80 24 76 44", "58 64 16 60 32")
+  }
 }
 
 test "between friends Undo takes back one move, restores its capture and drops the piece in hand" {
@@ -52,6 +92,18 @@ test "a game that's under way is only abandoned after asking" {
   expect army(tab, "coral") != "58 64 16 60 32" and tab.count(css(".threats .lead")) == 0
 }
 
+test "each new game is a fresh deal with no threats" {
+  tab = open_with_friend()
+  var deals = Set<Text>()
+  for _ in 0..5 {
+    tab.click("New game")
+    deals.add(army(tab, "azure"))
+    expect tab.texts(css(".threats")) == ["Azure can take nothing", "Coral threatens nothing"]
+  }
+
+  expect deals.size == 5
+}
+
 test "reaching three captures wins, and then nothing moves" {
   tab = open_with_friend()
   make_moves(tab, steps.quick_win)
@@ -61,6 +113,16 @@ test "reaching three captures wins, and then nothing moves" {
   expect army(tab, "coral") == "58"
   tab.click("New game")
   expect headline(tab) == "Azure to move"
+}
+
+test "Coral can win too" {
+  tab = open_with_friend()
+  tab.store(:local, "game", `{"azure":[57,64,16,60,32],"coral":[74,80,24,76,44],"moves":[[57,58]]}`)
+  tab.reload()
+  make_moves(tab, steps.quick_win)
+  expect headline(tab) == "Coral wins, 4–0" and tab.count(css(".triumph.coral")) == 1
+  expect tab.texts(css(".score.coral .filled")) == ["60", "16", "64", "32"]
+  expect tab.texts(css(".spoils h3")) == ["Azure took nothing", "Coral took"]
 }
 
 test "a side with no legal move draws" {
