@@ -25,25 +25,52 @@ SPEC.md leaves these open, so they were decided here.
 - A piece can't stop on a square that the enemy's pieces already multiply to. So every capture comes of a move, and none is left pending.
 - If the side to move has no legal move, the game is a draw.
 - The waiting side's threats are those that it has as the board stands. A move can open new ones, which is what the hints warn of.
+- A game that's won or drawn has no next turn, so no threat is listed or ringed.
 - A piece on 1 adds nothing to a product, so it's left out of the trees.
 
 ## What's proved
 
-These hold in every position.
+These hold in every position, for every call that returns.
 
-- A move takes exactly those enemies whose numbers are a product of two or more different squares that the mover then holds.
-- A piece on a prime is never taken. Each of its side's turns there adds to its count of rests, which never passes three.
+**The board and its moves**
+
+- The numbers lie in Ulam's spiral, which the claim gives as a formula.
+- A move is legal exactly when nobody has won, it takes one of the mover's pieces a step sideways or along a clear diagonal, it ends on an empty square that the enemy doesn't multiply to, and it leaves none of the mover's pieces in shelter for a fourth turn. The reason that the rules give for a refusal is true.
+- A move shifts just that piece. It takes exactly those enemies whose numbers are a product of two or more different squares that the mover then holds.
+- A piece on a prime is never taken. Each turn that it ends on a prime, or on 1, 4, 9, 25 or 49, adds one to its count of rests. That never passes three, and only an ordinary square clears it.
 - No two pieces share a square, and none is left standing on an enemy's product.
-- The list of threats has every legal move that takes a piece, with that piece. Everything in it is an exact product whose moves do take the piece.
-- No game, whether it's dealt, restored from storage or a puzzle, starts where a legal move by either side would take a piece.
-- There's a winner exactly when one side is down to two pieces or fewer, and it's the other side.
+- A side has won exactly when it has taken three pieces or more, and both can't have. Otherwise it's a draw exactly when there's no legal move.
+
+**Threats and hints**
+
+- The list of threats has every product by which a legal move would take a piece, with every such move. Everything in it is an exact product that lacks just one factor, and whose moves land there and take the piece. For the waiting side, that's as the board stands. Once the game is over, neither side has any.
+- The targets to be ringed are just the pieces in that list, and a hint finds a piece exposed exactly when some reply would take it.
+- The forks are exactly the legal moves that make new threats on two or more pieces. One is judged to allow a capture exactly when some reply takes a piece. It's judged to win a piece exactly when there are replies, none takes anything, and each leaves a capture.
+
+**A whole game**
+
+- A game's recorded turns are legal, name just the pieces that fell with a product for each, and lead from its start to its position. The captures on record for a side are as many as the pieces that it has taken.
+- Going back to an earlier turn, as Undo does, gives the very game that there was then. Replaying a game's save gives the same game.
+- The computer, at every level and in puzzles, chooses a legal move whenever there is one.
+
+The proofs stop at the values that the rules give the page. None covers a view, a handler, a sentence's wording, JSON or the browser's storage, and none says that a call ends or doesn't panic.
+
+## What's checked as it runs
+
+Starts and puzzles are drawn at random, or read from storage, and thrown away unless they pass a check. Those checks are proved.
+
+- No game, whether it's dealt, restored or a puzzle, starts where a legal move by either side would take a piece. There's no way to make a game without this check, and it refuses no start that the rules allow.
+- In a puzzle, exactly one move is sure to win a piece, and it's a fork.
 
 ## What's only tested
 
-- Which moves are legal: the spiral's layout, sliding, blocking, and that play stops at a win. The claims above rely on this. It's compared with a slow, plain version of the rules (site/src/model.tests), as are the forks, their verdicts, and that each product is listed once.
-- That a deal or a puzzle is always found, and that a puzzle has one answer, which is tried for the first 30.
-- The computer's play, the hints, Undo and saving.
-- All that the page draws, including the threat display itself. Page tests read back its lists, trees, marks and lines. Its animations were only checked by eye.
+- **That the page shows what the rules say.** site/src/play.tests plays games by clicking, with Undo and reloads. After each step it compares every threat's card and tree, the rings, hatching, pips and score with a slow, plain version of the rules (site/src/model.tests), in positions with up to 17 threats. Other tests read back the forks, a puzzle's threats, the trees' branches, and where rings, shots and arrows are drawn.
+- That each product and fork is listed only once.
+- That clicks, drags and keys make the move that was meant, how far Undo goes back, and that a save gets through JSON, a reload and a second tab.
+- That a deal or a puzzle is always found, and that a puzzle's defense foils every wrong move, which is tried for the first 30.
+- How well the computer plays, and that the page asks it once for each turn.
+
+Colors and animations were only checked by eye.
 
 ## The code
 
@@ -51,8 +78,9 @@ It's all in site/src.
 
 | Part | Files |
 |-|-|
-| The rules, with the claims | spiral, factors, position, threats, game |
-| Searches and other plain functions | forks, outlook, computer, puzzle, saved_game, tree_layout, wording |
+| The rules, with their claims | spiral, factors, position, threats, game, saved_game |
+| Searches, with their claims | forks, outlook, computer, puzzle |
+| Other plain functions | tree_layout, wording |
 | State | session, attention |
 | The board | board, scenery, marks, pieces, volleys, strike, squares |
 | The rest of the page | app, play, puzzles, standing, controls, threat_list, fork_list, factor_tree, history, guide |
