@@ -35,7 +35,7 @@ These hold in every position, for every call that returns.
 **The board and its moves**
 
 - The numbers lie in Ulam's spiral, which the claim gives as a formula.
-- A move is legal exactly when nobody has won, it takes one of the mover's pieces a step sideways or along a clear diagonal, it ends on an empty square that the enemy doesn't multiply to, and it leaves none of the mover's pieces in shelter for a fourth turn. The reason that the rules give for a refusal is true.
+- A move is legal exactly when nobody has won, it carries one of the mover's pieces a step sideways or along a clear diagonal, it ends on an empty square that the enemy doesn't multiply to, and it leaves none of the mover's pieces in shelter for a fourth turn. The reason that the rules give for a refusal is true.
 - A move shifts just that piece. It takes exactly those enemies whose numbers are a product of two or more different squares that the mover then holds.
 - A piece on a prime is never taken. Each turn that it ends on a prime, or on 1, 4, 9, 25 or 49, adds one to its count of rests. That never passes three, and only an ordinary square clears it.
 - No two pieces share a square, and none is left standing on an enemy's product.
