@@ -39,6 +39,17 @@ test "two tabs share one game, and the computer moves only once" {
   expect json.decode<SavedGame>(first.stored(:local, "game") else "").moves.size == 2
 }
 
+test "a move in a tab that has fallen behind doesn't erase the game that went on in another" {
+  tab = open_with_friend()
+  newer = `{"azure":[74,80,24,76,44],"coral":[58,64,16,60,32],"moves":[[44,2],[58,57],[24,8]]}`
+  tab.store(:local, "game", newer, is_heard: false)
+  make_moves(tab, [(80, 81)])
+  expect tab.stored(:local, "game") == newer
+  expect (army(tab, "azure"), army(tab, "coral")) == ("74 80 8 76 2", "57 64 60 32")
+  make_moves(tab, [(57, 58)])
+  expect army(tab, "coral") == "58 64 60 32"
+}
+
 test "the game goes on when nothing can be saved" {
   tab = open_tab("/")
   tab.set_storage_full(true)
