@@ -25,6 +25,15 @@ test "the fork and then a capture solve a puzzle, and the next one is remembered
   expect tab.texts(css(".eyebrow")) == ["Puzzle 2"]
 }
 
+test "Next puzzle never loses the progress that another tab has made" {
+  (saved, next) = each((1, 2), (2, 2), (3, 3), (40, 40))
+  tab = open_puzzles()
+  tab.store(:local, "puzzle", "{saved}", is_heard: false)
+  tab.click("Next puzzle")
+  expect tab.stored(:local, "puzzle") == "{next}"
+  expect tab.texts(css(".eyebrow")) == ["Puzzle {next}"]
+}
+
 test "the threats follow a puzzle as it's played, and go when it's tried again" {
   tab = open_puzzles()
   calm: List<Text> = ["Azure can take nothing", "Coral threatens nothing"]

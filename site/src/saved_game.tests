@@ -50,6 +50,35 @@ test "a move in a tab that has fallen behind doesn't erase the game that went on
   expect army(tab, "coral") == "58 64 60 32"
 }
 
+type Change = make_move | undo | start_again | let_computer_reply
+
+fn quick_win_after(turns: Int) -> Text {
+  moves = steps.quick_win[..turns].map(((from, to)) => (Square(from), Square(to)))
+  json.encode(SavedGame { azure: [74, 80, 24, 76, 44], coral: [58, 64, 16, 60, 32], moves })
+}
+
+test "whatever changes the game, a tab that has missed a save keeps that save and shows it" {
+  set_time_limit(120s)
+  change = each(Change.all)
+  (seen, saved) = (each(1, 3), each(0, 2, 6, 9))
+  tab = open_with_friend()
+  tab.store(:local, "game", quick_win_after(seen))
+  tab.store(:local, "game", quick_win_after(saved), is_heard: false)
+  match change {
+    :make_move => make_moves(tab, [steps.quick_win[seen]])
+    :undo => tab.click("Undo")
+    :start_again => {
+      tab.click("New game")
+      tab.click("Abandon it")
+    }
+    :let_computer_reply => tab.type("Against", "Pupil (easy)")
+  }
+
+  wait(5s)
+  expect tab.stored(:local, "game") == quick_win_after(saved)
+  expect tab.count(css(".log li")) == saved
+}
+
 test "the game goes on when nothing can be saved" {
   tab = open_tab("/")
   tab.set_storage_full(true)
