@@ -10,6 +10,11 @@ import ./wording
 
 live reached = storage.slot("puzzle", 1)
 
+// Another tab may have gone further, without this one's having heard.
+fn reach(number: Int) {
+  @reached.change(furthest => furthest = max(furthest, number))
+}
+
 const challenge =
   "Just one move safely wins Azure a piece next turn. It threatens two or more at once."
 
@@ -25,7 +30,7 @@ table prompt(stage: Stage?) -> Str {
 pub view Puzzles() {
   number = @reached.value
 
-  <Attempt key={number} number={number} start={compose(number)} on.next={@reached.set(number + 1)}/>
+  <Attempt key={number} number={number} start={compose(number)} on.next={reach(number + 1)}/>
 }
 
 view Attempt(number: Int, start: Game, on.next) {

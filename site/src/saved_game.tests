@@ -86,3 +86,14 @@ test "the game goes on when nothing can be saved" {
   make_moves(tab, [(44, 2), (58, 57), (24, 8)])
   expect army(tab, "coral") == "57 64 60 32"
 }
+
+test "moves that couldn't be saved aren't undone by the older save, and are kept once there's room" {
+  tab = open_with_friend()
+  make_moves(tab, steps.quick_win[..2])
+  tab.set_storage_full(true)
+  make_moves(tab, steps.quick_win[2..5])
+  expect tab.count(css(".log li")) == 5 and tab.stored(:local, "game") == quick_win_after(2)
+  tab.set_storage_full(false)
+  make_moves(tab, steps.quick_win[5..6])
+  expect tab.stored(:local, "game") == quick_win_after(6)
+}

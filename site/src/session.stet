@@ -57,5 +57,11 @@ task reply {
   if chosen is some(move) { play(move) }
 }
 
-fn keep(game: Game) { @saved_game.set(SavedGame.of(game)) }
+// A tab that's frozen misses what the others save. If the game has gone on without this one, its
+// change is dropped, and it catches up instead.
+fn keep(game: Game) {
+  shown = copy @saved_game.value
+  @saved_game.change(saved => if saved == shown { saved = SavedGame.of(game) })
+}
+
 fn new_seed() -> Int { Random.below(1 << 30) }
