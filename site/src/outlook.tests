@@ -61,3 +61,17 @@ test "with hints off the threats are still listed, but moves and forks aren't ju
   expect tab.count(css(".captures, .exposes, .forks")) == 0
   expect tab.count(css(".threats .lead")) == 2
 }
+
+// Coral's piece on 2 is due out of shelter, and 10 is its last way out.
+test "a move that draws the game is no fork, and its hint says that it draws" {
+  tab = open_with_friend()
+  tab.store(:local, "game", `{"azure":[76,74,24,42,78],"coral":[60,58,16,30,62],"moves":[]}`)
+  make_moves(tab, [(74, 12), (58, 6), (24, 48), (6, 5), (42, 14), (5, 1), (48, 8), (1, 2)])
+  expect tab.texts(css(".forks strong")) == ["12 → 3", "14 → 3"]
+  tab.click(square(76))
+  expect marked(tab, ".forking").is_empty()
+  tab.hover(square(10))
+  expect caption(tab) == "After 76 → 10, Coral would have no legal move, which is a draw."
+  tab.click(square(10))
+  expect steps.headline(tab) == "A draw: Coral has no legal move"
+}
