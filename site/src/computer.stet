@@ -48,6 +48,9 @@ fn search(now: Position, depth: Int, floor: Int, ceiling: Int) -> Int {
   proved require 0 <= depth and floor < ceiling
   claim min(ceiling, -win_value - depth) <= result <= max(floor, win_value + depth)
 
+  // However many pieces a side is ahead, a draw is worth nothing to it.
+  claim if now.outcome() == :stalemate { result == 0 }
+
   // Only the side that has just moved can have won, and a sooner win is worth more.
   if now.winner() is not none { return -win_value - depth }
   if depth == 0 { return estimate(now) }

@@ -47,6 +47,16 @@ pub fn fork_by(now: Position, move: Move) -> Fork? {
     }
   }
 
+  // Nobody is told that a move forks if it would end the game, or that a fork can be parried if no
+  // reply saves the pieces.
+  spec forked = now.after(move)
+  claim if result is not none { forked.outcome() is none }
+  claim if result is some(fork) and fork.prospect == :parried {
+    any reply: Move {
+      forked.is_legal(reply) and offers_no_capture(forked.after(reply))
+    }
+  }
+
   already = targets_of(find_threats(now))
   next = now.after(move)
   threats = find_threats(next.passed()).filter(threat => not already.has(threat.target))
