@@ -18,7 +18,11 @@ const piece_value = 100
 // The seed decides between moves that look equally good.
 pub fn choose_move(now: Position, level: Level, seed: Int) -> Move? {
   // Otherwise the page would say that Coral is thinking for ever.
-  claim if result is some(move) { now.is_legal(move) } else { now.outcome() is not none }
+  claim if result is some(move) {
+    now.is_legal(move)
+  } else {
+    every move: Move { not now.is_legal(move) }
+  }
 
   var rng = random.new(seed)
   var moves = now.moves()
@@ -52,14 +56,15 @@ fn search(now: Position, depth: Int, floor: Int, ceiling: Int) -> Int {
   claim if now.outcome() == :stalemate { result == 0 }
 
   // Only the side that has just moved can have won, and a sooner win is worth more.
-  if now.winner() is not none { return -win_value - depth }
-  if depth == 0 { return estimate(now) }
-  moves = now.moves()
-  if moves.is_empty() { return 0 }
+  match now.outcome() {
+    some(:won(_)) => return -win_value - depth
+    some(:stalemate) => return 0
+    none => if depth == 0 { return estimate(now) }
+  }
 
   // Low squares are the useful factors, so trying them early cuts the search short.
   var best = floor
-  for move in with_captures_first(now, moves.sorted_by(it => it.to)) {
+  for move in with_captures_first(now, now.moves().sorted_by(it => it.to)) {
     best = max(best, -search(now.after(move), depth - 1, -ceiling, -best))
     if best >= ceiling { break }
   }

@@ -1,7 +1,7 @@
 // A fork is a move that makes new threats on two or more pieces at once.
 import ./position { Move, Position }
 import ./spiral { Square }
-import ./threats { Threat, find_threats, is_calm, offers_no_capture, targets_of }
+import ./threats { Threat, find_threats, is_calm, offers_no_capture, targets_of, threats_by }
 
 // A fork is sure if a capture is left after every reply, and no reply takes anything. It's risky if
 // some reply takes a piece, and otherwise the enemy can parry it.
@@ -16,7 +16,8 @@ pub fn Fork.targets(self) -> List<Square> {
 }
 
 spec fn is_new_target(now: Position, move: Move, square: Square) -> Bool {
-  targets_of(find_threats(now.after(move).passed())).has(square)
+  now.after(move).outcome() is none
+    and targets_of(find_threats(now.after(move).passed())).has(square)
     and not targets_of(find_threats(now)).has(square)
 }
 
@@ -59,7 +60,7 @@ pub fn fork_by(now: Position, move: Move) -> Fork? {
 
   already = targets_of(find_threats(now))
   next = now.after(move)
-  threats = find_threats(next.passed()).filter(threat => not already.has(threat.target))
+  threats = threats_by(next, now.turn).filter(threat => not already.has(threat.target))
   targets = targets_of(threats)
   prove every square: Square { targets.has(square) == is_new_target(now, move, square) }
   if targets.size < 2 { return none }

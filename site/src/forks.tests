@@ -31,7 +31,7 @@ test "forks and their prospects agree with trying every move" {
       next = now.after(made)
       targets = plain_targets(next.passed()).filter(it => not already.has(it))
       found = forks.filter(it => it.move == made).map(it => (it.targets(), it.prospect))
-      if targets.size < 2 {
+      if targets.size < 2 or plain_moves(next).is_empty() {
         expect found.is_empty()
         continue
       }

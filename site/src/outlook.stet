@@ -6,11 +6,17 @@ import ./spiral { Square }
 import ./threats { find_threats, targets_of }
 
 // `exposed` are the mover's pieces that the enemy could take in reply.
-pub data Outlook { captures: List<Capture>, forked: List<Square>, exposed: List<Square> }
+pub data Outlook {
+  captures: List<Capture>,
+  forked: List<Square>,
+  exposed: List<Square>,
+  draws: Bool,
+}
 
 pub fn Outlook.of(now: Position, move: Move) -> Outlook {
   require now.is_legal(move)
   claim result.captures == turn_for(now, move).captures
+  claim result.draws == (now.after(move).outcome() == :stalemate)
 
   // A piece is called exposed just if some reply would take it.
   spec next = now.after(move)
@@ -25,5 +31,6 @@ pub fn Outlook.of(now: Position, move: Move) -> Outlook {
     captures: turn_for(now, move).captures,
     forked: fork_by(now, move)?.targets() else [],
     exposed: targets_of(find_threats(now.after(move))).sorted(),
+    draws: now.after(move).outcome() == :stalemate,
   }
 }

@@ -153,7 +153,14 @@ pub fn Position.outcome(self) -> Outcome? {
   claim (result is none) == any move: Move { @is_legal(move) }
 
   if @winner() is some(side) { return :won(side) }
-  if @moves().is_empty() { :stalemate } else { none }
+  if @has_legal_move() { none } else { :stalemate }
+}
+
+// The computer asks this of every position that it searches, so it stops at the first move.
+fn Position.has_legal_move(self) -> Bool {
+  claim result == any move: Move { @is_legal(move) }
+
+  @own.any(piece => moves_on_empty_board(piece.square).any(move => @is_legal(move)))
 }
 
 pub fn Position.is_vacant(self, square: Square) -> Bool {

@@ -42,7 +42,13 @@ pub fn advice(now: Position, move: Move) -> Text {
     listed(outlook.exposed, joiner: "or")
   }
 
-  reply = "{now.turn.other().title} could take {losses} in reply."
+  enemy = now.turn.other().title
+  reply = if outlook.draws {
+    "{enemy} would have no legal move, which is a draw."
+  } else {
+    "{enemy} could take {losses} in reply."
+  }
+
   name = "{move.from} → {move.to}"
   if gains.is_empty() { "After {name}, {reply}" } else { "{name} {gains.join(" and ")}. {reply}" }
 }
