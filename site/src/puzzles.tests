@@ -52,6 +52,16 @@ test "the threats follow a puzzle as it's played, and go when it's tried again" 
   expect tab.texts(css(".threats")) == calm and marked(tab, ".sight").is_empty()
 }
 
+test "a piece that's ringed after a puzzle is solved has its factor tree" {
+  tab = open_puzzles()
+  tab.store(:local, "puzzle", "8")
+  make_moves(tab, [(8, 2)])
+  wait(1s)
+  make_moves(tab, [(21, 31)])
+  expect headline(tab) == "Solved!" and marked(tab, ".sight") == [20]
+  expect tab.texts(css(".threats strong")) == ["20 = 4 × 5"]
+}
+
 test "a wrong move is answered, and Show me gives the fork away" {
   tab = open_puzzles()
   expect tab.count(css(".forks")) == 0
