@@ -1,11 +1,12 @@
 // Plays whole games on the page, and compares what it shows with the plain rules after every step.
 import json
 import random
-import test_tabs { BrowserTab, css }
+import test_tabs { BrowserTab, css, wait }
 import ./forks { find_forks }
 import ./game { deal }
 import ./model { groups_making, plain_captures, plain_moves, set_out, squares }
 import ./position { Position }
+import ./puzzle { best_defense, compose }
 import ./saved_game { SavedGame }
 import ./spiral { Square }
 import ./steps { army, make_moves, open_with_friend }
@@ -130,6 +131,31 @@ test "every capture is listed and ringed, however crowded the game" {
   }
 
   expect tab.count(css(".threats .tree")) == last_count
+}
+
+type Ending = solved | missed | foiled
+
+test "a puzzle lists and rings every capture at each step, however it ends" {
+  set_time_limit(120s)
+  (number, ending) = (each(5..9), each(Ending.all))
+  tab = open_with_friend()
+  tab.store(:local, "puzzle", "{number}")
+  tab.click("Puzzles")
+  var now = compose(number).start
+  answer = find_forks(now)[0].move
+  for turn in 0..if ending == :foiled { 2 } else { 3 } {
+    chosen = match turn {
+      0 => plain_moves(now).first_where(it => (it == answer) != (ending == :foiled))
+      1 => best_defense(now)
+      else =>
+        plain_moves(now).first_where(it => (now.after(it).own.size < 5) == (ending == :solved))
+    }
+
+    made = chosen else panic("a puzzle can end in each way")
+    if now.turn == :azure { make_moves(tab, [(made.from, made.to)]) } else { wait(1s) }
+    now = now.after(made)
+    for mover in [now, now.passed()] { expect_threats_shown(tab, mover) }
+  }
 }
 
 // This ends with 15 forks, of all three kinds.
