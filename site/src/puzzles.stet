@@ -81,9 +81,8 @@ view Attempt(number: Int, start: Game, on.next) {
       </div>
       if @stage == :solved {
         <Spoils side={:azure} captures={@attempt.captures_by(:azure)}/>
-      } else {
-        <ThreatList now={@attempt.now}/>
       }
+      <ThreatList now={@attempt.now}/>
       if @stage == :find_fork {
         if @shows_forks { <ForkList now={@attempt.now}/> }
         <Workings game={start}/>
