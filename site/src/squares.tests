@@ -31,6 +31,15 @@ test "a drag that's escaped, or ends off the board, makes no move" {
   expect army(tab, "azure") == "74 80 24 76 44" and tab.count(css(".carried")) == 0
 }
 
+test "a Coral piece that's in hand is put back when the computer takes over" {
+  tab = open_with_friend()
+  steps.make_moves(tab, [(44, 2)])
+  carry(tab, 58, square(57))
+  tab.store(:local, "opponent", `"pupil"`)
+  tab.pointer_up()
+  expect army(tab, "coral") == "58 64 16 60 32"
+}
+
 test "on a phone the page fits, and a canceled touch doesn't spoil the next" {
   tab = open_blank_tab()
   tab.add_touch_screen()
