@@ -31,12 +31,27 @@ test "a drag that's escaped, or ends off the board, makes no move" {
   expect army(tab, "azure") == "74 80 24 76 44" and tab.count(css(".carried")) == 0
 }
 
-test "a Coral piece that's in hand is put back when the computer takes over" {
+type Hold = by_drag | by_click | by_key
+
+test "however a Coral piece is held, it's put back when the computer takes over" {
+  hold = each(Hold.all)
   tab = open_with_friend()
   steps.make_moves(tab, [(44, 2)])
-  carry(tab, 58, square(57))
+  match hold {
+    :by_drag => carry(tab, 58, square(57))
+    :by_click => tab.click(square(58))
+    :by_key => tab.press_in(square(58), "enter")
+  }
+
+  expect marked(tab, ".origin") == [58]
   tab.store(:local, "opponent", `"pupil"`)
-  tab.pointer_up()
+  expect tab.count(css(".origin, .destination, .carried")) == 0
+  match hold {
+    :by_drag => tab.pointer_up()
+    :by_click => tab.click(square(57))
+    :by_key => tab.press_in(square(57), "enter")
+  }
+
   expect army(tab, "coral") == "58 64 16 60 32"
 }
 
