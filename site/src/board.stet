@@ -19,10 +19,15 @@ pub view Board(now: Position, last: Turn?, is_active: Bool, shows_hints: Bool, o
   var piece_count = 0
   var has_just_fallen = false
 
+  task empty_hands {
+    restart on now, is_active
+
+    attention.clear()
+  }
+
   task follow_position {
     restart on now
 
-    attention.clear()
     @has_just_fallen = now.own.size + now.enemy.size < @piece_count
     @piece_count = now.own.size + now.enemy.size
   }
