@@ -31,3 +31,13 @@ test "a move that takes two pieces plays out, reports and logs both" {
   expect steps.news(tab) == "Azure moved 6 to 4, taking 64 with 2 × 4 × 8 and 32 with 4 × 8."
   expect tab.texts(css(".log li")).last() == "6→4 takes 64 and 32"
 }
+
+test "when two neighbors fall at once, neither equation covers the other" {
+  tab = open_with_friend()
+  tab.store(:local, "game", `{"azure":[22,42,46,74,44],"coral":[14,30,34,58,32],"moves":[]}`)
+  make_moves(tab, [(22, 8), (14, 3), (8, 6), (30, 22), (6, 14), (34, 15)])
+  make_moves(tab, [(14, 20), (3, 14), (44, 21), (22, 7), (46, 24), (15, 3)])
+  expect tab.texts(css(".equation")) == ["3 × 14 = 42", "3 × 7 = 21"]
+  boxes = tab.bounding_boxes(css(".equation"))
+  expect not boxes[0].overlaps(boxes[1])
+}
