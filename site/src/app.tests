@@ -29,6 +29,12 @@ test "the rules are summed up until the first move, and can always be opened in 
   expect not tab.is_visible("The finer points")
 }
 
+test "the page fits a window that's 320 pixels wide" {
+  tab = open_tab("/")
+  tab.resize(320, 568)
+  expect not tab.overflows_horizontally(css("html"))
+}
+
 test "random clicks and reloads break nothing" {
   set_time_limit(120s)
   open_tab("/").run_random_steps(150)
