@@ -1,4 +1,4 @@
-import test_tabs { css, open_tab }
+import test_tabs { BrowserTab, css, open_tab }
 import ./steps
 
 with test_tabs
@@ -29,10 +29,26 @@ test "the rules are summed up until the first move, and can always be opened in 
   expect not tab.is_visible("The finer points")
 }
 
-test "the page fits a window that's 320 pixels wide" {
-  tab = open_tab("/")
-  tab.resize(320, 568)
-  expect not tab.overflows_horizontally(css("html"))
+// These are the narrowest windows of each of the style sheet's layouts, and a common phone's.
+fn expect_to_fit(tab: BrowserTab) {
+  for (width, height) in [(320, 568), (360, 740), (545, 900), (672, 360), (832, 1000)] {
+    tab.resize(width, height)
+    expect not tab.overflows_horizontally(css("html, .standing, .score, .reports, dialog"))
+  }
+}
+
+test "every screen fits every layout's narrowest window" {
+  set_time_limit(120s)
+  tab = steps.open_with_friend()
+  expect_to_fit(tab)
+  steps.make_moves(tab, steps.quick_win[..8])
+  expect_to_fit(tab)
+  steps.make_moves(tab, steps.quick_win[8..])
+  expect_to_fit(tab)
+  for control in ["Puzzles", "Show me", "Rules"] {
+    tab.click(control)
+    expect_to_fit(tab)
+  }
 }
 
 test "random clicks and reloads break nothing" {
