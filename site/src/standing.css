@@ -1,4 +1,4 @@
-.scores { display: grid; grid-template-columns: 1fr 1fr; gap: 0.5rem }
+.scores { display: grid; grid-template-columns: repeat(2, minmax(0, 1fr)); gap: 0.5rem }
 
 .score {
   display: flex;
