@@ -48,6 +48,15 @@ pub fn fork_by(now: Position, move: Move) -> Fork? {
     }
   }
 
+  // What's traced for a fork are just the threats that would then be listed on its targets.
+  claim if result is some(fork) {
+    every threat: Threat {
+      fork.threats.has(threat)
+        == (threats_by(now.after(move), now.turn).has(threat)
+          and is_new_target(now, move, threat.target))
+    }
+  }
+
   // Nobody is told that a move forks if it would end the game, or that a fork can be parried if no
   // reply saves the pieces.
   spec forked = now.after(move)

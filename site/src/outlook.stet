@@ -18,6 +18,11 @@ pub fn Outlook.of(now: Position, move: Move) -> Outlook {
   claim result.captures == turn_for(now, move).captures
   claim result.draws == (now.after(move).outcome() == :stalemate)
 
+  // The marks on the board agree with the list of forks.
+  claim every square: Square {
+    result.forked.has(square) == (fork_by(now, move) is some(fork) and fork.targets().has(square))
+  }
+
   // A piece is called exposed just if some reply would take it.
   spec next = now.after(move)
   claim every square: Square {

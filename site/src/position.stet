@@ -61,6 +61,10 @@ fn is_orderly(army: [Piece]) -> Bool {
 
 // No piece is on a square that the foes hold or besiege.
 fn stands_clear(army: [Piece], foes: [Piece]) -> Bool {
+  claim result == every piece in army {
+    not besieges(foes, piece.square) and every foe in foes { foe.square != piece.square }
+  }
+
   army.all(piece => not holds(foes, piece.square) and not besieges(foes, piece.square))
 }
 
