@@ -4,7 +4,7 @@ import ./forks { find_forks, fork_by, judge }
 import ./game { Game }
 import ./position { Move, Position }
 import ./spiral { Square }
-import ./threats { find_threats }
+import ./threats { count_threats, is_calm, offers_no_capture }
 
 pub type Stage = find_fork | take_piece | solved | foiled | missed
 
@@ -52,19 +52,37 @@ fn is_puzzle(start: Position) -> Bool {
   answers.size == 1
 }
 
+// The reply takes a piece, or leaves none to be taken.
+spec fn foils(now: Position, reply: Move) -> Bool {
+  now.after(reply).own.size < now.enemy.size or offers_no_capture(now.after(reply))
+}
+
 // Coral takes a piece if it can, and otherwise leaves as few threats as possible.
 pub fn best_defense(now: Position) -> Move? {
   claim if result is some(move) { now.is_legal(move) } else { now.outcome() is not none }
 
-  now.moves().min_by(move => (now.after(move).own.size, find_threats(now.after(move)).size))
+  // Otherwise a wrong move could solve a puzzle.
+  claim every reply: Move {
+    if now.is_legal(reply) and foils(now, reply) { result is some(move) and foils(now, move) }
+  }
+
+  now.moves().min_by(move => (now.after(move).own.size, count_threats(now.after(move))))
 }
 
 // Returns none while it's for Coral to reply.
 pub fn stage_of(game: Game) -> Stage? {
+  claim (result == :solved) == (game.turns.size > 2 and game.now.army(:coral).size < 5)
+
+  // The solver is only told to take a piece if one can be taken, and none of theirs has been.
+  claim (result == :take_piece)
+    == (game.turns.size == 2
+      and game.now.army(:azure).size == 5
+      and not offers_no_capture(game.now))
+
   match game.turns.size {
     0 => :find_fork
     1 if game.now.outcome() is none => none
-    2 if game.now.score(:coral) == 0 and not find_threats(game.now).is_empty() => :take_piece
+    2 if game.now.score(:coral) == 0 and not is_calm(game.now) => :take_piece
     1 | 2 => :foiled
     else => if game.now.score(:azure) > 0 { :solved } else { :missed }
   }

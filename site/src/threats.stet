@@ -118,6 +118,12 @@ pub spec fn offers_no_capture(now: Position) -> Bool {
 pub fn is_calm(now: Position) -> Bool {
   claim result == offers_no_capture(now)
 
+  count_threats(now) == 0
+}
+
+pub fn count_threats(now: Position) -> Size {
+  claim (result == 0) == offers_no_capture(now)
+
   threats = find_threats(now)
   prove every threat in threats {
     now.is_legal(threat.moves[0]) and not holds(now.after(threat.moves[0]).own, threat.target)
@@ -127,7 +133,7 @@ pub fn is_calm(now: Position) -> Bool {
     holds(now.enemy, threats[0].target) and now.is_legal(threats[0].moves[0])
   }
 
-  threats.is_empty()
+  threats.size
 }
 
 // What the page lists and rings for a side. If it's the other's turn, these are the threats that it
