@@ -11,6 +11,18 @@ Play against the computer, at three levels, or a friend at the same screen. Clic
 
 It's written in Stet, whose pages are experimental. It has only been tried in Chromium.
 
+## Questions for the owner
+
+SPEC.md doesn't settle these. Each says what the page does now.
+
+1. **Should the display also list the captures that your own move would open?** It lists the waiting side's as the board stands, so it can say "Coral threatens nothing" when every legal move lets Coral take a piece. Only the hints warn of those, and they're off in puzzles.
+2. **Should a side with no legal move lose, or give up the trapped piece?** It's a draw, whatever the score. So trapping an enemy that's due out of shelter throws away a lead, and a side that's losing can try to wall itself in.
+3. **Is "each attacking piece used once" for each capture, or for each move?** It's for each capture, so one move can take several pieces, and a game can end 4–0.
+4. **May a piece stop on an enemy's product, and fall?** The move is refused, which is also how many of those draws come about.
+5. **Should a start be free of winning forks too?** It only has to offer no capture. In about one deal in five, Azure's first move can be a fork that's sure to take a piece.
+6. **Should "wins a piece" rule out an exchange?** It looks no further than the capture. In about one puzzle in ten, Coral could then take one back.
+7. **Should repeating a position end the game?** Nothing limits a game's length.
+
 ## The rules
 
 - Each side has five pieces, and moves one a turn: any distance along a clear diagonal, or one step up, down, left or right.
@@ -25,8 +37,9 @@ SPEC.md leaves these open, so they were decided here.
 - A piece can't stop on a square that the enemy's pieces already multiply to. So every capture comes of a move, and none is left pending.
 - If the side to move has no legal move, the game is a draw.
 - The waiting side's threats are those that it has as the board stands. A move can open new ones, which is what the hints warn of.
-- A game that's won or drawn has no next turn, so no threat is listed or ringed.
+- A game that's won or drawn has no next turn, so no threat is listed or ringed. A move that ends the game is no fork, and a hint says when a move would draw.
 - A piece on 1 adds nothing to a product, so it's left out of the trees.
+- A browser's tabs share one game. A tab that has fallen behind drops the first change that's made in it, and shows the newer game.
 
 ## What's proved
 
@@ -45,13 +58,16 @@ These hold in every position, for every call that returns.
 
 - The list of threats has every product by which a legal move would take a piece, with every such move. Everything in it is an exact product that lacks just one factor, and whose moves land there and take the piece. For the waiting side, that's as the board stands. Once the game is over, neither side has any.
 - The targets to be ringed are just the pieces in that list, and a hint finds a piece exposed exactly when some reply would take it.
-- The forks are exactly the legal moves that make new threats on two or more pieces. One is judged to allow a capture exactly when some reply takes a piece. It's judged to win a piece exactly when there are replies, none takes anything, and each leaves a capture.
+- The forks are exactly the legal moves that leave the game going, with new threats on two or more pieces. The hints' marks name the same targets, and a fork carries just the threats on them. One is judged to allow a capture exactly when some reply takes a piece. It's judged to win a piece exactly when there are replies, none takes anything, and each leaves a capture. If it's judged that it can be parried, some reply leaves no capture.
+- A hint finds that a move draws exactly when it does.
 
 **A whole game**
 
 - A game's recorded turns are legal, name just the pieces that fell with a product for each, and lead from its start to its position. The captures on record for a side are as many as the pieces that it has taken.
 - Going back to an earlier turn, as Undo does, gives the very game that there was then. Replaying a game's save gives the same game.
-- The computer, at every level and in puzzles, chooses a legal move whenever there is one.
+- The computer, at every level and in puzzles, chooses a legal move whenever there is one. Its search values a drawn position at nothing, whoever is ahead.
+- If any reply in a puzzle would take a piece or leave none to be taken, the defense plays such a reply. The solver is told to take a piece exactly when that reply took nothing and left a capture, and has solved it exactly when a Coral piece has fallen by their second move.
+- When a move takes several pieces, each equation gets a different row of the board.
 
 The proofs stop at the values that the rules give the page. None covers a view, a handler, a sentence's wording, JSON or the browser's storage, and none says that a call ends or doesn't panic.
 
@@ -64,10 +80,12 @@ Starts and puzzles are drawn at random, or read from storage, and thrown away un
 
 ## What's only tested
 
-- **That the page shows what the rules say.** site/src/play.tests plays games by clicking, with Undo and reloads. After each step it compares every threat's card and tree, the rings, hatching, pips and score with a slow, plain version of the rules (site/src/model.tests), in positions with up to 17 threats. Other tests read back the forks, a puzzle's threats, the trees' branches, and where rings, shots and arrows are drawn.
+- **That the page shows what the rules say.** site/src/play.tests plays games by clicking, with Undo and reloads. After each step it compares every threat's card and tree, the rings, hatching, pips and score with a slow, plain version of the rules (site/src/model.tests), in positions with up to 17 threats. It does the same for the threats and rings of four puzzles. Other tests read back the forks, the trees' branches, and where rings, shots and arrows are drawn.
 - That each product and fork is listed only once.
 - That clicks, drags and keys make the move that was meant, how far Undo goes back, and that a save gets through JSON, a reload and a second tab.
-- That a deal or a puzzle is always found, and that a puzzle's defense foils every wrong move, which is tried for the first 30.
+- That a tab which has fallen behind doesn't overwrite a newer save. The browser has no lock, so if two tabs save within a few milliseconds, only one change is kept.
+- That each screen fits a window as narrow as 320 pixels.
+- That a deal or a puzzle is always found, and that every wrong move in a puzzle is reported as foiled, which is tried for the first 30.
 - How well the computer plays, and that the page asks it once for each turn.
 
 Colors and animations were only checked by eye.
@@ -80,7 +98,7 @@ It's all in site/src.
 |-|-|
 | The rules, with their claims | spiral, factors, position, threats, game, saved_game |
 | Searches, with their claims | forks, outlook, computer, puzzle |
-| Other plain functions | tree_layout, wording |
+| Other plain functions | equation_layout, tree_layout, wording |
 | State | session, attention |
 | The board | board, scenery, marks, pieces, volleys, strike, squares |
 | The rest of the page | app, play, puzzles, standing, controls, threat_list, fork_list, factor_tree, history, guide |
