@@ -18,7 +18,7 @@ SPEC.md doesn't settle these. Each says what the page does now.
 1. **Should the display also list the captures that your own move would open?** It lists the waiting side's as the board stands, so it can say "Coral threatens nothing" when every legal move lets Coral take a piece. Only the hints warn of those, and they're off in puzzles.
 2. **Should a side with no legal move lose, or give up the trapped piece?** It's a draw, whatever the score. So trapping an enemy that's due out of shelter throws away a lead, and a side that's losing can try to wall itself in.
 3. **Is "each attacking piece used once" for each capture, or for each move?** It's for each capture, so one move can take several pieces, and a game can end 4–0.
-4. **May a piece stop on an enemy's product, and fall?** The move is refused, which is also how many of those draws come about.
+4. **May a piece stop on an enemy's product, and fall?** The move is refused.
 5. **Should a start be free of winning forks too?** It only has to offer no capture. In about one deal in five, Azure's first move can be a fork that's sure to take a piece.
 6. **Should "wins a piece" rule out an exchange?** It looks no further than the capture. In about one puzzle in ten, Coral could then take one back.
 7. **Should repeating a position end the game?** Nothing limits a game's length.
