@@ -16,6 +16,7 @@ pub data Outlook {
 pub fn Outlook.of(now: Position, move: Move) -> Outlook {
   require now.is_legal(move)
   claim result.captures == turn_for(now, move).captures
+  claim result.exposed == exposed_in(now.after(move))
   claim result.draws == (now.after(move).outcome() == :stalemate)
 
   // The marks on the board agree with the list of forks.
@@ -23,19 +24,27 @@ pub fn Outlook.of(now: Position, move: Move) -> Outlook {
     result.forked.has(square) == (fork_by(now, move) is some(fork) and fork.targets().has(square))
   }
 
+  Outlook {
+    captures: turn_for(now, move).captures,
+    forked: fork_by(now, move)?.targets() else [],
+    exposed: exposed_in(now.after(move)),
+    draws: now.after(move).outcome() == :stalemate,
+  }
+}
+
+fn exposed_in(next: Position) -> List<Square> {
   // A piece is called exposed just if some reply would take it.
-  spec next = now.after(move)
   claim every square: Square {
-    result.exposed.has(square)
+    result.has(square)
       == (holds(next.enemy, square) and any reply: Move {
         next.is_legal(reply) and not holds(next.after(reply).own, square)
       })
   }
 
-  Outlook {
-    captures: turn_for(now, move).captures,
-    forked: fork_by(now, move)?.targets() else [],
-    exposed: targets_of(find_threats(now.after(move))).sorted(),
-    draws: now.after(move).outcome() == :stalemate,
+  threats = find_threats(next)
+  prove every threat in threats {
+    next.is_legal(threat.moves[0]) and not holds(next.after(threat.moves[0]).own, threat.target)
   }
+
+  targets_of(threats).sorted()
 }

@@ -42,14 +42,18 @@ fn is_puzzle(start: Position) -> Bool {
   }
 
   fork = find_forks(start).first_where(it => it.prospect == :sure) else return false
-  answers = start.moves().filter(move => judge(start.after(move)) == :sure)
-  prove every move: Move {
-    if start.is_legal(move) { answers.has(move) == (judge(start.after(move)) == :sure) }
-  }
-
+  answers = sure_moves(start)
   prove answers.has(fork.move)
   prove if answers.size == 1 { is_only_answer(start, fork.move) }
   answers.size == 1
+}
+
+fn sure_moves(start: Position) -> List<Move> {
+  claim every move: Move {
+    if start.is_legal(move) { result.has(move) == (judge(start.after(move)) == :sure) }
+  }
+
+  start.moves().filter(move => judge(start.after(move)) == :sure)
 }
 
 // The reply takes a piece, or leaves none to be taken.
