@@ -42,6 +42,12 @@ test "a level that's ahead doesn't draw the game for the sake of a capture" {
   expect now.after(chosen).outcome() is none
 }
 
+test "the scholar and the professor spring a trap" {
+  start = set_out([74, 80, 24, 76, 44], [58, 64, 16, 60, 32])
+  now = model.after_moves(start, [(74, 73), (32, 72), (44, 43), (58, 56), (76, 77)])
+  expect choose_move(now, each(Level.scholar, Level.professor), each(0..3)) == move(56, 74)
+}
+
 test "each level beats the one below it, even moving second" {
   set_time_limit(120s)
   expect play_match(:pupil, :scholar, 1) == :won(:coral)

@@ -75,3 +75,20 @@ test "a move that draws the game is no fork, and its hint says that it draws" {
   tab.click(square(10))
   expect steps.headline(tab) == "A draw: Coral has no legal move"
 }
+
+test "a move that lets the enemy trap the mover is marked, and the trap's hint says that it wins" {
+  tab = open_with_friend()
+  make_moves(tab, steps.near_trap)
+  tab.click(square(73))
+  expect marked(tab, ".destination").has(74) and not marked(tab, ":has(> .peril)").has(74)
+  tab.click(square(76))
+  expect marked(tab, ":has(> .peril)").has(77)
+  tab.hover(square(77))
+  expect caption(tab) == "After 76 → 77, Coral could trap Azure in reply."
+  tab.click(square(77))
+  tab.click(square(56))
+  tab.hover(square(74))
+  expect caption(tab) == "56 → 74 wins. Azure would have no legal move."
+  tab.click(square(74))
+  expect steps.headline(tab) == "Coral wins: Azure has no legal move"
+}

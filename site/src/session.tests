@@ -132,3 +132,21 @@ test "a side with no legal move draws" {
   make_moves(tab, [(72, 73), (71, 72), (77, 78), (63, 64), (78, 77), (64, 63)])
   expect headline(tab) == "A draw: Azure has no legal move"
 }
+
+test "a trap wins even from behind, takes nothing, and outlasts a reload until it's undone" {
+  tab = open_with_friend()
+  make_moves(tab, [(24, 6), (16, 2), (74, 73), (2, 3), (73, 7), (64, 2)])
+  make_moves(tab, [(44, 8), (3, 12), (7, 6), (60, 16), (76, 10)])
+  for _ in 0..2 {
+    expect headline(tab) == "Azure wins: Coral has no legal move"
+    expect tab.count(css(".triumph.azure")) == 1
+    expect ["azure", "coral"].map(side => tab.count(css(".score.{side} .filled"))) == [0, 1]
+    expect army(tab, "coral") == "58 2 12 16 32"
+    expect tab.count(css(".lead, .sight")) == 0
+    tab.reload()
+  }
+
+  tab.click("Undo")
+  make_moves(tab, [(76, 77)])
+  expect headline(tab) == "Coral to move"
+}
