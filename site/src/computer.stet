@@ -52,8 +52,8 @@ fn search(now: Position, depth: Int, floor: Int, ceiling: Int) -> Int {
   proved require 0 <= depth and floor < ceiling
   claim min(ceiling, -win_value - depth) <= result <= max(floor, win_value + depth)
 
-  // However many pieces a side is ahead, a draw is worth nothing to it.
-  claim if now.outcome() == :stalemate { result == 0 }
+  // However many pieces a side is ahead, being trapped is as bad as losing a third.
+  claim if now.moves().is_empty() { result == -win_value - depth }
 
   // Only the side that has just moved can have won, and a sooner win is worth more.
   match now.outcome() {

@@ -160,6 +160,14 @@ pub fn Position.outcome(self) -> Outcome? {
   if @has_legal_move() { none } else { :stalemate }
 }
 
+// No game ends without a winner. Short of three captures, that's the side that isn't stuck.
+pub proof fn trapped_side_loses(now: Position) {
+  claim (now.winner() is none) == any move: Move { now.is_legal(move) }
+  claim if now.winner() is some(side) {
+    now.score(side) >= 3 or (side != now.turn and now.score(now.turn) < 3)
+  }
+}
+
 // The computer asks this of every position that it searches, so it stops at the first move.
 fn Position.has_legal_move(self) -> Bool {
   claim result == any move: Move { @is_legal(move) }
