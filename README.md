@@ -16,7 +16,6 @@ It's written in Stet, whose pages are experimental. It has only been tried in Ch
 SPEC.md doesn't settle these. Each says what the page does now.
 
 1. **Should the display also list the captures that your own move would open?** It lists the waiting side's as the board stands, so it can say "Coral threatens nothing" when every legal move lets Coral take a piece. Only the hints warn of those, and they're off in puzzles.
-2. **Should a side with no legal move lose, or give up the trapped piece?** It's a draw, whatever the score. So trapping an enemy that's due out of shelter throws away a lead, and a side that's losing can try to wall itself in.
 3. **Is "each attacking piece used once" for each capture, or for each move?** It's for each capture, so one move can take several pieces, and a game can end 4–0.
 4. **May a piece stop on an enemy's product, and fall?** The move is refused.
 5. **Should a start be free of winning forks too?** It only has to offer no capture. In about one deal in five, Azure's first move can be a fork that's sure to take a piece.
@@ -35,9 +34,10 @@ SPEC.md leaves these open, so they were decided here.
 - No product can make 1, 4, 9, 25 or 49 either. They're shelters with the same time limit, or three pieces parked there could never lose.
 - One move takes every enemy whose number it makes, and a piece may serve in each of those products.
 - A piece can't stop on a square that the enemy's pieces already multiply to. So every capture comes of a move, and none is left pending.
-- If the side to move has no legal move, the game is a draw.
+- A side with no legal move is trapped, and loses at any score. No piece falls, and the score stays.
 - The waiting side's threats are those that it has as the board stands. A move can open new ones, which is what the hints warn of.
-- A game that's won or drawn has no next turn, so no threat is listed or ringed. A move that ends the game is no fork, and a hint says when a move would draw.
+- A finished game has no next turn, so no threat is listed or ringed, and a move that ends the game is no fork.
+- A hint says when a move wins by a trap. If a reply could trap the mover, the move is marked "!", and its caption and any fork's card say so.
 - A piece on 1 adds nothing to a product, so it's left out of the trees.
 - A browser's tabs share one game. A tab that has fallen behind drops the first change that's made in it, and shows the newer game.
 
@@ -52,20 +52,20 @@ These hold in every position, for every call that returns.
 - A move shifts just that piece. It takes exactly those enemies whose numbers are a product of two or more different squares that the mover then holds.
 - A piece on a prime is never taken. Each turn that it ends on a prime, or on 1, 4, 9, 25 or 49, adds one to its count of rests. That never passes three, and only an ordinary square clears it.
 - No two pieces share a square, and none is left standing on an enemy's product.
-- A side has won exactly when it has taken three pieces or more, and both can't have. Otherwise it's a draw exactly when there's no legal move.
+- A side has won by captures exactly when it has taken three pieces or more, and both can't have. Otherwise the side to move has lost exactly when it has no legal move. There are no draws.
 
 **Threats and hints**
 
 - The list of threats has every product by which a legal move would take a piece, with every such move. Everything in it is an exact product that lacks just one factor, and whose moves land there and take the piece. For the waiting side, that's as the board stands. Once the game is over, neither side has any.
 - The targets to be ringed are just the pieces in that list, and a hint finds a piece exposed exactly when some reply would take it.
 - The forks are exactly the legal moves that leave the game going, with new threats on two or more pieces. The hints' marks name the same targets, and a fork carries just the threats on them. One is judged to allow a capture exactly when some reply takes a piece. It's judged to win a piece exactly when there are replies, none takes anything, and each leaves a capture. If it's judged that it can be parried, some reply leaves no capture.
-- A hint finds that a move draws exactly when it does.
+- A hint finds that a move wins by a trap exactly when it does, and that it risks one exactly when some reply would trap the mover.
 
 **A whole game**
 
 - A game's recorded turns are legal, name just the pieces that fell with a product for each, and lead from its start to its position. The captures on record for a side are as many as the pieces that it has taken.
 - Going back to an earlier turn, as Undo does, gives the very game that there was then. Replaying a game's save gives the same game.
-- The computer, at every level and in puzzles, chooses a legal move whenever there is one. Its search values a drawn position at nothing, whoever is ahead.
+- The computer, at every level and in puzzles, chooses a legal move whenever there is one. Its search values being trapped as a lost game, whoever is ahead.
 - If any reply in a puzzle would take a piece or leave none to be taken, the defense plays such a reply. The solver is told to take a piece exactly when that reply took nothing and left a capture, and has solved it exactly when a Coral piece has fallen by their second move.
 - When a move takes several pieces, each equation gets a different row of the board.
 

@@ -52,15 +52,13 @@ fn search(now: Position, depth: Int, floor: Int, ceiling: Int) -> Int {
   proved require 0 <= depth and floor < ceiling
   claim min(ceiling, -win_value - depth) <= result <= max(floor, win_value + depth)
 
-  // However many pieces a side is ahead, being trapped is as bad as losing a third.
-  claim if now.moves().is_empty() { result == -win_value - depth }
+  // However many pieces a side is ahead, being trapped is as bad as any other loss.
+  spec is_stuck = every move: Move { not now.is_legal(move) }
+  claim if is_stuck { result == -win_value - depth }
 
   // Only the side that has just moved can have won, and a sooner win is worth more.
-  match now.outcome() {
-    some(:won(_)) => return -win_value - depth
-    some(:stalemate) => return 0
-    none => if depth == 0 { return estimate(now) }
-  }
+  if now.outcome() is not none { return -win_value - depth }
+  if depth == 0 { return estimate(now) }
 
   // Low squares are the useful factors, so trying them early cuts the search short.
   var best = floor

@@ -32,14 +32,14 @@ test "the scholar gets out of the way of a threat" {
 }
 
 // Coral is a piece up. 65 → 5 would take another, and leave Azure's piece on 2 with no way out.
-test "a level that's ahead doesn't draw the game for the sake of a capture" {
+test "every level sees a capture that traps" {
   now = model.after_moves(set_out([48, 74, 50, 42, 81], [36, 58, 66, 30, 65]), [
     (81, 1), (66, 6), (74, 2), (30, 31), (50, 49), (36, 4), (1, 8), (31, 30), (2, 10), (4, 2),
     (49, 50), (2, 12), (10, 2), (6, 1), (50, 10), (1, 4), (42, 20),
   ])
-  expect now.after(move(65, 5)).outcome() == :stalemate
+  expect now.after(move(65, 5)).outcome() == :won_by_trap(:coral)
   chosen = choose_move(now, each(Level.all), 1) else panic("there are moves")
-  expect now.after(chosen).outcome() is none
+  expect now.after(chosen).outcome() == :won_by_trap(:coral)
 }
 
 test "the scholar and the professor spring a trap" {

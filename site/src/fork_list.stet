@@ -1,5 +1,6 @@
 import ./attention { Plan }
 import ./forks { Prospect, find_forks }
+import ./outlook { can_trap }
 import ./position { Position }
 import ./threat_list { Lead }
 import ./wording
@@ -24,6 +25,9 @@ pub view ForkList(now: Position) {
           <strong>"{fork.move.from} → {fork.move.to}"</strong>
           <small>"forks {wording.listed(fork.targets())}"</small>
           <small class={fork.prospect.name}>{verdict(fork.prospect)}</small>
+          if can_trap(now.after(fork.move)) {
+            <small class="risky">"{now.turn.other().title} could trap {now.turn.title}"</small>
+          }
         </Lead>
       }
     </div>

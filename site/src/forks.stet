@@ -91,7 +91,7 @@ pub fn judge(forked: Position) -> Prospect {
   if not is_calm(forked) { return :risky }
   replies = forked.moves()
 
-  // With no reply at all the game is drawn, which saves the pieces too.
+  // With no reply at all the game is over, and no piece falls.
   if replies.is_empty() or replies.any(reply => is_calm(forked.after(reply))) { return :parried }
 
   :sure

@@ -44,7 +44,9 @@ pub view Rules(on.close) {
       <li>
         "You can slide across a square that the enemy’s pieces already multiply to, but can’t stop there."
       </li>
-      <li>"If the side to move has no legal move, the game is a draw."</li>
+      <li>
+        "A side with no legal move is trapped, and loses at any score. No piece falls, and the score stays."
+      </li>
     </ul>
     <h3>"Reading the board"</h3>
     <ul>
@@ -54,7 +56,7 @@ pub view Rules(on.close) {
       <li>"A hatched square is besieged: that color’s pieces already multiply to it."</li>
       <li>"The pips under a piece are the turns that it has left in shelter."</li>
       <li>
-        "With hints on, × marks a capture, and ! a move after which you could lose a piece. Y marks a fork, which makes new threats on two or more pieces at once."
+        "With hints on, × marks a capture, and ! a move after which you could lose a piece or be trapped. Y marks a fork, which makes new threats on two or more pieces at once."
       </li>
       <li>
         "On a keyboard, use the arrow keys, Enter to pick up or put down, and Escape to cancel."

@@ -43,11 +43,12 @@ pub view Destinations(now: Position, from: Square, shows_hints: Bool) {
   </g>
 }
 
-// A times sign marks a capture, a Y a fork, and an exclamation mark a move that exposes a piece.
+// A times sign marks a capture, a Y a fork, and an exclamation mark a move that exposes a piece
+// or risks a trap.
 view JudgedTile(now: Position, move: Move) {
   outlook = Outlook.of(now, move)
-  (captures, forks, exposes) =
-    (outlook.captures.size > 0, outlook.forked.size > 0, outlook.exposed.size > 0)
+  (captures, forks) = (outlook.captures.size > 0, outlook.forked.size > 0)
+  exposes = outlook.exposed.size > 0 or outlook.risks_trap
   at = center_of(move.to)
 
   <g class.captures={captures} class.forking={forks} class.exposes={exposes}>

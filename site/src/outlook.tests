@@ -63,7 +63,7 @@ test "with hints off the threats are still listed, but moves and forks aren't ju
 }
 
 // Coral's piece on 2 is due out of shelter, and 10 is its last way out.
-test "a move that draws the game is no fork, and its hint says that it draws" {
+test "a move that traps is no fork, and its hint says that it wins" {
   tab = open_with_friend()
   tab.store(:local, "game", `{"azure":[76,74,24,42,78],"coral":[60,58,16,30,62],"moves":[]}`)
   make_moves(tab, [(74, 12), (58, 6), (24, 48), (6, 5), (42, 14), (5, 1), (48, 8), (1, 2)])
@@ -71,9 +71,9 @@ test "a move that draws the game is no fork, and its hint says that it draws" {
   tab.click(square(76))
   expect marked(tab, ".forking").is_empty()
   tab.hover(square(10))
-  expect caption(tab) == "After 76 → 10, Coral would have no legal move, which is a draw."
+  expect caption(tab) == "76 → 10 wins. Coral would have no legal move."
   tab.click(square(10))
-  expect steps.headline(tab) == "A draw: Coral has no legal move"
+  expect steps.headline(tab) == "Azure wins: Coral has no legal move"
 }
 
 test "a move that lets the enemy trap the mover is marked, and the trap's hint says that it wins" {
@@ -91,4 +91,29 @@ test "a move that lets the enemy trap the mover is marked, and the trap's hint s
   expect caption(tab) == "56 → 74 wins. Azure would have no legal move."
   tab.click(square(74))
   expect steps.headline(tab) == "Coral wins: Azure has no legal move"
+}
+
+// After the fork, Azure's piece on 2 is due out, and 66 → 8 closes its last diagonal.
+test "a fork that risks a trap says so on its card" {
+  tab = open_with_friend()
+  tab.store(:local, "game", `{"azure":[2,65,10,60,57],"coral":[46,8,12,55,24],"moves":[]}`)
+  make_moves(tab, [(60, 16), (8, 66)])
+  expect tab.texts(css(".forks .lead"))
+    == ["57 → 3 forks 24 and 66 can be parried Coral could trap Azure"]
+  tab.click(square(57))
+  expect marked(tab, ".forking:has(> .peril)") == [3]
+  tab.hover(square(3))
+  expect caption(tab) == "57 → 3 forks 24 and 66. Coral could trap Azure in reply."
+  tab.click(square(3))
+  make_moves(tab, [(66, 8)])
+  expect steps.headline(tab) == "Coral wins: Azure has no legal move"
+}
+
+// Coral's 2 can slide to 74 and shut Azure in, or stay for 2 × 14 or 2 × 40.
+test "a move that risks both a trap and a piece names both" {
+  tab = open_with_friend()
+  make_moves(tab, [(74, 73), (32, 72), (44, 43), (16, 2)])
+  tab.click(square(24))
+  tab.hover(square(28))
+  expect caption(tab) == "After 24 → 28, Coral could trap Azure in reply, or take 28 or 80."
 }

@@ -23,7 +23,8 @@ pub data Piece { key home: Square, square: Square, rested: Int }
 
 pub data Move { from: Square, to: Square }
 
-pub type Outcome = won(Side) | stalemate
+// A side wins by three captures, or by leaving the other with no legal move.
+pub type Outcome = won(Side) | won_by_trap(Side)
 
 pub type Refusal = game_over | not_your_piece | must_leave_shelter(Square) | out_of_reach | besieged
 
@@ -140,7 +141,7 @@ pub fn Position.score(self, side: Side) -> Int {
   army_size - @army(side.other()).size
 }
 
-pub fn Position.winner(self) -> Side? {
+fn Position.winner_by_captures(self) -> Side? {
   claim match result {
     some(side) => @army(side.other()).size <= 2
     none => @own.size > 2 and @enemy.size > 2
@@ -151,20 +152,31 @@ pub fn Position.winner(self) -> Side? {
   Side.all.first_where(side => @score(side) >= captures_to_win)
 }
 
+// Nobody has three captures, and yet the side to move has no legal move.
+pub spec fn Position.is_trapped(self) -> Bool {
+  @own.size > 2 and @enemy.size > 2 and every move: Move { not @is_legal(move) }
+}
+
 // Returns none while the game goes on.
 pub fn Position.outcome(self) -> Outcome? {
   claim every side: Side { (result == :won(side)) == (@score(side) >= 3) }
+  claim every side: Side {
+    (result == :won_by_trap(side)) == (side != @turn and @is_trapped())
+  }
+
   claim (result is none) == any move: Move { @is_legal(move) }
 
-  if @winner() is some(side) { return :won(side) }
-  if @has_legal_move() { none } else { :stalemate }
+  if @winner_by_captures() is some(side) { return :won(side) }
+  if @has_legal_move() { none } else { :won_by_trap(@turn.other()) }
 }
 
-// No game ends without a winner. Short of three captures, that's the side that isn't stuck.
-pub proof fn trapped_side_loses(now: Position) {
-  claim (now.winner() is none) == any move: Move { now.is_legal(move) }
-  claim if now.winner() is some(side) {
-    now.score(side) >= 3 or (side != now.turn and now.score(now.turn) < 3)
+pub fn Position.winner(self) -> Side? {
+  // No game ends without a winner. Short of three captures, that's the side that isn't stuck.
+  claim (result is none) == any move: Move { @is_legal(move) }
+  claim if result is some(side) { @score(side) >= 3 or (side != @turn and @score(@turn) < 3) }
+
+  match try @outcome() {
+    :won(side) | :won_by_trap(side) => side
   }
 }
 
@@ -212,7 +224,7 @@ pub fn Position.refusal(self, move: Move) -> Refusal? {
     none => true
   }
 
-  if @winner() is not none { return :game_over }
+  if @winner_by_captures() is not none { return :game_over }
   if not holds(@own, move.from) { return :not_your_piece }
   if not @is_vacant(move.to) or not @has_clear_path(move) { return :out_of_reach }
   if @own.first_where(piece => piece.after(move).rested > longest_rest) is some(late) {

@@ -50,10 +50,10 @@ test "1, 4, 9, 25 and 49 have the same time limit as a prime" {
   expect third.is_legal(move(shelter, door))
 }
 
-test "a piece that must leave and can't is a stalemate" {
+test "a piece that must leave and can't loses the game, but isn't taken" {
   start = set_out([72, 74, 75, 76, 77], [21, 70, 63, 65, 69])
   now = after_moves(start, [(72, 73), (70, 71), (77, 78), (71, 72), (78, 77), (69, 70)])
-  expect now.outcome() == :stalemate
+  expect now.outcome() == :won_by_trap(:coral) and holds(now.own, 73)
 }
 
 test "pieces can't be set out on one square, under siege, or too few" {

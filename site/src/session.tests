@@ -125,12 +125,12 @@ test "Coral can win too" {
   expect tab.texts(css(".spoils h3")) == ["Azure took nothing", "Coral took"]
 }
 
-test "a side with no legal move draws" {
+test "a side with no legal move loses" {
   tab = open_with_friend()
   tab.store(:local, "game", `{"azure":[72,74,75,76,77],"coral":[21,71,63,65,69],"moves":[]}`)
   tab.reload()
   make_moves(tab, [(72, 73), (71, 72), (77, 78), (63, 64), (78, 77), (64, 63)])
-  expect headline(tab) == "A draw: Azure has no legal move"
+  expect headline(tab) == "Coral wins: Azure has no legal move"
 }
 
 test "a trap wins even from behind, takes nothing, and outlasts a reload until it's undone" {

@@ -36,7 +36,7 @@ fn headline() -> Text {
   now = session.current.now
   match session.outcome {
     some(:won(side)) => "{side.title} wins, {now.score(side)}–{now.score(side.other())}"
-    some(:stalemate) => "A draw: {now.turn.title} has no legal move"
+    some(:won_by_trap(side)) => "{side.title} wins: {now.turn.title} has no legal move"
     none if session.is_computers_turn => "{now.turn.title} is thinking…"
     none if session.opponent != :friend => "Your move"
     none => "{now.turn.title} to move"

@@ -145,13 +145,13 @@ test "on a desk or a phone, each ring is around its square, and no tree covers a
 }
 
 // Coral threatens 75 with 5 × 15, but Azure's piece on 73 is hemmed in when it's due out.
-test "a drawn game has no next turn, so nothing is ringed" {
+test "a trapped side has no next turn, so nothing is ringed" {
   tab = open_with_friend()
   tab.store(:local, "game", `{"azure":[72,74,75,76,77],"coral":[21,71,63,65,69],"moves":[]}`)
   tab.reload()
   make_moves(tab, [(72, 73), (71, 72), (77, 78), (65, 5)])
   expect marked(tab, ".sight") == [75]
   make_moves(tab, [(78, 77), (69, 70)])
-  expect steps.headline(tab) == "A draw: Azure has no legal move"
+  expect steps.headline(tab) == "Coral wins: Azure has no legal move"
   expect marked(tab, ".sight").is_empty()
 }

@@ -36,21 +36,21 @@ pub fn advice(now: Position, move: Move) -> Text {
   outlook = Outlook.of(now, move)
   var gains = outlook.captures.map(it => "takes {it.target} with {times(it.factors)}")
   if outlook.forked.size > 0 { gains.push("forks {listed(outlook.forked)}") }
-  losses = if outlook.exposed.is_empty() {
-    "nothing"
-  } else {
-    listed(outlook.exposed, joiner: "or")
-  }
-
-  enemy = now.turn.other().title
-  reply = if outlook.draws {
-    "{enemy} would have no legal move, which is a draw."
-  } else {
-    "{enemy} could take {losses} in reply."
-  }
-
+  if outlook.traps { gains.push("wins") }
+  reply = "{now.turn.other().title} {replies(outlook, now.turn)}."
   name = "{move.from} → {move.to}"
   if gains.is_empty() { "After {name}, {reply}" } else { "{name} {gains.join(" and ")}. {reply}" }
+}
+
+fn replies(outlook: Outlook, mover: Side) -> Text {
+  if outlook.traps { return "would have no legal move" }
+  losses = listed(outlook.exposed, joiner: "or")
+  match (outlook.exposed.size > 0, outlook.risks_trap) {
+    (false, false) => "could take nothing in reply"
+    (true, false) => "could take {losses} in reply"
+    (false, true) => "could trap {mover.title} in reply"
+    (true, true) => "could trap {mover.title} in reply, or take {losses}"
+  }
 }
 
 pub fn refusal(now: Position, move: Move, reason: Refusal) -> Text {
