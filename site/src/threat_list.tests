@@ -155,3 +155,42 @@ test "a trapped side has no next turn, so nothing is ringed" {
   expect steps.headline(tab) == "Coral wins: Azure has no legal move"
   expect marked(tab, ".sight").is_empty()
 }
+
+const opened_heading = "Coral could take, depending on Azure's move"
+const certain_capture = "Whatever Azure plays, Coral can take a piece."
+
+// Azure's piece on 4 is all that keeps Coral's 16 from 2, and after these it has to leave.
+const pinned = [(44, 2), (32, 13), (2, 4), (13, 12), (80, 49), (58, 59)]
+
+test "a threat that a move would open is listed and ringed, with hints on or off" {
+  tab = open_with_friend()
+  if each(true, false) { tab.click("Hints") }
+  expect tab.is_visible("Coral threatens nothing") and not tab.is_visible(opened_heading)
+  turns = each(4, 6)
+  make_moves(tab, pinned[..turns])
+  expect not tab.is_visible("Coral threatens nothing")
+  expect tab.texts(css(".openings h3")) == [opened_heading]
+  expect tab.texts(css(".openings strong")) == ["24 = 2 × 12"]
+  expect tab.texts(css(".openings small")) == ["16 → 2", "opened by the piece on 4"]
+  expect marked(tab, ".glimpse.coral") == [24] and marked(tab, ".sight.coral").is_empty()
+  expect tab.is_visible(certain_capture) == (turns == 6)
+
+  tab.hover(css(".openings .lead"))
+  expect marked(tab, ".plans.coral") == [2] and shots(tab) == [(2, 24), (12, 24)]
+}
+
+test "a capture that's certain is announced, even if only the moved piece would fall" {
+  tab = open_with_friend()
+  make_moves(tab, [(74, 73), (16, 15), (44, 43), (15, 4), (43, 21), (64, 37)])
+  expect tab.is_visible(certain_capture) and not tab.is_visible("Coral threatens nothing")
+  expect tab.count(css(".tree.coral")) == 0 and not tab.is_visible(opened_heading)
+}
+
+// As the board stands, 80 → 6 would take 60. But Coral's only move is 2 → 8, which is in the way.
+test "a threat that no legal move would leave open isn't listed" {
+  tab = open_with_friend()
+  make_moves(tab, [(44, 8), (32, 13), (24, 23), (16, 2), (8, 22), (64, 4), (23, 9), (13, 12)])
+  make_moves(tab, [(9, 10)])
+  expect not tab.texts(css(".lead strong")).has("60 = 6 × 10")
+  expect not marked(tab, ".sight").has(60)
+}
