@@ -108,3 +108,22 @@ pub fn plain_captures(now: Position) -> List<(Square, List<Square>, Square, Squa
 
   found
 }
+
+// A move that leaves the target where it is, and a reply that takes it with these factors.
+pub data Loss { made: Move, target: Square, factors: List<Square>, reply: Move }
+
+pub fn plain_losses(now: Position) -> List<Loss> {
+  var found = List<Loss>()
+  for made in plain_moves(now) {
+    for (target, factors, from, to) in plain_captures(now.after(made)) {
+      if target != made.to { found.push(Loss { made, target, factors, reply: move(from, to) }) }
+    }
+  }
+
+  found
+}
+
+pub fn every_move_allows_capture(now: Position) -> Bool {
+  moves = plain_moves(now)
+  moves.size > 0 and moves.all(made => plain_captures(now.after(made)).size > 0)
+}

@@ -4,7 +4,7 @@ import random
 import test_tabs { BrowserTab, css, wait }
 import ./forks { find_forks }
 import ./game { deal }
-import ./model { groups_making, plain_captures, plain_moves, set_out, squares }
+import ./model { Loss, groups_making, plain_captures, plain_losses, plain_moves, set_out, squares }
 import ./position { Position }
 import ./puzzle { best_defense, compose }
 import ./saved_game { SavedGame }
@@ -24,10 +24,10 @@ fn open_at(start: Position) -> BrowserTab {
 fn joined(numbers: [Square], joiner: Str) -> Text { numbers.map(it => "{it}").join(joiner) }
 
 // Has a line such as "16 = 2 × 8 by 74 → 8" for each move on each of a side's cards.
-fn listed_captures(tab: BrowserTab, side: Side) -> List<Text> {
+fn listed_captures(tab: BrowserTab, list: Str, side: Side) -> List<Text> {
   var found = List<Text>()
-  for i, equation in tab.texts(css(".threats.{side.name} strong")) {
-    card = ".threats.{side.name} .lead:nth-of-type({i + 1})"
+  for i, equation in tab.texts(css("{list}.{side.name} strong")) {
+    card = "{list}.{side.name} .lead:nth-of-type({i + 1})"
     moves = tab.texts(css("{card} small"))[0].replace(" or ", ", ")
     (movers, some(landing)) = moves.cut_text(" → ") else panic("a card names its moves")
     for mover in movers.split_text(", ") { found.push("{equation} by {mover} → {landing}") }
@@ -43,10 +43,11 @@ fn listed_captures(tab: BrowserTab, side: Side) -> List<Text> {
 fn expect_shown(tab: BrowserTab, now: Position) {
   is_over = plain_moves(now).is_empty()
   expect tab.texts(css(".to-move strong")).join(" ") == if is_over { "" } else { now.turn.title }
-  if is_over { expect tab.count(css(".threats, .sight")) == 0 }
-  for mover in [now, now.passed()] {
-    expect_army_shown(tab, mover)
-    if not is_over { expect_threats_shown(tab, mover) }
+  for mover in [now, now.passed()] { expect_army_shown(tab, mover) }
+  if is_over {
+    expect tab.count(css(".threats, .openings, .certain, .sight, .glimpse")) == 0
+  } else {
+    expect_threats_shown(tab, now)
   }
 }
 
@@ -68,15 +69,59 @@ fn expect_army_shown(tab: BrowserTab, mover: Position) {
   expect_marked(tab, ".besieged.{side}", besieged)
 }
 
-fn expect_threats_shown(tab: BrowserTab, mover: Position) {
-  captures = plain_captures(mover)
-  expected = captures.map(
-    ((target, factors, from, to)) => "{target} = {joined(factors, " × ")} by {from} → {to}"
-  )
-  expect listed_captures(tab, mover.turn).sorted() == expected.sorted()
+type PlainCapture = (Square, List<Square>, Square, Square)
 
-  targets = every_square.filter(square => captures.any(capture => capture.0 == square))
-  expect_marked(tab, ".sight.{mover.turn.name}", targets)
+fn capture_in(loss: Loss) -> PlainCapture {
+  (loss.target, loss.factors, loss.reply.from, loss.reply.to)
+}
+
+fn equation_of(target: Square, factors: [Square]) -> Text { "{target} = {joined(factors, " × ")}" }
+
+fn targets_in(captures: [PlainCapture]) -> List<Square> {
+  every_square.filter(square => captures.any(capture => capture.0 == square))
+}
+
+fn expect_listed(tab: BrowserTab, list: Str, side: Side, captures: [PlainCapture]) {
+  var expected = List<Text>()
+  for (target, factors, from, to) in captures {
+    expected.push_unique("{equation_of(target, factors)} by {from} → {to}")
+  }
+
+  expect listed_captures(tab, list, side).sorted() == expected.sorted()
+}
+
+fn expect_threats_shown(tab: BrowserTab, now: Position) {
+  (mover, waiter) = (now.turn, now.turn.other())
+  expect_listed(tab, ".threats", mover, plain_captures(now))
+  expect_marked(tab, ".sight.{mover.name}", targets_in(plain_captures(now)))
+
+  losses = plain_losses(now)
+  standing = plain_captures(now.passed()).filter(it => losses.any(loss => capture_in(loss) == it))
+  expect_listed(tab, ".threats", waiter, standing)
+  expect_marked(tab, ".sight.{waiter.name}", targets_in(standing))
+
+  opened = losses.filter(loss => not standing.any(it => it.1 == loss.factors))
+  expect_opened_shown(tab, mover, opened)
+  glimpsed = targets_in(opened.map(capture_in)).filter(it => not targets_in(standing).has(it))
+  expect_marked(tab, ".glimpse", glimpsed)
+
+  is_certain = model.every_move_allows_capture(now)
+  warning = "Whatever {mover.title} plays, {waiter.title} can take a piece."
+  expect tab.texts(css(".certain")).join("") == if is_certain { warning } else { "" }
+  expect tab.texts(css(".threats h3")).has("{waiter.title} threatens nothing")
+    == (losses.is_empty() and not is_certain)
+}
+
+fn expect_opened_shown(tab: BrowserTab, mover: Side, opened: [Loss]) {
+  heading = "{mover.other().title} could take, depending on {mover.title}'s move"
+  expect tab.texts(css(".openings h3")).join("") == if opened.is_empty() { "" } else { heading }
+  expect_listed(tab, ".openings", mover.other(), opened.map(capture_in))
+  notes = tab.texts(css(".openings small:last-child"))
+  for i, equation in tab.texts(css(".openings strong")) {
+    losses = opened.filter(loss => equation_of(loss.target, loss.factors) == equation)
+    openers = every_square.filter(square => losses.any(loss => loss.made.from == square))
+    expect notes[i].replace(" or ", ", ") == "opened by the piece on {joined(openers, ", ")}"
+  }
 }
 
 // This is quicker than `steps.marked`, which asks about all 81 squares.
@@ -154,7 +199,7 @@ test "a puzzle lists and rings every capture at each step, however it ends" {
     made = chosen else panic("a puzzle can end in each way")
     if now.turn == :azure { make_moves(tab, [(made.from, made.to)]) } else { wait(1s) }
     now = now.after(made)
-    for mover in [now, now.passed()] { expect_threats_shown(tab, mover) }
+    expect_threats_shown(tab, now)
   }
 }
 
