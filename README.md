@@ -15,7 +15,6 @@ It's written in Stet, whose pages are experimental. It has only been tried in Ch
 
 SPEC.md doesn't settle these. Each says what the page does now.
 
-1. **Should the display also list the captures that your own move would open?** It lists the waiting side's as the board stands, so it can say "Coral threatens nothing" when every legal move lets Coral take a piece. Only the hints warn of those, and they're off in puzzles.
 3. **Is "each attacking piece used once" for each capture, or for each move?** It's for each capture, so one move can take several pieces, and a game can end 4–0.
 4. **May a piece stop on an enemy's product, and fall?** The move is refused.
 5. **Should a start be free of winning forks too?** It only has to offer no capture. In about one deal in five, Azure's first move can be a fork that's sure to take a piece.
@@ -35,11 +34,17 @@ SPEC.md leaves these open, so they were decided here.
 - One move takes every enemy whose number it makes, and a piece may serve in each of those products.
 - A piece can't stop on a square that the enemy's pieces already multiply to. So every capture comes of a move, and none is left pending.
 - A side with no legal move is trapped, and loses at any score. No piece falls, and the score stays.
-- The waiting side's threats are those that it has as the board stands. A move can open new ones, which is what the hints warn of.
 - A finished game has no next turn, so no threat is listed or ringed, and a move that ends the game is no fork.
 - A hint says when a move wins by a trap. If a reply could trap the mover, the move is marked "!", and its caption and any fork's card say so.
 - A piece on 1 adds nothing to a product, so it's left out of the trees.
 - A browser's tabs share one game. A tab that has fallen behind drops the first change that's made in it, and shows the newer game.
+
+The threat display is the same in games and puzzles, with hints on or off. Say that it's Azure's turn.
+
+- Coral's *standing* threats are those that it has as the board stands. Forks, starts and puzzles go by these alone. The display leaves out any capture that every legal move would stop, since it couldn't happen.
+- An *opened* threat is any other product by which Coral could take a piece, after a legal move that leaves that piece where it is. Each gets one tree, under its own heading, and names the pieces whose move could open it. Its target has a ring of dots, unless a standing threat rings it.
+- If every legal move allows a capture, even of the moved piece, the display says "Whatever Azure plays, Coral can take a piece."
+- It says "Coral threatens nothing" only when none of that applies. A piece can still be moved into danger, which the hints warn of.
 
 ## What's proved
 
@@ -56,8 +61,10 @@ These hold in every position, for every call that returns.
 
 **Threats and hints**
 
-- The list of threats has every product by which a legal move would take a piece, with every such move. Everything in it is an exact product that lacks just one factor, and whose moves land there and take the piece. For the waiting side, that's as the board stands. Once the game is over, neither side has any.
-- The targets to be ringed are just the pieces in that list, and a hint finds a piece exposed exactly when some reply would take it.
+- The list of standing threats has every product by which a legal move would take a piece, with every such move. Everything in it is an exact product that lacks just one factor, and whose moves land there and take the piece. For the waiting side, that's as the board stands. Once the game is over, neither side has any.
+- If a piece stays where it is and falls to the reply, its product was among the standing or opened threats given to the display. Every capture in those could happen after some legal move. No product is in both, and an opened threat names exactly the pieces whose move could open it.
+- A capture is called certain exactly when there's a legal move, and each one allows a capture. If there's nothing to list or announce, no reply can take a piece that stayed where it was.
+- The targets to be ringed are just the pieces in those lists, and a standing threat's ring prevails. A hint finds a piece exposed exactly when some reply would take it.
 - The forks are exactly the legal moves that leave the game going, with new threats on two or more pieces. The hints' marks name the same targets, and a fork carries just the threats on them. One is judged to allow a capture exactly when some reply takes a piece. It's judged to win a piece exactly when there are replies, none takes anything, and each leaves a capture. If it's judged that it can be parried, some reply leaves no capture.
 - A hint finds that a move wins by a trap exactly when it does, and that it risks one exactly when some reply would trap the mover.
 
@@ -96,7 +103,7 @@ It's all in site/src.
 
 | Part | Files |
 |-|-|
-| The rules, with their claims | spiral, factors, position, threats, game, saved_game |
+| The rules, with their claims | spiral, factors, position, threats, dangers, game, saved_game |
 | Searches, with their claims | forks, outlook, computer, puzzle |
 | Other plain functions | equation_layout, tree_layout, wording |
 | State | session, attention |

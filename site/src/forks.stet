@@ -1,7 +1,9 @@
 // A fork is a move that makes new threats on two or more pieces at once.
 import ./position { Move, Position }
 import ./spiral { Square }
-import ./threats { Threat, find_threats, is_calm, offers_no_capture, targets_of, threats_by }
+import ./threats {
+  Threat, find_threats, is_calm, must_allow_capture, offers_no_capture, targets_of, threats_by,
+}
 
 // A fork is sure if a capture is left after every reply, and no reply takes anything. It's risky if
 // some reply takes a piece, and otherwise the enemy can parry it.
@@ -89,10 +91,5 @@ pub fn judge(forked: Position) -> Prospect {
     })
 
   if not is_calm(forked) { return :risky }
-  replies = forked.moves()
-
-  // With no reply at all the game is over, and no piece falls.
-  if replies.is_empty() or replies.any(reply => is_calm(forked.after(reply))) { return :parried }
-
-  :sure
+  if must_allow_capture(forked) { :sure } else { :parried }
 }

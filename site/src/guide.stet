@@ -53,6 +53,9 @@ pub view Rules(on.close) {
       <li>
         "A broken ring means that a piece could be taken next turn. In its factor tree, the hollow number is the square that the attacker has yet to reach."
       </li>
+      <li>
+        "A ring of dots around a piece means that it could be taken only if its own side’s move opens the way. Its card names the pieces whose move could."
+      </li>
       <li>"A hatched square is besieged: that color’s pieces already multiply to it."</li>
       <li>"The pips under a piece are the turns that it has left in shelter."</li>
       <li>

@@ -116,7 +116,9 @@ pub fn plain_losses(now: Position) -> List<Loss> {
   var found = List<Loss>()
   for made in plain_moves(now) {
     for (target, factors, from, to) in plain_captures(now.after(made)) {
-      if target != made.to { found.push(Loss { made, target, factors, reply: move(from, to) }) }
+      if target != made.to {
+        found.push(Loss { made, target, factors, reply: move(from, to) })
+      }
     }
   }
 

@@ -13,4 +13,6 @@
 
 .lead:hover { border-color: var(--side) }
 .lead:focus-visible { outline: 2px solid var(--side) }
-small { color: var(--faint); font-size: 0.85rem }
+small { color: var(--faint); font-size: 0.85rem; text-wrap: balance }
+
+.certain { margin: 0; color: var(--gold); font-weight: 600 }

@@ -1,26 +1,59 @@
 // The threat display: every capture that either side could make on its next turn.
 import ./attention { Plan }
+import ./dangers { Dangers }
 import ./factor_tree { FactorTree }
 import ./position { Position, Side }
+import ./spiral { Square }
 import ./threats { Threat, threats_by }
 import ./wording
 
 pub view ThreatList(now: Position) {
   for side in Side.all {
-    threats = threats_by(now, side)
-    <section class="report threats {side.name}">
-      <h3>
-        if side == now.turn { "{side.title} can take" } else { "{side.title} threatens" }
-        if threats.is_empty() { <span class="muted">" nothing"</span> }
-      </h3>
+    if side == now.turn {
+      <StandingThreats side={side} verb="can take" threats={threats_by(now, side)}/>
+    } else {
+      <DangerList now={now}/>
+    }
+  }
+}
+
+view DangerList(now: Position) {
+  dangers = Dangers.of(now)
+  side = now.turn.other()
+
+  if dangers.is_capture_certain {
+    <p class="report certain {side.name}">
+      "Whatever {now.turn.title} plays, {side.title} can take a piece."
+    </p>
+  }
+  if dangers.standing.size > 0 or dangers.is_empty() {
+    <StandingThreats side={side} verb="threatens" threats={dangers.standing}/>
+  }
+  if dangers.opened.size > 0 {
+    <section class="report openings {side.name}">
+      <h3>"{side.title} could take, depending on {now.turn.title}'s move"</h3>
       <div class="trees">
-        for i, threat in threats key i { <ThreatCard side={side} threat={threat}/> }
+        for i, opened in dangers.opened key i {
+          <ThreatCard side={side} threat={opened.threat} openers={opened.openers}/>
+        }
       </div>
     </section>
   }
 }
 
-view ThreatCard(side: Side, threat: Threat) {
+view StandingThreats(side: Side, verb: Str, threats: [Threat]) {
+  <section class="report threats {side.name}">
+    <h3>
+      "{side.title} {verb}"
+      if threats.is_empty() { <span class="muted">" nothing"</span> }
+    </h3>
+    <div class="trees">
+      for i, threat in threats key i { <ThreatCard side={side} threat={threat}/> }
+    </div>
+  </section>
+}
+
+view ThreatCard(side: Side, threat: Threat, openers: [Square] = []) {
   movers = wording.listed(threat.moves.map(move => move.from), joiner: "or")
 
   <Lead plan={Plan { side, threats: [threat] }}>
@@ -32,6 +65,9 @@ view ThreatCard(side: Side, threat: Threat) {
     />
     <strong>"{threat.target} = {wording.times(threat.factors)}"</strong>
     <small>"{movers} → {threat.landing()}"</small>
+    if openers.size > 0 {
+      <small>"opened by the piece on {wording.listed(openers, joiner: "or")}"</small>
+    }
   </Lead>
 }
 

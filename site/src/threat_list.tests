@@ -194,3 +194,19 @@ test "a threat that no legal move would leave open isn't listed" {
   expect not tab.texts(css(".lead strong")).has("60 = 6 × 10")
   expect not marked(tab, ".sight").has(60)
 }
+
+// Azure's 2 × 8 keeps Coral off 16, until either of those pieces moves.
+test "an opened threat names each piece that could open it" {
+  tab = open_with_friend()
+  make_moves(tab, [(44, 2), (16, 4), (74, 8), (4, 5)])
+  expect tab.texts(css(".openings :is(strong, small)"))
+    == ["80 = 5 × 16", "64 or 60 → 16", "opened by the piece on 2 or 8"]
+}
+
+// Coral threatens 12 with 3 × 4, and could make 2 × 6 if Azure left 6.
+test "a standing threat's ring prevails over an opened one's" {
+  tab = open_with_friend()
+  make_moves(tab, [(44, 12), (16, 2), (24, 6), (32, 4)])
+  expect tab.texts(css(".openings strong")) == ["12 = 2 × 6"]
+  expect marked(tab, ".sight.coral").has(12) and marked(tab, ".glimpse").is_empty()
+}

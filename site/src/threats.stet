@@ -10,7 +10,7 @@ pub data Threat { target: Square, factors: Recipe, moves: List<Move> } where mov
 pub fn Threat.landing(self) -> Square { @moves[0].to }
 
 // The move is legal, and leaves one of the mover's pieces on each factor.
-spec fn completes(now: Position, move: Move, factors: [Square]) -> Bool {
+pub spec fn completes(now: Position, move: Move, factors: [Square]) -> Bool {
   now.is_legal(move) and every factor in factors { holds(now.after(move).enemy, factor) }
 }
 
@@ -121,6 +121,17 @@ pub fn is_calm(now: Position) -> Bool {
   count_threats(now) == 0
 }
 
+// The game goes on, and whatever the side to move plays, a reply can take one of its pieces.
+pub fn must_allow_capture(now: Position) -> Bool {
+  claim result
+    == (now.outcome() is none and every move: Move {
+      if now.is_legal(move) { not offers_no_capture(now.after(move)) }
+    })
+
+  moves = now.moves()
+  not moves.is_empty() and not moves.any(move => is_calm(now.after(move)))
+}
+
 pub fn count_threats(now: Position) -> Size {
   claim (result == 0) == offers_no_capture(now)
 
@@ -136,8 +147,8 @@ pub fn count_threats(now: Position) -> Size {
   threats.size
 }
 
-// What the page lists and rings for a side. If it's the other's turn, these are the threats that it
-// has as the board stands.
+// A side's standing threats. If it's the other's turn, these are the threats that it has as the
+// board stands, and dangers.stet says what that turn could make of them.
 pub fn threats_by(now: Position, side: Side) -> List<Threat> {
   claim if now.outcome() is not none { result.is_empty() }
   claim if side == now.turn { result == find_threats(now) }

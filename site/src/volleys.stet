@@ -1,19 +1,29 @@
 // Attacks, drawn on the board.
 import ./attention { Plan }
+import ./dangers { Dangers }
 import ./position { Move, Position, Side }
 import ./scenery { center_of }
 import ./spiral { Square }
 import ./threats { Threat, targets_of, threats_by }
 
-// Rings every piece that could be taken next turn.
+// Rings every piece that could be taken next turn where it stands. A standing threat has it in
+// sight, and an opened one only has a glimpse of it.
 pub view Sights(now: Position) {
+  dangers = Dangers.of(now)
+
   for side in Side.all {
-    for target in targets_of(threats_by(now, side)) {
-      at = center_of(target)
-      <g class="sight {side.name}" transform="translate({at.x} {at.y})">
-        <circle data-square="{target}" r="50" pathLength="16"/>
-      </g>
-    }
+    threats = if side == now.turn { threats_by(now, side) } else { dangers.standing }
+    <Rings kind="sight" side={side} targets={targets_of(threats)}/>
+  }
+  <Rings kind="glimpse" side={now.turn.other()} targets={dangers.opened_targets()}/>
+}
+
+view Rings(kind: Literal, side: Side, targets: [Square]) {
+  for target in targets {
+    at = center_of(target)
+    <g class="{kind} {side.name}" transform="translate({at.x} {at.y})">
+      <circle data-square="{target}" r="50" pathLength="16"/>
+    </g>
   }
 }
 

@@ -1,0 +1,219 @@
+// What the side to move has to fear, found by trying each of its moves.
+import ./factors { Recipe, is_recipe, recipes }
+import ./position { Move, Position, holds, recipe_held }
+import ./spiral { Square }
+import ./threats { Threat, completes, find_threats, must_allow_capture, targets_of, threats_by }
+
+// A product that isn't a standing threat. `openers` are the pieces whose move could open it.
+pub data OpenedThreat { threat: Threat, openers: List<Square> }
+
+// `standing` are the waiting side's threats as the board stands, less what every move would stop.
+pub data Dangers { standing: List<Threat>, opened: List<OpenedThreat>, is_capture_certain: Bool }
+
+data Loss { move: Move, reply: Move, target: Square, factors: Recipe }
+
+fn Loss.is_by(self, target: Square, factors: [Square]) -> Bool {
+  @target == target and @factors == factors
+}
+
+// The move leaves the target where it is, and the reply takes it with those factors.
+spec fn could_happen(now: Position, loss: Loss) -> Bool {
+  now.is_legal(loss.move)
+    and holds(now.own, loss.target)
+    and loss.move.from != loss.target
+    and is_recipe(loss.factors, loss.target)
+    and completes(now.after(loss.move), loss.reply, loss.factors)
+}
+
+spec fn shows(threat: Threat, loss: Loss) -> Bool {
+  threat.target == loss.target and threat.factors == loss.factors
+}
+
+// Each of the threat's moves is the reply in one of the losses.
+spec fn is_among(losses: [Loss], threat: Threat) -> Bool {
+  every reply in threat.moves {
+    any loss in losses { shows(threat, loss) and loss.reply == reply }
+  }
+}
+
+spec fn names_openers(losses: [Loss], opened: OpenedThreat) -> Bool {
+  every square: Square {
+    opened.openers.has(square)
+      == any loss in losses { shows(opened.threat, loss) and loss.move.from == square }
+  }
+}
+
+spec fn lists_reply(threats: [Threat], loss: Loss) -> Bool {
+  any threat in threats { shows(threat, loss) and threat.moves.has(loss.reply) }
+}
+
+pub fn Dangers.of(now: Position) -> Dangers {
+  spec possible = find_losses(now)
+
+  // If a piece stays where it is and falls to the reply, its product was listed.
+  claim every loss in possible {
+    (any threat in result.standing { shows(threat, loss) })
+      or any opened in result.opened { shows(opened.threat, loss) }
+  }
+
+  // Nothing is listed that couldn't happen.
+  claim every threat in result.standing { is_among(possible, threat) }
+  claim every opened in result.opened { is_among(possible, opened.threat) }
+
+  // What could happen is called standing just if it's there as the board stands.
+  claim every loss in possible {
+    lists_reply(result.standing, loss) == lists_reply(threats_by(now, now.turn.other()), loss)
+  }
+
+  // An opened threat isn't listed already, and names just the pieces whose move could open it.
+  claim every opened in result.opened {
+    every threat in result.standing {
+      threat.target != opened.threat.target or threat.factors != opened.threat.factors
+    }
+  }
+
+  claim every opened in result.opened { names_openers(possible, opened) }
+  claim result.is_capture_certain == must_allow_capture(now)
+
+  losses = find_losses(now)
+  standing = left_open(threats_by(now, now.turn.other()), losses)
+  unlisted = losses.filter(loss => not standing.any(it => loss.is_by(it.target, it.factors)))
+  prove every opened in gather(unlisted) {
+    any loss in unlisted {
+      shows(opened.threat, loss) and loss.reply == opened.threat.moves[0]
+    }
+  }
+
+  Dangers { standing, opened: gather(unlisted), is_capture_certain: must_allow_capture(now) }
+}
+
+pub fn Dangers.is_empty(self) -> Bool {
+  @standing.is_empty() and @opened.is_empty() and not @is_capture_certain
+}
+
+// The pieces that only an opened threat could take.
+pub fn Dangers.opened_targets(self) -> List<Square> {
+  claim every square: Square {
+    result.has(square)
+      == (not targets_of(@standing).has(square)
+        and any it in @opened { it.threat.target == square })
+  }
+
+  targets_of(@opened.map(it => copy it.threat)).filter(it => not targets_of(@standing).has(it))
+}
+
+// A player who's told that the enemy threatens nothing has a safe move, and whatever they play, can
+// only lose the piece that they move.
+pub proof fn nothing_means_nothing(now: Position, move: Move, reply: Move, square: Square) {
+  require Dangers.of(now).is_empty() and now.is_legal(move) and now.after(move).is_legal(reply)
+  claim not must_allow_capture(now)
+  claim if holds(now.own, square) and square != move.from {
+    holds(now.after(move).after(reply).own, square)
+  }
+
+  if recipe_held(now.after(move).after(reply).enemy, square) is some(factors) {
+    prove not find_losses(now).has(Loss { move, reply, target: square, factors })
+  }
+}
+
+fn find_losses(now: Position) -> List<Loss> {
+  claim every loss: Loss { result.has(loss) == could_happen(now, loss) }
+
+  moves = now.moves()
+  var losses = List<Loss>()
+  for at, move in moves {
+    invariant every loss: Loss {
+      losses.has(loss) == (moves[..at].has(loss.move) and could_happen(now, loss))
+    }
+
+    losses.append(losses_after(now, move))
+  }
+
+  losses
+}
+
+fn losses_after(now: Position, move: Move) -> List<Loss> {
+  require now.is_legal(move)
+  claim every loss: Loss {
+    result.has(loss) == (loss.move == move and could_happen(now, loss))
+  }
+
+  threats = find_threats(now.after(move)).filter(threat => threat.target != move.to)
+  prove every threat in threats { holds(now.own, threat.target) and threat.target != move.from }
+  prove every loss: Loss {
+    if loss.move == move and could_happen(now, loss) { lists_reply(threats, loss) }
+  } by {
+    if loss.move == move and could_happen(now, loss) {
+      prove holds(now.after(move).enemy, loss.target) and recipes(loss.target).has(loss.factors)
+      prove lists_reply(find_threats(now.after(move)), loss)
+    }
+  }
+
+  losses_to(threats, move)
+}
+
+fn losses_to(threats: [Threat], move: Move) -> List<Loss> {
+  claim every loss: Loss {
+    result.has(loss) == (loss.move == move and lists_reply(threats, loss))
+  }
+
+  var losses = List<Loss>()
+  for at, threat in threats {
+    invariant every loss: Loss {
+      losses.has(loss) == (loss.move == move and lists_reply(threats[..at], loss))
+    }
+
+    Threat { target, factors, moves } = threat
+    losses.append(moves.map(reply => Loss { move, reply, target, factors }))
+  }
+
+  losses
+}
+
+// Keeps those of each threat's moves that could still be made in reply, and drops it if none could.
+fn left_open(threats: [Threat], losses: [Loss]) -> List<Threat> {
+  claim every threat in result { is_among(losses, threat) }
+  claim every loss in losses { lists_reply(result, loss) == lists_reply(threats, loss) }
+
+  threats.filter_map(threat => {
+    moves = threat.moves.filter(
+      reply => losses.any(loss => loss.is_by(threat.target, threat.factors) and loss.reply == reply)
+    )
+    if moves.is_empty() { none } else { some(Threat { ..threat, moves }) }
+  })
+}
+
+// Makes one threat of all the losses to each product.
+fn gather(losses: [Loss]) -> List<OpenedThreat> {
+  claim every loss in losses {
+    any opened in result { shows(opened.threat, loss) }
+  }
+
+  claim every opened in result {
+    is_among(losses, opened.threat) and names_openers(losses, opened)
+  }
+
+  distinct(losses.map(loss => threat_behind(loss, losses)))
+}
+
+fn threat_behind(example: Loss, losses: [Loss]) -> OpenedThreat {
+  proved require losses.has(example)
+  claim shows(result.threat, example)
+  claim is_among(losses, result.threat)
+  claim names_openers(losses, result)
+
+  alike = losses.filter(loss => loss.is_by(example.target, example.factors))
+  moves = distinct(alike.map(loss => loss.reply))
+  OpenedThreat {
+    threat: Threat { target: example.target, factors: example.factors, moves },
+    openers: distinct(alike.map(loss => loss.move.from)).sorted(),
+  }
+}
+
+fn distinct<T: Equal + Copy>(items: [T]) -> List<T> {
+  claim every item: T { result.has(item) == items.has(item) }
+
+  var found = List<T>()
+  for item in items { found.push_unique(item) }
+  found
+}
