@@ -12,6 +12,11 @@ test "a deal has five pieces a side in the open, and no first move takes any" (s
   }
 }
 
+// There, 26 → 2 forces the capture of 14 or 34.
+test "Azure isn't dealt 22, 26, 42, 46 and 81" {
+  expect squares(deal(each(0..100)).start.own).sorted() != [22, 26, 42, 46, 81]
+}
+
 test "deals differ" {
   expect Set.of(List.filled_by(20, seed => squares(deal(seed).start.own).sorted())).size >= 15
 }
