@@ -3,7 +3,7 @@ import random
 import ./factors { Recipe, is_recipe, is_shelter, recipes }
 import ./position { Move, Position, Side, army_size, holds, recipe_held }
 import ./spiral { Point, Square, last_square, point_of, square_at }
-import ./threats { is_calm, offers_no_capture }
+import ./threats { is_calm, must_allow_capture, offers_no_capture }
 
 pub data Capture { target: Square, factors: Recipe }
 pub data Turn { side: Side, move: Move, captures: List<Capture> }
@@ -134,6 +134,13 @@ pub fn turn_for(now: Position, move: Move) -> Turn {
 // Deals Azure five squares in the south, and Coral the five that face them across the middle. The
 // numbers differ, so a deal is only kept if there are as many ways to take one army as the other.
 pub fn deal(seed: Int) -> Game {
+  claim result.turns.is_empty()
+
+  // Whatever Azure opens with, Coral can keep all of its pieces through the next turn.
+  claim every move: Move {
+    if result.start.is_legal(move) { not must_allow_capture(result.start.after(move)) }
+  }
+
   var rng = random.new(seed)
   loop {
     azure = rng.sample(southern_camp, army_size)

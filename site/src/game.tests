@@ -17,8 +17,11 @@ test "Azure isn't dealt 22, 26, 42, 46 and 81" {
   expect squares(deal(each(0..100)).start.own).sorted() != [22, 26, 42, 46, 81]
 }
 
-test "deals differ" {
-  expect Set.of(List.filled_by(20, seed => squares(deal(seed).start.own).sorted())).size >= 15
+test "deals differ, and there are at least 300" {
+  set_time_limit(120s)
+  armies = List.filled_by(1500, seed => squares(deal(seed).start.own).sorted())
+  expect Set.of(armies[..20]).size >= 15
+  expect Set.of(armies).size >= 300
 }
 
 test "a game can't begin with a capture open to either side" {
