@@ -17,7 +17,6 @@ SPEC.md doesn't settle these. Each says what the page does now.
 
 3. **Is "each attacking piece used once" for each capture, or for each move?** It's for each capture, so one move can take several pieces, and a game can end 4–0.
 4. **May a piece stop on an enemy's product, and fall?** The move is refused.
-5. **Should a start be free of winning forks too?** It only has to offer no capture. In about one deal in five, Azure's first move can be a fork that's sure to take a piece.
 6. **Should "wins a piece" rule out an exchange?** It looks no further than the capture. In about one puzzle in ten, Coral could then take one back.
 7. **Should repeating a position end the game?** Nothing limits a game's length.
 
@@ -36,6 +35,7 @@ SPEC.md leaves these open, so they were decided here.
 - A side with no legal move is trapped, and loses at any score. No piece falls, and the score stays.
 - A finished game has no next turn, so no threat is listed or ringed, and a move that ends the game is no fork.
 - A hint says when a move wins by a trap. If a reply could trap the mover, the move is marked "!", and its caption and any fork's card say so.
+- A new game is dealt so that no first move forces a capture, and the armies' counts of ways to be taken differ by one at most. The first game is always the same, and a saved game only has to start with no capture available.
 - A piece on 1 adds nothing to a product, so it's left out of the trees.
 - A browser's tabs share one game. A tab that has fallen behind drops the first change that's made in it, and shows the newer game.
 
@@ -83,6 +83,7 @@ The proofs stop at the values that the rules give the page. None covers a view, 
 Starts and puzzles are drawn at random, or read from storage, and thrown away unless they pass a check. Those checks are proved.
 
 - No game, whether it's dealt, restored or a puzzle, starts where a legal move by either side would take a piece. There's no way to make a game without this check, and it refuses no start that the rules allow.
+- In a deal, no first move forces a capture, whether or not it's a fork.
 - In a puzzle, exactly one move is sure to win a piece, and it's a fork.
 
 ## What's only tested
@@ -93,6 +94,7 @@ Starts and puzzles are drawn at random, or read from storage, and thrown away un
 - That a tab which has fallen behind doesn't overwrite a newer save. The browser has no lock, so if two tabs save within a few milliseconds, only one change is kept.
 - That each screen fits a window as narrow as 320 pixels.
 - That a deal or a puzzle is always found, and that every wrong move in a puzzle is reported as foiled, which is tried for the first 30.
+- That there are at least 300 deals, that their armies are about as easy to take, and that no first move forces a capture in the first game.
 - How well the computer plays, and that the page asks it once for each turn.
 
 Colors and animations were only checked by eye.

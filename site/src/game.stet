@@ -132,7 +132,8 @@ pub fn turn_for(now: Position, move: Move) -> Turn {
 }
 
 // Deals Azure five squares in the south, and Coral the five that face them across the middle. The
-// numbers differ, so a deal is only kept if there are as many ways to take one army as the other.
+// numbers differ, so a deal is only kept if there are as many ways to take one army as the other,
+// give or take one.
 pub fn deal(seed: Int) -> Game {
   claim result.turns.is_empty()
 
@@ -145,8 +146,14 @@ pub fn deal(seed: Int) -> Game {
   loop {
     azure = rng.sample(southern_camp, army_size)
     coral = azure.map(opposite)
-    if exposure(azure) == exposure(coral) and Game.begin(azure, coral) is some(game) { return game }
+    if (exposure(azure) - exposure(coral)).abs() > 1 { continue }
+    if Game.begin(azure, coral) is some(game) and not can_force_capture(game.start) { return game }
   }
+}
+
+// Only deals are held to this, since puzzles and saved games may start with such a move.
+fn can_force_capture(start: Position) -> Bool {
+  start.moves().any(move => must_allow_capture(start.after(move)))
 }
 
 const southern_camp = find_southern_camp()

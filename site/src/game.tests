@@ -12,6 +12,12 @@ test "a deal has five pieces a side in the open, and no first move takes any" (s
   }
 }
 
+test "a deal's armies are about as easy to take, and Coral can answer any first move" {
+  start = deal(each(0..20)).start
+  expect (exposure(squares(start.own)) - exposure(squares(start.enemy))).abs() <= 1
+  expect not model.can_force_capture(start)
+}
+
 // There, 26 → 2 forces the capture of 14 or 34.
 test "Azure isn't dealt 22, 26, 42, 46 and 81" {
   expect squares(deal(each(0..100)).start.own).sorted() != [22, 26, 42, 46, 81]

@@ -31,6 +31,14 @@ test "a save that's damaged or breaks the rules isn't played" {
   expect army(tab, "azure") == "74 80 8 76 44"
 }
 
+test "a save still opens if its start is one that's never dealt" {
+  tab = open_with_friend()
+  tab.store(:local, "game", `{"azure":[22,26,42,46,81],"coral":[14,38,30,34,65],"moves":[]}`)
+  tab.reload()
+  expect (army(tab, "azure"), army(tab, "coral")) == ("22 26 42 46 81", "14 38 30 34 65")
+  expect tab.texts(css(".forks .lead")).has("26 → 2 forks 14 and 34 wins a piece")
+}
+
 test "two tabs share one game, and the computer moves only once" {
   (first, second) = (open_tab("/"), open_tab("/"))
   make_moves(first, [(44, 2)])

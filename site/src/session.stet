@@ -15,7 +15,8 @@ pub table Opponent | title: Str         | level: Level? {
 }
 
 // Everyone's first game is the same, and has the armies close enough for an early fight.
-const first_game = deal(4)
+const first_game =
+  Game.begin([74, 80, 24, 76, 44], [58, 64, 16, 60, 32]) else panic("it offers no capture")
 
 live saved_game = storage.slot("game", SavedGame.of(first_game))
 live saved_opponent = storage.slot<Text>("opponent", "pupil")

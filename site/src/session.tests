@@ -1,4 +1,5 @@
 import test_tabs { css, open_tab, wait }
+import ./model
 import ./steps { army, headline, make_moves, marked, news, open_with_friend, square }
 
 with test_tabs
@@ -90,6 +91,10 @@ test "a game that's under way is only abandoned after asking" {
   tab.click("Abandon it")
   expect headline(tab) == "Azure to move" and tab.is_disabled("Undo")
   expect army(tab, "coral") != "58 64 16 60 32" and tab.count(css(".threats .lead")) == 0
+}
+
+test "no first move forces a capture in the first game, which isn't dealt" {
+  expect not model.can_force_capture(first_game.start)
 }
 
 test "each new game is a fresh deal with no threats" {
