@@ -11,6 +11,15 @@ fn open_puzzles() -> BrowserTab {
   tab
 }
 
+test "the first puzzle promises a capture, and not a piece won, since Coral can take one back" {
+  tab = open_puzzles()
+  expect (army(tab, "azure"), army(tab, "coral")) == ("11 8 40 34 80", "18 45 35 59 57")
+  expect steps.news(tab)
+    == "Just one move forces a capture without allowing one first. It threatens two or more pieces."
+  tab.click("Show me")
+  expect tab.texts(css(".forks .lead"))[0] == "11 → 3 forks 18, 45 and 57 forces a capture"
+}
+
 test "the fork and then a capture solve a puzzle, and the next one is remembered" {
   tab = open_puzzles()
   make_moves(tab, [(11, 3)])
