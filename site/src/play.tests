@@ -213,6 +213,11 @@ const forking_game = SavedGame {
   ],
 }
 
+fn plain_verdict(forked: Position) -> Text {
+  if plain_captures(forked).size > 0 { return "allows a capture" }
+  if model.every_move_allows_capture(forked) { "forces a capture" } else { "can be parried" }
+}
+
 test "every fork is listed with its targets and its own verdict" {
   set_time_limit(120s)
   saved = forking_game
@@ -223,12 +228,7 @@ test "every fork is listed with its targets and its own verdict" {
     now = now.after(model.move(from, to))
     var expected = List<Text>()
     for fork in find_forks(now) {
-      verdict = match fork.prospect {
-        :sure => "wins a piece"
-        :parried => "can be parried"
-        :risky => "allows a capture"
-      }
-
+      verdict = plain_verdict(now.after(fork.move))
       verdicts.add(verdict)
       expected.push(
         "{fork.move.from} → {fork.move.to} forks {joined(fork.targets(), ", ")} {verdict}"
