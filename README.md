@@ -2,7 +2,7 @@
 
 A board game of mental arithmetic. The numbers 1 to 81 wind outward in a spiral with the primes lit, and you take an enemy from afar by standing on the factors of its square: pieces on 6 and 10 take one on 60.
 
-Play against the computer, at three levels, or a friend at the same screen. Click or drag a piece, or use the arrow keys and Enter. Every threat is drawn as a factor tree, and pointing at one traces it on the board. Hints list the forks, and mark the moves that capture, fork or expose a piece. Under Puzzles are endless positions in which one fork wins a piece. Your game is kept in the browser.
+Play against the computer, at three levels, or a friend at the same screen. Click or drag a piece, or use the arrow keys and Enter. Every threat is drawn as a factor tree, and pointing at one traces it on the board. Hints list the forks, and mark the moves that capture, fork or expose a piece. Under Puzzles are endless positions in which one fork forces a capture. Your game is kept in the browser.
 
     stet run --watch    # serves the page, and prints its address
     stet prove          # proves the claims
@@ -17,7 +17,6 @@ SPEC.md doesn't settle these. Each says what the page does now.
 
 3. **Is "each attacking piece used once" for each capture, or for each move?** It's for each capture, so one move can take several pieces, and a game can end 4–0.
 4. **May a piece stop on an enemy's product, and fall?** The move is refused.
-6. **Should "wins a piece" rule out an exchange?** It looks no further than the capture. In about one puzzle in ten, Coral could then take one back.
 7. **Should repeating a position end the game?** Nothing limits a game's length.
 
 ## The rules
@@ -65,7 +64,7 @@ These hold in every position, for every call that returns.
 - If a piece stays where it is and falls to the reply, its product was among the standing or opened threats given to the display. Every capture in those could happen after some legal move. No product is in both, and an opened threat names exactly the pieces whose move could open it.
 - A capture is called certain exactly when there's a legal move, and each one allows a capture. If there's nothing to list or announce, no reply can take a piece that stayed where it was.
 - The targets to be ringed are just the pieces in those lists, and a standing threat's ring prevails. A hint finds a piece exposed exactly when some reply would take it.
-- The forks are exactly the legal moves that leave the game going, with new threats on two or more pieces. The hints' marks name the same targets, and a fork carries just the threats on them. One is judged to allow a capture exactly when some reply takes a piece. It's judged to win a piece exactly when there are replies, none takes anything, and each leaves a capture. If it's judged that it can be parried, some reply leaves no capture.
+- The forks are exactly the legal moves that leave the game going, with new threats on two or more pieces. The hints' marks name the same targets, and a fork carries just the threats on them. One is judged to allow a capture exactly when some reply takes a piece. It's judged to force a capture exactly when there are replies, none takes anything, and each leaves a capture. If it's judged that it can be parried, some reply leaves no capture.
 - A hint finds that a move wins by a trap exactly when it does, and that it risks one exactly when some reply would trap the mover.
 
 **A whole game**
@@ -84,7 +83,7 @@ Starts and puzzles are drawn at random, or read from storage, and thrown away un
 
 - No game, whether it's dealt, restored or a puzzle, starts where a legal move by either side would take a piece. There's no way to make a game without this check, and it refuses no start that the rules allow.
 - In a deal, no first move forces a capture, whether or not it's a fork.
-- In a puzzle, exactly one move is sure to win a piece, and it's a fork.
+- In a puzzle, exactly one move forces a capture without allowing one first, and it's a fork.
 
 ## What's only tested
 

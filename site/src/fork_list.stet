@@ -6,7 +6,7 @@ import ./threat_list { Lead }
 import ./wording
 
 table verdict(prospect: Prospect) -> Str {
-  :sure    => "wins a piece"
+  :sure    => "forces a capture"
   :parried => "can be parried"
   :risky   => "allows a capture"
 }

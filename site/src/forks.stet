@@ -83,8 +83,8 @@ pub fn fork_by(now: Position, move: Move) -> Fork? {
 pub fn judge(forked: Position) -> Prospect {
   claim (result == :risky) != offers_no_capture(forked)
 
-  // "Wins a piece" is said just when the game goes on, and no reply takes a piece or saves them
-  // all.
+  // "Forces a capture" is said just when the game goes on, and no reply takes a piece or saves them
+  // all. The enemy may still take one back afterward.
   claim (result == :sure)
     == (forked.outcome() is none and offers_no_capture(forked) and every reply: Move {
       if forked.is_legal(reply) { not offers_no_capture(forked.after(reply)) }

@@ -40,7 +40,7 @@ test "a fork is listed, traced and marked" {
   expect tab.texts(css(".forks")) == ["Azure can fork nothing"]
   make_moves(tab, [(24, 10), (58, 57)])
   expect tab.texts(css(".forks strong")) == ["80 → 8", "44 → 8"]
-  expect tab.texts(css(".forks small"))[..2] == ["forks 16 and 32", "wins a piece"]
+  expect tab.texts(css(".forks small"))[..2] == ["forks 16 and 32", "forces a capture"]
   tab.hover(css(".forks .lead", showing: "44 → 8"))
   expect marked(tab, ".plans") == [2, 4]
   expect tab.count(css(".plans .arrow:not(.later)")) == 1

@@ -1,4 +1,5 @@
-// A puzzle is a calm position in which exactly one move wins a piece by force, and it's a fork.
+// A puzzle is a calm position in which exactly one move forces a capture without allowing one
+// first, and it's a fork.
 import random
 import ./forks { find_forks, fork_by, judge }
 import ./game { Game }
@@ -12,7 +13,7 @@ pub type Stage = find_fork | take_piece | solved | foiled | missed
 const attacker_limits: List<Square> = [12, 20, 40, 81, 81]
 const defender_limits: List<Square> = [40, 60, 81, 81, 81]
 
-// The move is a fork that's sure to win a piece, and no other move is sure to.
+// The move is a fork that's sure of a capture, and no other move is sure of one.
 spec fn is_only_answer(start: Position, answer: Move) -> Bool {
   start.is_legal(answer) and fork_by(start, answer) is not none and every move: Move {
     if start.is_legal(move) { (judge(start.after(move)) == :sure) == (move == answer) }

@@ -7,7 +7,7 @@ fn defended(start: Game, attempt: Move) -> Game {
   game
 }
 
-test "the defense foils every move but one, and that wins a piece whatever the reply" {
+test "the defense foils every move but one, and that leaves a capture whatever the reply" {
   start = compose(each(1..31))
   answers = plain_moves(start.now).filter(it => stage_of(defended(start, it)) != :foiled)
   expect answers.size == 1

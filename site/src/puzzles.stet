@@ -16,7 +16,7 @@ fn reach(number: Int) {
 }
 
 const challenge =
-  "Just one move safely wins Azure a piece next turn. It threatens two or more at once."
+  "Just one move forces a capture without allowing one first. It threatens two or more pieces."
 
 table prompt(stage: Stage?) -> Str {
   some(:find_fork)  => "Find the fork"

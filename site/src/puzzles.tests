@@ -81,7 +81,7 @@ test "a wrong move is answered, and Show me gives the fork away" {
   expect headline(tab) == "Coral has an answer to that"
   tab.click("Show me")
   expect tab.texts(css(".forks strong"))[0] == "11 → 3"
-  expect tab.texts(css(".forks small"))[..2] == ["forks 18, 45 and 57", "wins a piece"]
+  expect tab.texts(css(".forks small"))[..2] == ["forks 18, 45 and 57", "forces a capture"]
 }
 
 test "a fork that isn't followed by a capture solves nothing" {

@@ -36,7 +36,7 @@ test "a save still opens if its start is one that's never dealt" {
   tab.store(:local, "game", `{"azure":[22,26,42,46,81],"coral":[14,38,30,34,65],"moves":[]}`)
   tab.reload()
   expect (army(tab, "azure"), army(tab, "coral")) == ("22 26 42 46 81", "14 38 30 34 65")
-  expect tab.texts(css(".forks .lead")).has("26 → 2 forks 14 and 34 wins a piece")
+  expect tab.texts(css(".forks .lead")).has("26 → 2 forks 14 and 34 forces a capture")
 }
 
 test "two tabs share one game, and the computer moves only once" {
