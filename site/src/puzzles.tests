@@ -34,6 +34,13 @@ test "the fork and then a capture solve a puzzle, and the next one is remembered
   expect tab.texts(css(".eyebrow")) == ["Puzzle 2"]
 }
 
+test "Next puzzle keeps the focus" {
+  tab = open_puzzles()
+  tab.focus("Next puzzle")
+  for _ in 0..2 { tab.press("enter") }
+  expect tab.texts(css(".eyebrow")) == ["Puzzle 3"] and tab.is_focused("Next puzzle")
+}
+
 test "Next puzzle never loses the progress that another tab has made" {
   (saved, next) = each((1, 2), (2, 2), (3, 3), (40, 40))
   tab = open_puzzles()
