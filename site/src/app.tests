@@ -51,6 +51,22 @@ test "every screen fits every layout's narrowest window" {
   }
 }
 
+test "every control keeps the focus when it's pressed, unless that disables it" {
+  set_time_limit(120s)
+  tab = steps.open_with_friend()
+  match each(Screen.all) {
+    :play => steps.make_moves(tab, steps.quick_win)
+    :puzzles => {
+      tab.click("Puzzles")
+      steps.make_moves(tab, [(11, 3)])
+    }
+  }
+
+  control = each(tab.texts(css(".controls button")))
+  tab.press_in(control, each("enter", "space"))
+  expect tab.is_focused(control) or tab.is_disabled(control)
+}
+
 test "random clicks and reloads break nothing" {
   set_time_limit(120s)
   open_tab("/").run_random_steps(150)
