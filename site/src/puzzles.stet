@@ -30,13 +30,21 @@ table prompt(stage: Stage?) -> Str {
 pub view Puzzles() {
   number = @reached.value
 
-  <Attempt key={number} number={number} start={compose(number)} on.next={reach(number + 1)}/>
+  <Attempt number={number} start={compose(number)} on.next={reach(number + 1)}/>
 }
 
 view Attempt(number: Int, start: Game, on.next) {
   var attempt = copy start
   var shows_forks = false
   live stage = stage_of(@attempt)
+
+  // A key would start each puzzle afresh too, but would replace the control that has the focus.
+  task begin {
+    restart on number
+
+    @attempt = start
+    @shows_forks = false
+  }
 
   task defend {
     run while @stage is none

@@ -41,6 +41,16 @@ test "Next puzzle keeps the focus" {
   expect tab.texts(css(".eyebrow")) == ["Puzzle 3"] and tab.is_focused("Next puzzle")
 }
 
+test "the next puzzle starts afresh, even while Coral is thinking" {
+  tab = open_puzzles()
+  tab.click("Show me")
+  make_moves(tab, [(11, 3)])
+  tab.click("Next puzzle")
+  wait(5s)
+  expect army(tab, "azure") == "6 12 13 32 28"
+  expect headline(tab) == "Find the fork" and tab.count(css(".forks, .trail")) == 0
+}
+
 test "Next puzzle never loses the progress that another tab has made" {
   (saved, next) = each((1, 2), (2, 2), (3, 3), (40, 40))
   tab = open_puzzles()
