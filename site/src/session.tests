@@ -113,6 +113,7 @@ test "reaching three captures wins, and then nothing moves" {
   tab = open_with_friend()
   make_moves(tab, steps.quick_win)
   expect headline(tab) == "Azure wins, 4–0"
+  expect tab.name_of(css(".score.azure .slots")) == "4 captures"
   expect tab.texts(css(".score.azure .filled")) == ["60", "16", "64", "32"]
   make_moves(tab, [(58, 57)])
   expect army(tab, "coral") == "58"
