@@ -53,6 +53,11 @@ fn expect_shown(tab: BrowserTab, now: Position) {
 
 const every_square: List<Square> = List.filled_by(81, i => i + 1)
 
+const spoken_scores: List<Text> = [
+  "0 of 3 captures", "1 of 3 captures", "2 of 3 captures", "3 of 3 captures", "4 captures",
+  "5 captures",
+]
+
 fn expect_army_shown(tab: BrowserTab, mover: Position) {
   (side, held) = (mover.turn.name, squares(mover.own))
   expect army(tab, side) == joined(held, " ")
@@ -63,7 +68,7 @@ fn expect_army_shown(tab: BrowserTab, mover: Position) {
 
   score = 5 - mover.enemy.size
   expect tab.count(css(".score.{side} .filled")) == score
-  expect tab.name_of(css(".score.{side} .slots")) == "{score} of 3 captures"
+  expect tab.name_of(css(".score.{side} .slots")) == spoken_scores[score]
 
   besieged = every_square.filter(square => groups_making(square, held).any(it => not it.has(1)))
   expect_marked(tab, ".besieged.{side}", besieged)
@@ -176,6 +181,22 @@ test "every capture is listed and ringed, however crowded the game" {
   }
 
   expect tab.count(css(".threats .tree")) == last_count
+}
+
+// Azure's last move, 6 → 4, takes whatever Coral has left on 32 and 64.
+test "the page follows a game to a win by three captures, or by more" {
+  (last_reply, score): ((Square, Square), Int) = each(((64, 63), 3), ((57, 58), 4))
+  var now = set_out([74, 80, 24, 76, 44], [58, 64, 16, 60, 32])
+  var moves = steps.quick_win.map(((from, to)) => (Square(from), Square(to)))
+  moves[7] = last_reply
+  tab = open_at(now)
+  for (from, to) in moves {
+    make_moves(tab, [(from, to)])
+    now = now.after(model.move(from, to))
+    expect_shown(tab, now)
+  }
+
+  expect now.score(:azure) == score
 }
 
 type Ending = solved | missed | foiled
