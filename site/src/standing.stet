@@ -22,7 +22,7 @@ view Score(side: Side) {
 
   <div class="score {side.name}" class.to-move={now.turn == side and session.outcome is none}>
     <strong>{side.title}</strong>
-    <span class="slots" role="img" aria-label="{taken.size} of {captures_to_win} captures">
+    <span class="slots" role="img" aria-label={spoken_score(taken.size)}>
       for slot in 0..max(captures_to_win, taken.size) {
         <span class="slot" class.filled={slot < taken.size}>
           if taken.get(slot) is some(capture) { "{capture.target}" }
@@ -30,6 +30,10 @@ view Score(side: Side) {
       }
     </span>
   </div>
+}
+
+fn spoken_score(taken: Int) -> Text {
+  if taken > captures_to_win { "{taken} captures" } else { "{taken} of {captures_to_win} captures" }
 }
 
 fn headline() -> Text {
