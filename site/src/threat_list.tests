@@ -144,6 +144,15 @@ test "on a desk or a phone, each ring is around its square, and no tree covers a
   }
 }
 
+test "on a phone, five trees lie two to a row, below Undo" {
+  tab = open_with_friend()
+  tab.resize(390, 800)
+  make_moves(tab, melee)
+  (trees, undo) = (tab.bounding_boxes(css(".threats.azure .tree")), tab.bounding_box("Undo"))
+  expect trees.size == 5 and trees[0].y == trees[1].y and trees[2].y == trees[3].y
+  expect trees.all(tree => tree.y >= undo.y + undo.height)
+}
+
 // Coral threatens 75 with 5 × 15, but Azure's piece on 73 is hemmed in when it's due out.
 test "a trapped side has no next turn, so nothing is ringed" {
   tab = open_with_friend()
