@@ -34,6 +34,12 @@ fn expect_to_fit(tab: BrowserTab) {
   for (width, height) in [(320, 568), (360, 740), (545, 900), (672, 360), (832, 1000)] {
     tab.resize(width, height)
     expect not tab.overflows_horizontally(css("html, .standing, .score, .reports, dialog"))
+
+    // Each report has the whole width, and comes after the controls.
+    (column, controls) = (tab.bounding_box(css(".reports")), tab.bounding_box(css(".controls")))
+    for report in tab.bounding_boxes(css(".report")) {
+      expect report.width == column.width and report.y >= controls.y + controls.height
+    }
   }
 }
 
@@ -44,6 +50,12 @@ test "every screen fits every layout's narrowest window" {
   steps.make_moves(tab, steps.quick_win[..8])
   expect_to_fit(tab)
   steps.make_moves(tab, steps.quick_win[8..])
+  expect_to_fit(tab)
+
+  // These leave an opened threat, and a capture that's certain.
+  tab.store(:local, "game", none)
+  steps.make_moves(tab, [(44, 12), (16, 2), (24, 6), (32, 4)])
+  expect tab.count(css(".openings, .certain")) == 2
   expect_to_fit(tab)
   for control in ["Puzzles", "Show me", "Rules"] {
     tab.click(control)
