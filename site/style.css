@@ -76,14 +76,11 @@ svg text {
   .field { grid-area: 1 / 1 / 3; position: sticky; top: 0.5rem; align-self: start }
 }
 
-/* On a phone, the threats should show on the same screen as the board. */
+/* On a phone, the title makes room for the board. */
 @media (max-width: 34rem) {
   .masthead { gap: 0.5rem; padding-block: 0.5rem }
   .masthead h1 { font-size: 1.5rem; line-height: 1 }
   .masthead h1 span { display: block; margin-top: 0.15rem; font-size: 0.62em }
-  .reports { grid-template-columns: 1fr 1fr; column-gap: 0.5rem }
-  .reports > :not(.threats) { grid-column: span 2 }
-  .game-controls { order: 1 }
 }
 
 @keyframes appear {

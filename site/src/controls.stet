@@ -3,7 +3,7 @@ import widgets/dialog
 import ./session { Opponent }
 
 pub view Controls() {
-  <div class="controls game-controls">
+  <div class="controls">
     <label>
       <span class="muted">"Against"</span>
       <select value={session.opponent} on.change={session.choose_opponent(value)}>
