@@ -18,7 +18,14 @@ LEAST_CONTRAST = 4.5  # WCAG asks this of ordinary text.
 # Each scene has moves from the first game, the piece that's picked up, and a square where it captures.
 MELEE = [(24, 6), (32, 31), (44, 2), (31, 3), (6, 4), (3, 12)]
 SCENES = [
+    # Azure captures on an ordinary square, a prime and another shelter.
     (MELEE, 4, 32),
+    (MELEE, 2, 3),
+    ([(44, 2), (16, 4), (74, 8), (4, 5)], 2, 4),
+    # Coral does the same.
+    ([(74, 73), (32, 72), (44, 43), (16, 2), (24, 28)], 58, 14),
+    ([(44, 2), (32, 4), (74, 73)], 4, 5),
+    ([(80, 81), (32, 6), (81, 80)], 16, 4),
 ]
 
 
