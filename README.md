@@ -96,7 +96,7 @@ Starts and puzzles are drawn at random, or read from storage, and thrown away un
 - That there are at least 300 deals, that their armies are about as easy to take, and that no first move forces a capture in the first game.
 - How well the computer plays, and that the page asks it once for each turn.
 
-Colors and animations were only checked by eye.
+slow/contrast.py, which is run by hand, measures the number on a capturing square in pictures of the page. Other colors and the animations were only checked by eye.
 
 ## The code
 

@@ -8,7 +8,8 @@ test "the board shows 81 numbers with the primes lit, and five pieces a side" {
   expect tab.texts(css(".numeral")) == List.filled_by(81, i => "{i + 1}")
   expect tab.texts(css(".numeral.prime")).join(" ")
     == "2 3 5 7 11 13 17 19 23 29 31 37 41 43 47 53 59 61 67 71 73 79"
-  expect tab.texts(css(".numeral:has(.lamp):has(.shelter)")) == tab.texts(css(".numeral.prime"))
+  expect steps.marked(tab, ".lamps").map(it => "{it}") == tab.texts(css(".numeral.prime"))
+  expect tab.texts(css(".numeral.prime:has(.shelter)")) == tab.texts(css(".numeral.prime"))
   expect tab.texts(css(".numeral:not(.prime):has(circle)")) == ["1", "4", "9", "25", "49"]
   expect tab.attribute(css(".numeral", text: "57"), "transform") == "translate(400 -400)"
   expect (tab.attribute(css(".piece", text: "24"), "style") else "").contains(

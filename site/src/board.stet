@@ -4,7 +4,7 @@ import ./game { Turn }
 import ./marks { BesiegedGround, Destinations, Trail }
 import ./pieces { Armies }
 import ./position { Move, Position }
-import ./scenery { Numbers, Road, Triumph, cell }
+import ./scenery { Lamps, Numbers, Road, Triumph, cell }
 import ./spiral { width }
 import ./squares { Squares }
 import ./strike { Strike }
@@ -39,6 +39,7 @@ pub view Board(now: Position, last: Turn?, is_active: Bool, shows_hints: Bool, o
         if now.winner() is some(side) { <Triumph side={side}/> }
         <BesiegedGround now={now}/>
         if last is some(turn) { <Trail turn={turn}/> }
+        <Lamps/>
         if attention.selected is some(from) {
           <Destinations now={now} from={from} shows_hints={shows_hints}/>
         }

@@ -16,7 +16,7 @@
 
 .numeral text { fill: #c0cae6; font-size: 30px }
 .prime text { fill: #fff3d1; font-weight: 700 }
-.lamp { fill: url(#lamplight) }
+.lamps { fill: url(#lamplight) }
 
 .shelter { fill: none; stroke: var(--gold); stroke-width: 2; stroke-dasharray: 3 7; opacity: 0.7 }
 .prime .shelter { stroke-dasharray: none; opacity: 0.5 }

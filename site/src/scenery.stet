@@ -39,11 +39,19 @@ pub view Triumph(side: Side) {
   <polyline class="road triumph {side.name}" points={road} pathLength="1"/>
 }
 
+pub view Lamps() {
+  <g class="lamps">
+    for square in 1..=last_square {
+      at = center_of(square)
+      if is_prime(square) { <circle data-square="{square}" cx={at.x} cy={at.y} r="60"/> }
+    }
+  </g>
+}
+
 pub view Numbers() {
   for square in 1..=last_square {
     at = center_of(square)
     <g class="numeral" class.prime={is_prime(square)} transform="translate({at.x} {at.y})">
-      if is_prime(square) { <circle class="lamp" r="60"/> }
       if is_shelter(square) { <circle class="shelter" r="32"/> }
       <text>"{square}"</text>
     </g>
