@@ -2,7 +2,7 @@
 
 A board game of mental arithmetic. The numbers 1 to 81 wind outward in a spiral with the primes lit, and you take an enemy from afar by standing on the factors of its square: pieces on 6 and 10 take one on 60.
 
-Play against the computer, at three levels, or a friend at the same screen. Click or drag a piece, or use the arrow keys and Enter. Every threat is drawn as a factor tree, and pointing at one traces it on the board. Hints list the forks, and mark the moves that capture, fork or expose a piece. Under Puzzles are endless positions in which one fork forces a capture. Your game is kept in the browser.
+Play against the computer, at three levels, or a friend at the same screen. Click or drag a piece, or use the arrow keys and Enter. Every threat is drawn as a factor tree, and pointing at one traces it on the board. Hints list the forks, and mark the moves that capture, fork, expose a piece or risk a trap. Under Puzzles are endless positions in which one fork forces a capture. Your game is kept in the browser.
 
     stet run --watch    # serves the page, and prints its address
     stet prove          # proves the claims
@@ -11,14 +11,6 @@ Play against the computer, at three levels, or a friend at the same screen. Clic
 
 It's written in Stet, whose pages are experimental. It has only been tried in Chromium.
 
-## Questions for the owner
-
-SPEC.md doesn't settle these. Each says what the page does now.
-
-3. **Is "each attacking piece used once" for each capture, or for each move?** It's for each capture, so one move can take several pieces, and a game can end 4–0.
-4. **May a piece stop on an enemy's product, and fall?** The move is refused.
-7. **Should repeating a position end the game?** Nothing limits a game's length.
-
 ## The rules
 
 - Each side has five pieces, and moves one a turn: any distance along a clear diagonal, or one step up, down, left or right.
@@ -26,14 +18,16 @@ SPEC.md doesn't settle these. Each says what the page does now.
 - A piece on a prime can't be taken. It may end three of its side's turns in a row in shelter, and then has to leave. Hopping between shelters buys no time.
 - Three captures win, and no game starts with a capture available to either side.
 
-SPEC.md leaves these open, so they were decided here.
+SPEC.md leaves these open, and this is how they're settled.
 
 - No product can make 1, 4, 9, 25 or 49 either. They're shelters with the same time limit, or three pieces parked there could never lose.
-- One move takes every enemy whose number it makes, and a piece may serve in each of those products.
+- A piece is used once for each capture. So one move takes every enemy whose number it makes, and a game can end 4–0.
 - A piece can't stop on a square that the enemy's pieces already multiply to. So every capture comes of a move, and none is left pending.
 - A side with no legal move is trapped, and loses at any score. No piece falls, and the score stays.
+- Repeating a position doesn't end a game.
 - A finished game has no next turn, so no threat is listed or ringed, and a move that ends the game is no fork.
 - A hint says when a move wins by a trap. If a reply could trap the mover, the move is marked "!", and its caption and any fork's card say so.
+- A fork "forces a capture" if no reply takes a piece, and each leaves one to be taken. The enemy may still take one back afterward.
 - A new game is dealt so that no first move forces a capture, and the armies' counts of ways to be taken differ by one at most. The first game is always the same, and a saved game only has to start with no capture available.
 - A piece on 1 adds nothing to a product, so it's left out of the trees.
 - A browser's tabs share one game. A tab that has fallen behind drops the first change that's made in it, and shows the newer game.
@@ -87,11 +81,12 @@ Starts and puzzles are drawn at random, or read from storage, and thrown away un
 
 ## What's only tested
 
-- **That the page shows what the rules say.** site/src/play.tests plays games by clicking, with Undo and reloads. After each step it compares every threat's card and tree, the rings, hatching, pips and score with a slow, plain version of the rules (site/src/model.tests), in positions with up to 17 threats. It does the same for the threats and rings of four puzzles. Other tests read back the forks, the trees' branches, and where rings, shots and arrows are drawn.
+- **That the page shows what the rules say.** site/src/play.tests plays games by clicking, with Undo and reloads. After each step it compares every standing and opened threat's card and tree, the warning of a certain capture, the rings, hatching, pips and score with a slow, plain version of the rules (site/src/model.tests), in positions with up to 17 threats. It does the same for the threats and rings of four puzzles. Other tests read back the forks, the trees' branches, and where rings, shots and arrows are drawn.
 - That each product and fork is listed only once.
 - That clicks, drags and keys make the move that was meant, how far Undo goes back, and that a save gets through JSON, a reload and a second tab.
 - That a tab which has fallen behind doesn't overwrite a newer save. The browser has no lock, so if two tabs save within a few milliseconds, only one change is kept.
-- That each screen fits a window as narrow as 320 pixels.
+- That each screen fits a window as narrow as 320 pixels, with the trees at full width below the controls.
+- That a button among the controls keeps the keyboard's focus, unless pressing it disables it.
 - That a deal or a puzzle is always found, and that every wrong move in a puzzle is reported as foiled, which is tried for the first 30.
 - That there are at least 300 deals, that their armies are about as easy to take, and that no first move forces a capture in the first game.
 - How well the computer plays, and that the page asks it once for each turn.
