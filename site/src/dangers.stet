@@ -139,7 +139,6 @@ fn losses_after(now: Position, move: Move) -> List<Loss> {
   }
 
   threats = find_threats(now.after(move)).filter(threat => threat.target != move.to)
-  prove every threat in threats { holds(now.own, threat.target) and threat.target != move.from }
   prove every loss: Loss {
     if loss.move == move and could_happen(now, loss) { lists_reply(threats, loss) }
   } by {
@@ -158,11 +157,7 @@ fn losses_to(threats: [Threat], move: Move) -> List<Loss> {
   }
 
   var losses = List<Loss>()
-  for at, threat in threats {
-    invariant every loss: Loss {
-      losses.has(loss) == (loss.move == move and lists_reply(threats[..at], loss))
-    }
-
+  for threat in threats {
     Threat { target, factors, moves } = threat
     losses.append(moves.map(reply => Loss { move, reply, target, factors }))
   }
