@@ -10,6 +10,7 @@ pub data OpenedThreat { threat: Threat, openers: List<Square> }
 // `standing` are the waiting side's threats as the board stands, less what every move would stop.
 pub data Dangers { standing: List<Threat>, opened: List<OpenedThreat>, is_capture_certain: Bool }
 
+// A move, and a reply that takes a piece.
 data Loss { move: Move, reply: Move, target: Square, factors: Recipe }
 
 fn Loss.is_by(self, target: Square, factors: [Square]) -> Bool {

@@ -50,7 +50,7 @@ pub fn fork_by(now: Position, move: Move) -> Fork? {
     }
   }
 
-  // What's traced for a fork are just the threats that would then be listed on its targets.
+  // What's traced for a fork are just the threats that would then stand on its targets.
   claim if result is some(fork) {
     every threat: Threat {
       fork.threats.has(threat)

@@ -43,7 +43,9 @@ pub view Lamps() {
   <g class="lamps">
     for square in 1..=last_square {
       at = center_of(square)
-      if is_prime(square) { <circle data-square="{square}" cx={at.x} cy={at.y} r="60"/> }
+      if is_prime(square) {
+        <circle data-square="{square}" cx={at.x} cy={at.y} r="60"/>
+      }
     }
   </g>
 }
