@@ -46,7 +46,7 @@ These hold in every position, for every call that returns.
 **The board and its moves**
 
 - The numbers lie in Ulam's spiral, which the claim gives as a formula.
-- A move is legal exactly when nobody has won, it carries one of the mover's pieces a step sideways or along a clear diagonal, it ends on an empty square that the enemy doesn't multiply to, and it leaves none of the mover's pieces in shelter for a fourth turn. The reason that the rules give for a refusal is true.
+- A move is legal exactly when nobody has three captures, it carries one of the mover's pieces a step sideways or along a clear diagonal, it ends on an empty square that the enemy doesn't multiply to, and it leaves none of the mover's pieces in shelter for a fourth turn. The reason that the rules give for a refusal is true.
 - A move shifts just that piece. It takes exactly those enemies whose numbers are a product of two or more different squares that the mover then holds.
 - A piece on a prime is never taken. Each turn that it ends on a prime, or on 1, 4, 9, 25 or 49, adds one to its count of rests. That never passes three, and only an ordinary square clears it.
 - No two pieces share a square, and none is left standing on an enemy's product.
@@ -54,7 +54,7 @@ These hold in every position, for every call that returns.
 
 **Threats and hints**
 
-- The list of standing threats has every product by which a legal move would take a piece, with every such move. Everything in it is an exact product that lacks just one factor, and whose moves land there and take the piece. For the waiting side, that's as the board stands. Once the game is over, neither side has any.
+- The list of standing threats has every product by which a legal move would take a piece, with every such move. Everything in it is an exact product that lacks just one factor, and whose moves land there and take the piece. For the waiting side, that's as the board stands, and the display gets just those captures that some legal move leaves open. Once the game is over, neither side has any.
 - If a piece stays where it is and falls to the reply, its product was among the standing or opened threats given to the display. Every capture in those could happen after some legal move. No product is in both, and an opened threat names exactly the pieces whose move could open it.
 - A capture is called certain exactly when there's a legal move, and each one allows a capture. If there's nothing to list or announce, no reply can take a piece that stayed where it was.
 - The targets to be ringed are just the pieces in those lists, and a standing threat's ring prevails. A hint finds a piece exposed exactly when some reply would take it.
