@@ -39,6 +39,34 @@ The threat display is the same in games and puzzles, with hints on or off. Say t
 - If every legal move allows a capture, even of the moved piece, the display says "Whatever Azure plays, Coral can take a piece."
 - It says "Coral threatens nothing" only when none of that applies. A piece can still be moved into danger, which the hints warn of.
 
+## Looking back
+
+Start, Back, Forward and Latest step through any game, and pressing a move in the log shows the position after it. Each side's move counts as one. An earlier position is shown as it was, with its own threat display. No piece can be moved there, and the computer waits. Latest, stepping to the last move, a reload or any change to the game returns to the present, and Undo and New game act on the real game. "Play on from here" asks first, and then drops the later moves.
+
+A legal move has the first of these grades that fits it.
+
+1. It *wins* at once, by captures or a trap.
+2. It *loses*: some reply wins at once.
+3. It *gains*: no reply takes a piece, and it takes one or forces a capture, fork or not.
+4. It *gives*: it takes nothing, and some reply takes a piece or forces a capture.
+5. It *holds*: anything else, such as an exchange.
+
+From best to worst, the order is wins, gains, holds, gives, loses. A position's *best moves* are all those with the best grade available, and any other move is a *slip*. So where every move loses, none is a slip.
+
+The judgment looks at a move and every reply. To see whether one of those forces a capture, it looks two moves further, which makes four at most, counting the move itself. It sees no longer plan, so a best move may still lose in the end, and a deep sacrifice is called a slip.
+
+Once a game is over, both sides' slips are listed, and marked "?" in the log. Each has the first label that fits: "missed a win" if a best move wins, "allowed a win" if it loses, "gave away a piece" if it gives, and otherwise "missed a capture".
+
+Pressing a slip's card sets the position before it as an exercise, with the threat display but no hints or forks. The player makes one move for the side that slipped. A best move is accepted, and any other gets its own label, with a reply that shows why if it loses or gives. "Show me" lists every best move. Looking back and trying moves never change the game or its save.
+
+These details were left open, and this is how they're settled.
+
+- The reply that's named for a move that gives is one that takes a piece, if there is one.
+- In an exercise, Back and Forward step from the position before the slip, and "Play on from here" isn't offered.
+- Changing the opponent or the hints, or visiting the puzzles, doesn't change the game, so the position that's shown stays.
+- If the game changes while "Play on from here" is asking, no move is dropped.
+- Pressing a move, a slip, a threat or any other card brings the board into view, in puzzles too. A card that was pressed stays traced until the focus leaves it.
+
 ## What's proved
 
 These hold in every position, for every call that returns.
