@@ -1,6 +1,7 @@
 // A slow, plain version of the rules, and helpers for the other tests. It knows nothing of rays or
 // recipes: it compares coordinates, and multiplies every group of pieces.
 import random
+import ./grades { Grade }
 import ./position { Move, Piece, Position }
 import ./spiral { Point, Square, point_of }
 
@@ -14,6 +15,12 @@ pub fn after_moves(start: Position, moves: [(Square, Square)]) -> Position {
   var now = copy start
   for (from, to) in moves { now = now.after(move(from, to)) }
   now
+}
+
+// The position after these moves of the first game.
+pub fn first_game_after(moves: [(Int, Int)]) -> Position {
+  start = set_out([74, 80, 24, 76, 44], [58, 64, 16, 60, 32])
+  after_moves(start, moves.map(((from, to)) => (Square(from), Square(to))))
 }
 
 pub fn squares(army: [Piece]) -> List<Square> { army.map(piece => piece.square) }
@@ -132,4 +139,32 @@ pub fn every_move_allows_capture(now: Position) -> Bool {
 
 pub fn can_force_capture(now: Position) -> Bool {
   plain_moves(now).any(made => every_move_allows_capture(now.after(made)))
+}
+
+pub fn plainly_wins(now: Position, made: Move) -> Bool { plain_moves(now.after(made)).is_empty() }
+
+pub fn plainly_takes(now: Position, made: Move) -> Bool {
+  squares(now.enemy).any(target => groups_making(target, squares_after(now, made)).size > 0)
+}
+
+// There are replies, none takes a piece, and each leaves one to be taken.
+pub fn plainly_forces(now: Position, made: Move) -> Bool {
+  next = now.after(made)
+  every_move_allows_capture(next) and plain_captures(next).is_empty()
+}
+
+pub fn plain_grade(now: Position, made: Move) -> Grade {
+  (next, takes) = (now.after(made), plainly_takes(now, made))
+  replies = plain_moves(next)
+  if plainly_wins(now, made) { return :wins }
+  if replies.any(it => plainly_wins(next, it)) { return :loses }
+  if not replies.any(it => plainly_takes(next, it)) and (takes or plainly_forces(now, made)) {
+    return :gains
+  }
+
+  if not takes and replies.any(it => plainly_takes(next, it) or plainly_forces(next, it)) {
+    return :gives
+  }
+
+  :holds
 }

@@ -6,6 +6,12 @@ pub const quick_win = [
   (24, 6), (58, 57), (44, 8), (57, 58), (76, 10), (58, 57), (10, 2), (57, 58), (6, 4),
 ]
 
+// Azure passes up a capture and then a win, before winning in the same way.
+pub const slow_win = [
+  (24, 6), (58, 57), (44, 8), (57, 58), (76, 10), (58, 57), (74, 75), (57, 58), (10, 2), (58, 57),
+  (75, 74), (57, 58), (6, 4),
+]
+
 // Azure's piece on 73 is then due out next turn. After 76 → 77, Coral's 56 → 74 shuts it in.
 pub const near_trap = [(74, 73), (32, 72), (44, 43), (58, 56)]
 
