@@ -168,3 +168,21 @@ pub fn plain_grade(now: Position, made: Move) -> Grade {
 
   :holds
 }
+
+// Every legal move with its label, which is none for a best move.
+pub fn plain_labels(now: Position) -> List<(Move, Text?)> {
+  graded = plain_moves(now).map(made => (made, plain_grade(now, made)))
+  order = [Grade.wins, :gains, :holds, :gives, :loses]
+  best = order.first_where(grade => graded.any(it => it.1 == grade))
+  graded.map(((made, grade)) => {
+    label: Text? = match (best, grade) {
+      _ if best == grade => none
+      (some(:wins), _) => "missed a win"
+      (_, :loses) => "allowed a win"
+      (_, :gives) => "gave away a piece"
+      else => "missed a capture"
+    }
+
+    (made, label)
+  })
+}
