@@ -2,6 +2,7 @@
 import ./factor_tree { FactorTree }
 import ./game { Capture, Turn }
 import ./position { Side }
+import ./review
 import ./wording
 
 pub view Spoils(side: Side, captures: [Capture]) {
@@ -26,10 +27,15 @@ pub view MoveLog(turns: [Turn]) {
     <ol class="log">
       for i, turn in turns key i {
         <li class={turn.side.name}>
-          "{turn.move.from}→{turn.move.to}"
-          if not turn.captures.is_empty() {
-            <strong>" takes {wording.listed(turn.captures.map(it => it.target))}"</strong>
-          }
+          <button
+            aria-current={if review.place == i + 1 { some("step") } else { none }}
+            on.click={review.go_to(i + 1)}
+          >
+            "{turn.move.from}→{turn.move.to}"
+            if not turn.captures.is_empty() {
+              <strong>" takes {wording.listed(turn.captures.map(it => it.target))}"</strong>
+            }
+          </button>
         </li>
       }
     </ol>

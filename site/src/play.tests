@@ -9,7 +9,7 @@ import ./position { Position }
 import ./puzzle { best_defense, compose }
 import ./saved_game { SavedGame }
 import ./spiral { Square }
-import ./steps { army, make_moves, open_with_friend }
+import ./steps { army, headline, logged_move, make_moves, open_with_friend }
 
 with test_tabs
 
@@ -197,6 +197,27 @@ test "the page follows a game to a win by three captures, or by more" {
   }
 
   expect now.score(:azure) == score
+}
+
+test "each earlier position is shown as it was, with its own threats, whichever way it's reached" {
+  set_time_limit(120s)
+  saved = crowded_games[1]
+  var positions: List<Position> = [set_out(saved.azure, saved.coral)]
+  for i, (from, to) in saved.moves { positions.push(positions[i].after(model.move(from, to))) }
+  tab = open_with_friend()
+  tab.store(:local, "game", json.encode(saved))
+  for place in reverse 0..saved.moves.size {
+    tab.click("Back")
+    expect_shown(tab, positions[place])
+  }
+
+  for place in [17, 3, 11] {
+    tab.click(logged_move(place))
+    expect headline(tab) == "Move {place} of 18"
+    expect_shown(tab, positions[place])
+    tab.click("Forward")
+    expect_shown(tab, positions[place + 1])
+  }
 }
 
 type Ending = solved | missed | foiled

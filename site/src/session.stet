@@ -4,6 +4,7 @@ import worker
 import ./computer { Level, choose_move }
 import ./game { Game, deal }
 import ./position { Move }
+import ./review
 import ./saved_game { SavedGame }
 
 // Who plays Coral.
@@ -46,7 +47,7 @@ pub fn undo() {
 }
 
 task reply {
-  run while @is_computers_turn
+  run while @is_computers_turn and not review.is_looking_back
   restart on @current, @opponent
 
   (now, seed) = (copy @current.now, new_seed())

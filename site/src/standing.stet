@@ -1,5 +1,6 @@
 // The score, and whose turn it is.
 import ./position { Side, captures_to_win, longest_rest }
+import ./review
 import ./session
 import ./wording
 
@@ -17,10 +18,10 @@ pub view Standing() {
 
 // Each capture fills a slot with the number of the piece that fell.
 view Score(side: Side) {
-  now = session.current.now
-  taken = session.current.captures_by(side)
+  now = review.shown.now
+  taken = review.shown.captures_by(side)
 
-  <div class="score {side.name}" class.to-move={now.turn == side and session.outcome is none}>
+  <div class="score {side.name}" class.to-move={now.turn == side and now.outcome() is none}>
     <strong>{side.title}</strong>
     <span class="slots" role="img" aria-label={spoken_score(taken.size)}>
       for slot in 0..max(captures_to_win, taken.size) {
@@ -37,6 +38,11 @@ fn spoken_score(taken: Int) -> Text {
 }
 
 fn headline() -> Text {
+  if review.is_looking_back {
+    if review.place == 0 { return "The start" }
+    return "Move {review.place} of {session.current.turns.size}"
+  }
+
   now = session.current.now
   match session.outcome {
     some(:won(side)) => "{side.title} wins, {now.score(side)}–{now.score(side.other())}"
@@ -48,11 +54,12 @@ fn headline() -> Text {
 }
 
 fn detail() -> Text {
-  now = session.current.now
-  last = session.current.turns.last()
+  now = review.shown.now
+  if review.is_looking_back and review.place == 0 { return "Azure moves first." }
+  last = review.shown.turns.last()
     else return "Pick a blue piece, and head for the small numbers in the middle."
   var text = wording.report(last)
-  if session.outcome is none and now.own.first_where(it => it.rested == longest_rest) is some(due) {
+  if now.outcome() is none and now.own.first_where(it => it.rested == longest_rest) is some(due) {
     text += " {wording.must_leave(due.square)}"
   }
 

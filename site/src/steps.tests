@@ -30,6 +30,9 @@ pub fn make_moves(tab: BrowserTab, moves: [(Int, Int)]) {
   }
 }
 
+// Moves are numbered from 1.
+pub fn logged_move(number: Int) -> Text { css(".log li:nth-child({number}) button") }
+
 // The squares that have a mark of this kind.
 pub fn marked(tab: BrowserTab, kind: Str) -> List<Int> {
   List

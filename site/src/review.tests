@@ -1,0 +1,101 @@
+import test_tabs { BrowserTab, css, open_tab, wait }
+import ./steps {
+  army, headline, logged_move, make_moves, marked, news, open_with_friend, quick_win,
+}
+
+with test_tabs
+
+fn open_after(moves: [(Int, Int)]) -> BrowserTab {
+  tab = open_with_friend()
+  make_moves(tab, moves)
+  tab
+}
+
+fn disabled_steps(tab: BrowserTab) -> List<Text> { tab.texts(css(".stepper :disabled")) }
+fn highlighted(tab: BrowserTab) -> List<Text> { tab.texts(css(".log [aria-current]")) }
+
+test "a finished game can be looked through, and a reload returns to its end" {
+  tab = open_after(quick_win)
+  saved = tab.stored(:local, "game")
+  tab.click(logged_move(5))
+  expect headline(tab) == "Move 5 of 9" and highlighted(tab) == ["76→10 takes 60"]
+  expect news(tab) == "Azure moved 76 to 10, taking 60 with 6 × 10."
+  expect (army(tab, "azure"), army(tab, "coral")) == ("74 80 6 10 8", "58 64 16 32")
+  expect tab.texts(css(".score.azure .filled")) == ["60"]
+  expect tab.texts(css(".threats.azure strong")) == ["16 = 2 × 8", "32 = 4 × 8"]
+  expect tab.count(css(".triumph, .spoils")) == 0 and disabled_steps(tab).is_empty()
+  make_moves(tab, [(16, 4)])
+  expect army(tab, "coral") == "58 64 16 32" and marked(tab, ".origin").is_empty()
+
+  for _ in 0..2 { tab.click("Forward") }
+  expect tab.texts(css(".openings.azure strong")).has("64 = 2 × 32")
+  tab.click("Start")
+  expect headline(tab) == "The start" and disabled_steps(tab) == ["Start", "Back"]
+  expect (army(tab, "azure"), army(tab, "coral")) == ("74 80 24 76 44", "58 64 16 60 32")
+  expect highlighted(tab).is_empty() and tab.count(css(".trail")) == 0
+  expect tab.stored(:local, "game") == saved
+
+  tab.reload()
+  expect headline(tab) == "Azure wins, 4–0" and tab.count(css(".log li")) == 9
+}
+
+test "there's nothing to step through before the first move" {
+  expect disabled_steps(open_with_friend()) == ["Start", "Back", "Forward", "Latest"]
+}
+
+test "an earlier position has its own last move, and its forks if hints are on" {
+  tab = open_after(quick_win[..5])
+  trail = ["x1", "y1", "x2", "y2"].map(it => tab.attribute(css(".trail"), it))
+  forks = tab.texts(css(".forks .lead"))
+  make_moves(tab, quick_win[5..])
+  tab.click(logged_move(5))
+  expect ["x1", "y1", "x2", "y2"].map(it => tab.attribute(css(".trail"), it)) == trail
+  expect forks.size == 3 and tab.texts(css(".forks .lead")) == forks
+  tab.click("Hints")
+  expect headline(tab) == "Move 5 of 9" and tab.count(css(".forks")) == 0
+}
+
+test "Latest, or stepping to the last move, returns to the present, where play goes on" {
+  tab = open_after(quick_win[..4])
+  tab.click("Back")
+  expect headline(tab) == "Move 3 of 4"
+  tab.press_in(each("Latest", "Forward", logged_move(4)), "enter")
+  expect headline(tab) == "Azure to move" and disabled_steps(tab) == ["Forward", "Latest"]
+  expect highlighted(tab) == ["57→58"]
+  make_moves(tab, quick_win[4..5])
+  expect army(tab, "coral") == "58 64 16 32"
+}
+
+test "Undo and New game act on the real game, and return to it" {
+  tab = open_after(quick_win[..6])
+  tab.click(logged_move(2))
+  tab.click("Undo")
+  expect headline(tab) == "Coral to move" and army(tab, "azure") == "74 80 6 10 8"
+  tab.click("Start")
+  tab.click("New game")
+  tab.click("Keep playing")
+  expect headline(tab) == "The start"
+  tab.click("New game")
+  tab.click("Abandon it")
+  expect headline(tab) == "Azure to move" and army(tab, "coral") != "58 64 16 60 32"
+}
+
+test "each tab looks back by itself, until another changes the game" {
+  (first, second) = (open_after(quick_win[..4]), open_tab("/"))
+  first.click(logged_move(3))
+  expect (headline(first), headline(second)) == ("Move 3 of 4", "Azure to move")
+  if each(true, false) { make_moves(second, quick_win[4..5]) } else { second.click("Undo") }
+  expect headline(first) == "Coral to move" and army(first, "azure") == army(second, "azure")
+}
+
+test "the computer waits while the player looks back" {
+  tab = open_tab("/")
+  make_moves(tab, [(44, 2)])
+  wait(each(100ms, 699ms))
+  tab.click("Back")
+  wait(1m)
+  expect headline(tab) == "The start" and tab.count(css(".log li")) == 1
+  tab.click("Latest")
+  wait(5s)
+  expect headline(tab) == "Your move" and tab.count(css(".log li")) == 2
+}
