@@ -99,3 +99,36 @@ test "the computer waits while the player looks back" {
   wait(5s)
   expect headline(tab) == "Your move" and tab.count(css(".log li")) == 2
 }
+
+test "playing on from an earlier position asks first, and then drops the later moves" {
+  tab = open_after(quick_win)
+  tab.type("Against", "Scholar (fair)")
+  expect not tab.is_visible("Play on from here")
+  tab.click(logged_move(3))
+  wait(10m)
+  expect headline(tab) == "Move 3 of 9" and army(tab, "coral") == "57 64 16 60 32"
+
+  tab.click("Play on from here")
+  expect tab.is_visible("Drop the last 6 moves, and play on?")
+  tab.click("Keep the game")
+  expect headline(tab) == "Move 3 of 9" and tab.count(css(".log li")) == 9
+
+  tab.press_in("Play on from here", "enter")
+  tab.press_in("Play on", "enter")
+  expect tab.texts(css(".log li")) == ["24→6", "58→57", "44→8"]
+  expect tab.is_focused(css(".stepper"))
+  wait(5s)
+  log = tab.texts(css(".log li"))
+  expect log.size == 4 and news(tab).starts_with("Coral moved")
+  tab.reload()
+  expect tab.texts(css(".log li")) == log and headline(tab) == "Your move"
+}
+
+test "no move is dropped if another tab changes the game while the question is open" {
+  (first, second) = (open_after(quick_win[..4]), open_tab("/"))
+  first.click("Start")
+  first.click("Play on from here")
+  make_moves(second, quick_win[4..5])
+  first.click("Play on")
+  for tab in [first, second] { expect tab.count(css(".log li")) == 5 }
+}

@@ -58,7 +58,7 @@ test "a move in a tab that has fallen behind doesn't erase the game that went on
   expect army(tab, "coral") == "58 64 60 32"
 }
 
-type Change = make_move | undo | start_again | let_computer_reply
+type Change = make_move | undo | start_again | play_on | let_computer_reply
 
 fn quick_win_after(turns: Int) -> Text {
   moves = steps.quick_win[..turns].map(((from, to)) => (Square(from), Square(to)))
@@ -78,6 +78,9 @@ test "whatever changes the game, a tab that has missed a save keeps that save an
     :start_again => {
       tab.click("New game")
       tab.click("Abandon it")
+    }
+    :play_on => {
+      for control in ["Back", "Play on from here", "Play on"] { tab.click(control) }
     }
     :let_computer_reply => tab.type("Against", "Pupil (easy)")
   }
