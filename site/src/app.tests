@@ -25,7 +25,7 @@ test "the rules are summed up until the first move, and can always be opened in 
   steps.make_moves(tab, [(24, 8)])
   expect tab.count(css(".primer")) == 0
   tab.click("Rules")
-  expect tab.is_visible("The finer points")
+  expect tab.is_visible("The finer points") and tab.has_text(css("dialog"), "four moves ahead")
   tab.press("escape")
   expect not tab.is_visible("The finer points")
 }

@@ -65,5 +65,26 @@ pub view Rules(on.close) {
         "On a keyboard, use the arrow keys, Enter to pick up or put down, and Escape to cancel."
       </li>
     </ul>
+    <h3>"Slips"</h3>
+    <p>"When a game is over, each move gets the first of these grades that fits it."</p>
+    <ul>
+      <li>"It " <strong>"wins"</strong> " at once, by captures or a trap."</li>
+      <li>"It " <strong>"loses"</strong> " if some reply wins at once."</li>
+      <li>
+        "It " <strong>"gains"</strong>
+        " if no reply takes a piece, and it takes one or forces a capture, so that every reply leaves one to be taken."
+      </li>
+      <li>
+        "It " <strong>"gives"</strong>
+        " if it takes nothing, and some reply takes a piece or forces a capture."
+      </li>
+      <li>"Anything else " <strong>"holds"</strong> ", such as an exchange."</li>
+    </ul>
+    <p>
+      "From best to worst, the order is wins, gains, holds, gives, loses. A move is a slip, marked ? in the log, if another legal move had a better grade."
+    </p>
+    <p>
+      "The judgment looks at a move and every reply, and two moves further to see whether a capture is forced. That’s four moves ahead at most, counting both sides’, so it can’t see a longer plan."
+    </p>
   </dialog.Dialog>
 }

@@ -4,6 +4,7 @@ figcaption { margin: 0; color: var(--ink); font-size: 1em; font-weight: 600; tex
 .log { display: flex; flex-wrap: wrap; gap: 0.1rem; margin: 0.3rem 0 0; padding: 0; list-style: none; counter-reset: move }
 .log li { margin: 0; color: var(--side); font-size: 0.85rem; counter-increment: move }
 .log strong { color: var(--ink) }
+.query { color: var(--gold) }
 
 .log button { all: unset; display: block; padding: 0.3rem 0.45rem; border-radius: 0.5rem; cursor: pointer }
 .log button::before { content: counter(move) ". "; color: var(--faint) }

@@ -1,6 +1,7 @@
 // Looking back over the game.
 import ./factor_tree { FactorTree }
 import ./game { Capture, Turn }
+import ./judgment
 import ./position { Side }
 import ./review
 import ./wording
@@ -31,7 +32,8 @@ pub view MoveLog(turns: [Turn]) {
             aria-current={if review.place == i + 1 { some("step") } else { none }}
             on.click={review.go_to(i + 1)}
           >
-            "{turn.move.from}→{turn.move.to}"
+            {wording.notation(turn.move)}
+            if judgment.is_slip(i + 1) { <b class="query" title="A slip">"?"</b> }
             if not turn.captures.is_empty() {
               <strong>" takes {wording.listed(turn.captures.map(it => it.target))}"</strong>
             }

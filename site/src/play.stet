@@ -7,6 +7,7 @@ import ./history { MoveLog, Spoils }
 import ./position { Side }
 import ./review
 import ./session
+import ./slip_list { SlipList }
 import ./standing { Standing }
 import ./stepper { Stepper }
 import ./threat_list { ThreatList }
@@ -35,6 +36,7 @@ pub view Play() {
           <Spoils side={side} captures={review.shown.captures_by(side)}/>
         }
       }
+      if session.outcome is not none { <SlipList/> }
       if not session.current.turns.is_empty() { <MoveLog turns={session.current.turns}/> }
     </div>
   </div>

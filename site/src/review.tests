@@ -1,15 +1,9 @@
 import test_tabs { BrowserTab, css, open_tab, wait }
 import ./steps {
-  army, headline, logged_move, make_moves, marked, news, open_with_friend, quick_win,
+  army, headline, logged_move, make_moves, marked, news, open_after, open_with_friend, quick_win,
 }
 
 with test_tabs
-
-fn open_after(moves: [(Int, Int)]) -> BrowserTab {
-  tab = open_with_friend()
-  make_moves(tab, moves)
-  tab
-}
 
 fn disabled_steps(tab: BrowserTab) -> List<Text> { tab.texts(css(".stepper :disabled")) }
 fn highlighted(tab: BrowserTab) -> List<Text> { tab.texts(css(".log [aria-current]")) }

@@ -1,4 +1,5 @@
 // A slip is a move that has a worse grade than some other legal move.
+import ./game { Turn }
 import ./grades { forces_capture, grade_of, takes_a_piece, wins_at_once }
 import ./position { Move, Position }
 
@@ -8,6 +9,9 @@ pub table Fault  | label: Str {
   gave_piece     | "gave away a piece"
   missed_capture | "missed a capture"
 }
+
+// `number` counts both sides' moves, from 1.
+pub data Slip { key number: Int, turn: Turn, fault: Fault }
 
 spec fn is_best(now: Position, move: Move) -> Bool {
   now.is_legal(move) and every other: Move {

@@ -21,6 +21,12 @@ pub fn open_with_friend() -> BrowserTab {
   tab
 }
 
+pub fn open_after(moves: [(Int, Int)]) -> BrowserTab {
+  tab = open_with_friend()
+  make_moves(tab, moves)
+  tab
+}
+
 pub fn square(number: Int) -> Text { css("#square-{number}") }
 
 pub fn make_moves(tab: BrowserTab, moves: [(Int, Int)]) {

@@ -7,6 +7,8 @@ import ./spiral { Square, rays }
 
 pub fn times(factors: [Square]) -> Text { factors.map(factor => "{factor}").join(" × ") }
 
+pub fn notation(move: Move) -> Text { "{move.from}→{move.to}" }
+
 // Writes a list such as "16, 32 and 64".
 pub fn listed(squares: [Square], joiner: Str = "and") -> Text {
   names = squares.map(square => "{square}")

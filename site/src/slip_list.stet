@@ -1,0 +1,37 @@
+// The slips of a finished game.
+import ./judgment
+import ./session
+import ./slips { Slip }
+import ./wording
+
+pub view SlipList() {
+  <section class="report slips">
+    <h3>"Slips"</h3>
+    <p role="status">
+      match judgment.found {
+        none => "Looking for slips…"
+        some([]) => "No slips found"
+        some(all) => "{all.size.with_noun("slip", "slips")} found"
+      }
+    </p>
+    if judgment.found is some(all) {
+      <div class="trees">
+        for slip in all { <SlipCard slip={slip}/> }
+      </div>
+    } else {
+      <progress
+        aria-label="Moves judged"
+        value={judgment.moves_judged}
+        max={session.current.turns.size}
+      ></progress>
+    }
+  </section>
+}
+
+view SlipCard(slip: Slip) {
+  <div class="slip {slip.turn.side.name}">
+    <small>"Move {slip.number}, {slip.turn.side.title}"</small>
+    <strong>{wording.notation(slip.turn.move)}</strong>
+    <span>{slip.fault.label}</span>
+  </div>
+}
