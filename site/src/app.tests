@@ -52,6 +52,8 @@ test "every screen fits every layout's narrowest window" {
   expect_to_fit(tab)
   steps.make_moves(tab, steps.quick_win[8..])
   expect_to_fit(tab)
+  steps.press_slip(tab, 2)
+  expect_to_fit(tab)
 
   // These leave an opened threat, and a capture that's certain.
   tab.store(:local, "game", none)

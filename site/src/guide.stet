@@ -81,7 +81,7 @@ pub view Rules(on.close) {
       <li>"Anything else " <strong>"holds"</strong> ", such as an exchange."</li>
     </ul>
     <p>
-      "From best to worst, the order is wins, gains, holds, gives, loses. A move is a slip, marked ? in the log, if another legal move had a better grade."
+      "From best to worst, the order is wins, gains, holds, gives, loses. A move is a slip, marked ? in the log, if another legal move had a better grade. Press its card to look for one."
     </p>
     <p>
       "The judgment looks at a move and every reply, and two moves further to see whether a capture is forced. That’s four moves ahead at most, counting both sides’, so it can’t see a longer plan."

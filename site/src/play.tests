@@ -220,6 +220,21 @@ test "each earlier position is shown as it was, with its own threats, whichever 
   }
 }
 
+test "an exercise shows the threats before the slip, and then those after the move that's tried" {
+  set_time_limit(120s)
+  tab = steps.open_after(steps.slow_win)
+  for number in [2, 7, 8, 11] {
+    now = model.first_game_after(steps.slow_win[..number - 1])
+    steps.press_slip(tab, number)
+    for made in plain_moves(now).sorted_by(it => it.to)[..3] {
+      expect_shown(tab, now)
+      make_moves(tab, [(made.from, made.to)])
+      expect_shown(tab, now.after(made))
+      tab.click("Try again")
+    }
+  }
+}
+
 type Ending = solved | missed | foiled
 
 test "a puzzle lists and rings every capture at each step, however it ends" {

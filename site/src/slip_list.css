@@ -11,8 +11,11 @@ progress { width: 100% }
   background: var(--panel);
   line-height: 1.3;
   text-align: center;
+  cursor: pointer;
 }
 
+.slip:hover, .slip[aria-current="true"] { border-color: var(--side) }
+.slip:focus-visible { outline: 2px solid var(--side) }
 small { color: var(--faint); font-size: 0.85rem }
 strong { color: var(--side) }
 span { font-size: 0.85rem }

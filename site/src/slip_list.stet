@@ -1,5 +1,6 @@
 // The slips of a finished game.
 import ./judgment
+import ./review
 import ./session
 import ./slips { Slip }
 import ./wording
@@ -11,7 +12,9 @@ pub view SlipList() {
       match judgment.found {
         none => "Looking for slips…"
         some([]) => "No slips found"
-        some(all) => "{all.size.with_noun("slip", "slips")} found"
+        some(
+          all
+        ) => "{all.size.with_noun("slip", "slips")} found. Press one to look for a better move."
       }
     </p>
     if judgment.found is some(all) {
@@ -29,9 +32,13 @@ pub view SlipList() {
 }
 
 view SlipCard(slip: Slip) {
-  <div class="slip {slip.turn.side.name}">
+  <button
+    class="slip {slip.turn.side.name}"
+    aria-current={review.exercise?.slip.number == slip.number}
+    on.click={review.pose(slip)}
+  >
     <small>"Move {slip.number}, {slip.turn.side.title}"</small>
     <strong>{wording.notation(slip.turn.move)}</strong>
     <span>{slip.fault.label}</span>
-  </div>
+  </button>
 }

@@ -34,7 +34,8 @@ test "a finished game's slips are listed and marked, with hints on or off, until
   tab.click(logged_move(3))
   expect tab.texts(css(".slip")) == quick_win_cards and queried(tab) == [2, 6, 8]
   tab.reload()
-  expect cards(tab) == quick_win_cards and status(tab) == "3 slips found"
+  expect cards(tab) == quick_win_cards
+    and status(tab) == "3 slips found. Press one to look for a better move."
   tab.click("Undo")
   wait(5s)
   expect tab.count(css(".slips")) == 0 and queried(tab).is_empty()

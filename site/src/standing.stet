@@ -38,6 +38,12 @@ fn spoken_score(taken: Int) -> Text {
 }
 
 fn headline() -> Text {
+  if review.trial is some(trial) {
+    fault = trial.fault else return "That's a best move"
+    return "{wording.notation(trial.move)} {fault.label}"
+  }
+
+  if review.exercise is not none { return "Find a better move" }
   if review.is_looking_back {
     if review.place == 0 { return "The start" }
     return "Move {review.place} of {session.current.turns.size}"
@@ -55,13 +61,18 @@ fn headline() -> Text {
 
 fn detail() -> Text {
   now = review.shown.now
-  if review.is_looking_back and review.place == 0 { return "Azure moves first." }
-  last = review.shown.turns.last()
-    else return "Pick a blue piece, and head for the small numbers in the middle."
-  var text = wording.report(last)
+  if review.trial?.reply is some(reply) { return wording.retort(now, reply) }
+  var text = latest_event()
   if now.outcome() is none and now.own.first_where(it => it.rested == longest_rest) is some(due) {
     text += " {wording.must_leave(due.square)}"
   }
 
   text
+}
+
+fn latest_event() -> Text {
+  if review.exercise is some(exercise) and review.trial is none { return wording.slip(exercise.slip) }
+  if review.shown.turns.last() is some(last) { return wording.report(last) }
+  if review.is_looking_back { return "Azure moves first." }
+  "Pick a blue piece, and head for the small numbers in the middle."
 }

@@ -1,5 +1,5 @@
 // Steps that the page tests share.
-import test_tabs { BrowserTab, css, open_tab }
+import test_tabs { BrowserTab, becomes_true, css, open_tab }
 
 // Azure takes 60 with 6 × 10 and 16 with 2 × 8, and then lands on 4 to take both 32 and 64.
 pub const quick_win = [
@@ -38,6 +38,13 @@ pub fn make_moves(tab: BrowserTab, moves: [(Int, Int)]) {
 
 // Moves are numbered from 1.
 pub fn logged_move(number: Int) -> Text { css(".log li:nth-child({number}) button") }
+
+// Waits for the game to be judged, and presses the card for this move.
+pub fn press_slip(tab: BrowserTab, number: Int) {
+  card = css(".slip", showing: "Move {number},")
+  expect becomes_true(1m, () => tab.count(card) == 1)
+  tab.click(card)
+}
 
 // The squares that have a mark of this kind.
 pub fn marked(tab: BrowserTab, kind: Str) -> List<Int> {

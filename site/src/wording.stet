@@ -3,6 +3,7 @@ import ./factors { is_prime, is_shelter, recipes }
 import ./game { Turn }
 import ./outlook { Outlook }
 import ./position { Move, Piece, Position, Refusal, Side, longest_rest, recipe_held }
+import ./slips { Slip }
 import ./spiral { Square, rays }
 
 pub fn times(factors: [Square]) -> Text { factors.map(factor => "{factor}").join(" × ") }
@@ -30,8 +31,28 @@ pub fn about(square: Square) -> Text {
 
 pub fn report(turn: Turn) -> Text {
   moved = "{turn.side.title} moved {turn.move.from} to {turn.move.to}"
-  taken = turn.captures.map(it => "{it.target} with {times(it.factors)}").join(" and ")
-  if taken.is_empty() { "{moved}." } else { "{moved}, taking {taken}." }
+  if turn.captures.is_empty() { "{moved}." } else { "{moved}, taking {spoils(turn)}." }
+}
+
+fn spoils(turn: Turn) -> Text {
+  turn.captures.map(it => "{it.target} with {times(it.factors)}").join(" and ")
+}
+
+pub fn slip(made: Slip) -> Text {
+  played = "{made.turn.side.title} played {notation(made.turn.move)}"
+  "On move {made.number}, {played}, which {made.fault.label}."
+}
+
+// Explains the reply that refutes a move. If it neither wins nor takes, it forces a capture.
+pub fn retort(now: Position, reply: Turn) -> Text {
+  effect = match now.after(reply.move).outcome() {
+    some(:won(_)) => "wins by taking {spoils(reply)}"
+    some(:won_by_trap(_)) => "wins by a trap"
+    none if reply.captures.is_empty() => "forces a capture"
+    none => "takes {spoils(reply)}"
+  }
+
+  "{reply.side.title} could reply {notation(reply.move)}, which {effect}."
 }
 
 pub fn advice(now: Position, move: Move) -> Text {

@@ -1,0 +1,73 @@
+// The buttons and answers of "Find a better move".
+import ./attention { Plan }
+import ./factor_tree { FactorTree }
+import ./game { Turn, turn_for }
+import ./position { Position }
+import ./review { Exercise }
+import ./slips { best_moves }
+import ./threat_list { Lead }
+import ./threats { Threat }
+import ./wording
+
+pub view ExercisePanel(exercise: Exercise) {
+  trial = review.trial
+
+  <div class="exercise" role="group" aria-label="Find a better move">
+    <button class.primary={trial?.fault is not none} on.click={review.pose(exercise.slip)}>
+      "Try again"
+    </button>
+    <button on.click={review.pose(exercise.slip, progress: :revealed)}>"Show me"</button>
+    <button
+      class.primary={trial is some(tried) and tried.fault is none}
+      disabled={review.next_slip is none}
+      on.click={if review.next_slip is some(slip) { review.pose(slip) }}
+    >
+      "Next slip"
+    </button>
+  </div>
+  if exercise.progress is :revealed { <BestMoves now={review.shown.now}/> }
+  if trial?.reply is some(reply) {
+    <section class="report refutation {reply.side.name}">
+      <h3>"{reply.side.title}’s reply"</h3>
+      <div class="trees"><TurnCard turn={reply}/></div>
+    </section>
+  }
+}
+
+view BestMoves(now: Position) {
+  <section class="report best {now.turn.name}">
+    <h3>"{now.turn.title}’s best moves"</h3>
+    <div class="trees">
+      for move in best_moves(now) key (move.from, move.to) {
+        <TurnCard turn={turn_for(now, move)}/>
+      }
+    </div>
+  </section>
+}
+
+// A move that could be made, with the tree of anything that it would take.
+view TurnCard(turn: Turn) {
+  <Lead plan={plan_of(turn)}>
+    <strong>{wording.notation(turn.move)}</strong>
+    for capture in turn.captures key capture.target {
+      <FactorTree
+        side={turn.side}
+        target={capture.target}
+        factors={capture.factors}
+        missing={turn.move.to}
+      />
+      <small>"{capture.target} = {wording.times(capture.factors)}"</small>
+    }
+  </Lead>
+}
+
+// A capture is traced as a threat is, and any other move by its arrow alone.
+fn plan_of(turn: Turn) -> Plan {
+  threats =
+    turn.captures.map(it => Threat { target: it.target, factors: it.factors, moves: [turn.move] })
+  Plan {
+    side: turn.side,
+    threats,
+    preparation: if threats.is_empty() { some(turn.move) } else { none },
+  }
+}

@@ -1,0 +1,171 @@
+import test_tabs { BrowserTab, css, open_tab, wait }
+import ./model { first_game_after, plain_labels }
+import ./steps {
+  army, caption, headline, logged_move, make_moves, marked, near_trap, news, open_after, press_slip,
+  quick_win, slow_win, square,
+}
+
+with test_tabs
+
+fn best_listed(tab: BrowserTab) -> Text { tab.texts(css(".best strong")).join(" ") }
+
+test "a slip's card sets an exercise without hints, which leaves the save alone" {
+  tab = open_after(quick_win)
+  saved = tab.stored(:local, "game")
+  tab.click(logged_move(1))
+  expect tab.count(css(".forks .lead")) == 2
+  press_slip(tab, 2)
+  expect headline(tab) == "Find a better move" and tab.count(css(".forks, .best")) == 0
+  expect news(tab) == "On move 2, Coral played 58→57, which gave away a piece."
+  expect (army(tab, "azure"), army(tab, "coral")) == ("74 80 6 76 44", "58 64 16 60 32")
+  expect tab.texts(css(".threats.azure strong")) == ["60 = 6 × 10"]
+  tab.click(square(16))
+  tab.hover(square(15))
+  expect tab.count(css(".destination")) > 0 and tab.count(css(".flag, .exposes")) == 0
+  expect caption(tab) == "15 = 3 × 5"
+
+  tab.click(square(15))
+  expect headline(tab) == "16→15 gave away a piece"
+  expect news(tab) == "Azure could reply 76→10, which takes 60 with 6 × 10."
+  expect tab.texts(css(".refutation :is(strong, .target, .attacker, small)"))
+    == ["76→10", "60", "6", "10", "60 = 6 × 10"]
+  make_moves(tab, [(76, 10)])
+  expect army(tab, "azure") == "74 80 6 76 44" and tab.stored(:local, "game") == saved
+
+  tab.click("Try again")
+  expect headline(tab) == "Find a better move" and army(tab, "coral") == "58 64 16 60 32"
+  make_moves(tab, [(60, 61)])
+  expect headline(tab) == "That's a best move" and tab.count(css(".refutation")) == 0
+
+  tab.click("Next slip")
+  expect headline(tab) == "Find a better move" and news(tab).starts_with("On move 6,")
+  expect (army(tab, "azure"), army(tab, "coral")) == ("74 80 6 10 8", "58 64 16 32")
+  expect tab.is_enabled("Next slip")
+  tab.click("Next slip")
+  expect news(tab).starts_with("On move 8,") and tab.is_disabled("Next slip")
+  expect tab.stored(:local, "game") == saved and tab.count(css(".log li")) == 9
+}
+
+test "a reply may be named for forcing a capture, or for winning by a trap" {
+  tab = open_after(near_trap + [(76, 77), (56, 74)])
+  press_slip(tab, 1)
+  make_moves(tab, [(74, 73)])
+  expect headline(tab) == "74→73 gave away a piece"
+  expect news(tab) == "Coral could reply 32→6, which forces a capture."
+  expect tab.texts(css(".refutation .lead")) == ["32→6"]
+  tab.click("Next slip")
+  expect news(tab).starts_with("On move 2,")
+
+  press_slip(tab, 5)
+  make_moves(tab, [(76, 77)])
+  expect headline(tab) == "76→77 allowed a win"
+  expect news(tab) == "Coral could reply 56→74, which wins by a trap."
+  tab.click("Show me")
+  expect best_listed(tab) == "43→3"
+}
+
+test "a reply that takes two pieces has a tree for each" {
+  tab = open_after(quick_win)
+  press_slip(tab, 8)
+  make_moves(tab, [(57, 58)])
+  expect news(tab)
+    == "Azure could reply 6→4, which wins by taking 64 with 2 × 4 × 8 and 32 with 4 × 8."
+  expect tab.texts(css(".refutation .target")) == ["64", "32"]
+}
+
+test "a move that misses a win is refuted only if it also gives or loses" {
+  tab = open_after(slow_win[..12] + [(2, 10), (58, 57), (6, 4)])
+  press_slip(tab, 13)
+  make_moves(tab, [(74, 75)])
+  expect headline(tab) == "74→75 missed a win" and tab.count(css(".refutation")) == 0
+  tab.click("Try again")
+  make_moves(tab, [(6, 42)])
+  expect headline(tab) == "6→42 missed a win" and tab.count(css(".refutation")) == 1
+  tab.click("Try again")
+  make_moves(tab, [(2, 4)])
+  expect headline(tab) == "That's a best move" and tab.count(css(".triumph.azure")) == 1
+}
+
+test "exactly the best moves are accepted, and every other gets its own label" {
+  set_time_limit(120s)
+  tab = open_after(slow_win)
+  press_slip(tab, 8)
+  for (made, label) in plain_labels(first_game_after(slow_win[..7])) {
+    make_moves(tab, [(made.from, made.to)])
+    verdict = label.map(it => "{made.from}→{made.to} {it}") else "That's a best move"
+    expect headline(tab) == verdict
+    tab.click("Try again")
+  }
+}
+
+test "Show me resets the position, and lists and traces every best move" {
+  tab = open_after(slow_win)
+  press_slip(tab, 2)
+  make_moves(tab, [(16, 15)])
+  tab.click("Show me")
+  expect army(tab, "coral") == "58 64 16 60 32" and headline(tab) == "Find a better move"
+  expect best_listed(tab) == "60→33 60→34 60→59 60→61"
+  tab.focus(css(".best .lead", showing: "60→61"))
+  expect ["x1", "y1", "x2", "y2"].map(it => tab.attribute(css(".plans.coral .arrow"), it) else "")
+    == ["58", "-400", "40", "-400"]
+
+  press_slip(tab, 7)
+  expect best_listed(tab) == ""
+  tab.click("Show me")
+  expect best_listed(tab) == "6→4 10→2 10→4"
+  tab.hover(css(".best .lead", showing: "10→2"))
+  expect marked(tab, ".plans.azure") == [2]
+  expect (tab.count(css(".plans .arrow")), tab.count(css(".plans .shot"))) == (1, 2)
+  make_moves(tab, [(10, 2)])
+  expect headline(tab) == "That's a best move" and best_listed(tab) == ""
+}
+
+test "the player can move for the computer, which stays out of it" {
+  tab = open_after(quick_win)
+  tab.type("Against", "Scholar (fair)")
+  press_slip(tab, 6)
+  wait(1m)
+  make_moves(tab, [(16, 4)])
+  wait(1m)
+  expect headline(tab) == "That's a best move" and tab.count(css(".log li")) == 9
+}
+
+test "whatever steps through the game or returns to the present ends the exercise" {
+  set_time_limit(120s)
+  (control, expected): (Text, Text) = each(
+    ("Start", "The start"),
+    ("Back", "Move 4 of 9"),
+    ("Forward", "Move 6 of 9"),
+    ("Latest", "Azure wins, 4–0"),
+    (logged_move(5), "Move 5 of 9"),
+    ("Undo", "Azure to move"),
+    ("New game", "Azure to move"),
+  )
+  tab = open_after(quick_win)
+  press_slip(tab, 6)
+  make_moves(tab, [(16, 4)])
+  tab.click(control)
+  expect headline(tab) == expected and not tab.is_visible("Try again")
+}
+
+test "a change from another tab ends the exercise" {
+  (first, second) = (open_after(quick_win), open_tab("/"))
+  press_slip(first, 8)
+  second.click("Undo")
+  expect headline(first) == "Azure to move" and first.count(css(".exercise, .slip")) == 0
+}
+
+test "an exercise can be done from the keyboard, and its buttons keep the focus" {
+  tab = open_after(quick_win)
+  wait(1m)
+  tab.press_in(css(".slip", showing: "Move 2,"), "enter")
+  tab.focus(square(60))
+  for key in ["enter", "left", "enter"] { tab.press(key) }
+  expect headline(tab) == "That's a best move"
+  for control in ["Try again", "Show me", "Next slip"] {
+    tab.press_in(control, "space")
+    expect tab.is_focused(control)
+  }
+
+  expect news(tab).starts_with("On move 6,")
+}
