@@ -55,6 +55,16 @@ svg text {
 .layout { display: grid; grid-template-columns: minmax(0, 1fr); gap: 0.5rem 2rem }
 .standing { display: grid; gap: 0.6rem }
 
+/*
+ * When they stack, the board leaves room for its caption and the step buttons. Scrolling to it
+ * shows those too, and the standing if that fits.
+ */
+.board {
+  max-width: calc(100dvh - 7rem);
+  margin-inline: auto;
+  scroll-margin-block: clamp(0rem, 100dvh - min(100vw, 44rem) - 7rem, 9.5rem) 6.75rem;
+}
+
 .news h2 { margin: 0; font-size: 1.35rem }
 .news p { min-height: 2.7rem; margin: 0; color: var(--faint); line-height: 1.35rem }
 
@@ -74,6 +84,7 @@ svg text {
   .siege { --board-size: max(20rem, 100dvh - 8rem); max-width: calc(var(--board-size) + 38rem) }
   .layout { grid-template: auto 1fr / minmax(0, var(--board-size)) minmax(21rem, 1fr) }
   .field { grid-area: 1 / 1 / 3; position: sticky; top: 0.5rem; align-self: start }
+  .board { max-width: none; scroll-margin-block: 0 }
 }
 
 /* On a phone, the title makes room for the board. */

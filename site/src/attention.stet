@@ -22,8 +22,29 @@ pub data Plan { side: Side, threats: List<Threat>, preparation: Move? = none }
 
 pub var spotlight: Plan? = none
 
+// Pressing a card scrolls it away from the pointer, so its plan stays until it loses the focus.
+var pinned: Plan? = none
+
 pub fn shine(plan: Plan) { @spotlight = plan }
-pub fn dim() { @spotlight = none }
+pub fn dim() { @spotlight = @pinned }
+
+// That scroll may also bring another card under a pointer that hasn't moved.
+pub fn brush(plan: Plan) {
+  if @pinned is none { shine(plan) }
+}
+
+pub fn pin(plan: Plan) {
+  @pinned = plan
+  shine(plan)
+  reveal_board()
+}
+
+pub fn unpin() {
+  @pinned = none
+  dim()
+}
+
+pub fn reveal_board() { Window.scroll_into_view("board") }
 
 pub fn inspect(square: Square?) {
   if square is not none and square != @inspected { @complaint = none }
@@ -46,7 +67,7 @@ fn nearest(squares: F64) -> Int { squares.round().to_int_clamped(-width, width) 
 pub fn clear() {
   @grip = none
   @inspected = none
-  @spotlight = none
+  unpin()
   @selected = none
   @complaint = none
 }
@@ -54,7 +75,7 @@ pub fn clear() {
 // Picks a piece up, puts it back, or returns the legal move that the press completes.
 pub fn press(now: Position, square: Square) -> Move? {
   @complaint = none
-  @spotlight = none
+  unpin()
   @inspected = square
   if holds(now.own, square) {
     @selected = if @selected == square { none } else { square }

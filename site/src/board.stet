@@ -33,7 +33,7 @@ pub view Board(now: Position, last: Turn?, is_active: Bool, shows_hints: Bool, o
   }
 
   <div class="field">
-    <div class="board">
+    <div class="board" id="board">
       <svg viewBox="{-extent / 2} {-extent / 2} {extent} {extent}" aria-hidden="true">
         <Road/>
         if now.winner() is some(side) { <Triumph side={side}/> }

@@ -16,6 +16,7 @@ strong { color: var(--gold) }
 
 ul { display: grid; gap: 0.5rem; margin: 0; padding-left: 1.2rem; line-height: 1.4 }
 li { margin: 0 }
+ul + p { margin-top: 1rem }
 .primer ul { flex: 1 1 14rem; padding: 0; list-style: none }
 
 .rules { width: 42rem; max-width: calc(100vw - 1rem) }

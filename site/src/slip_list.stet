@@ -1,4 +1,5 @@
 // The slips of a finished game.
+import ./attention
 import ./judgment
 import ./review
 import ./session
@@ -35,7 +36,13 @@ view SlipCard(slip: Slip) {
   <button
     class="slip {slip.turn.side.name}"
     aria-current={review.exercise?.slip.number == slip.number}
-    on.click={review.pose(slip)}
+    on.click={
+      review.pose(slip)
+
+      // On a wide window the board is always in view, but the exercise's heading may not be.
+      Window.scroll_into_view("standing")
+      attention.reveal_board()
+    }
   >
     <small>"Move {slip.number}, {slip.turn.side.title}"</small>
     <strong>{wording.notation(slip.turn.move)}</strong>

@@ -5,7 +5,7 @@ import ./session
 import ./wording
 
 pub view Standing() {
-  <section class="standing" aria-label="Score">
+  <section class="standing" id="standing" aria-label="Score">
     <div class="scores">
       for side in Side.all { <Score side={side}/> }
     </div>

@@ -71,15 +71,16 @@ view ThreatCard(side: Side, threat: Threat, openers: [Square] = []) {
   </Lead>
 }
 
-// Draws its plan on the board while it's pointed at, focused or tapped.
+// Draws its plan on the board while it's pointed at, focused or pressed.
 pub view Lead(plan: Plan, children: view()) {
   <button
     class="lead"
-    on.pointerenter={attention.shine(plan)}
+    on.pointerenter={attention.brush(plan)}
+    on.pointermove={attention.shine(plan)}
     on.focus={attention.shine(plan)}
-    on.click={attention.shine(plan)}
+    on.click={attention.pin(plan)}
     on.pointerleave={attention.dim()}
-    on.blur={attention.dim()}
+    on.blur={attention.unpin()}
   >
     children()
   </button>

@@ -1,0 +1,100 @@
+// What's in view, mostly on a phone.
+import test_tabs { BrowserTab, css, wait }
+import ./steps { logged_move, make_moves, marked, open_after, press_slip, quick_win, slow_win }
+
+with test_tabs
+
+fn is_in_view(tab: BrowserTab, target: Str, height: Int) -> Bool {
+  box = tab.bounding_box(target)
+  box.y > -1.0 and box.y + box.height < F64(height) + 1.0
+}
+
+fn scroll_down(tab: BrowserTab) {
+  tab.focus(css(".log li:last-child button"))
+  tab.scroll_by(css(".log"), 0.0, 5000.0)
+}
+
+test "the four step buttons fit on a phone's screen with the whole board" {
+  set_time_limit(120s)
+  tab = open_after(quick_win)
+  for (width, height) in [(390, 800), (360, 640), (320, 568), (667, 375), (844, 390)] {
+    tab.resize(width, height)
+    (board, buttons) = (tab.bounding_box(css(".board")), tab.bounding_boxes(css(".stepper button")))
+    expect buttons.size == 4
+    for button in buttons {
+      span = max(board.y + board.height, button.y + button.height) - min(board.y, button.y)
+      expect span <= F64(height)
+    }
+  }
+}
+
+test "pressing a slip's card brings the board into view, with the exercise's heading and buttons" {
+  set_time_limit(120s)
+  tab = open_after(quick_win)
+  height = 800
+  tab.resize(each(390, 1280), height)
+  if each(true, false) { tab.click(logged_move(7)) }
+  wait(1m)
+  scroll_down(tab)
+  press_slip(tab, 8)
+  for part in [".board", ".news", ".stepper", ".exercise"] {
+    expect is_in_view(tab, css(part), height)
+  }
+
+  expect tab.is_disabled("Next slip")
+}
+
+test "pressing a move or a card brings the board into view on any phone" {
+  set_time_limit(120s)
+  tab = open_after(slow_win)
+  wait(1m)
+  for (width, height) in [(390, 800), (320, 568), (667, 375)] {
+    tab.resize(width, height)
+    for target in [logged_move(9), css(".slip", showing: "Move 8,"), logged_move(13)] {
+      scroll_down(tab)
+      expect not is_in_view(tab, css(".board"), height)
+      tab.click(target)
+      expect is_in_view(tab, css(".board"), height) and is_in_view(tab, "Latest", height)
+    }
+  }
+}
+
+test "on a wide window, a move that's pressed stays in view beside the board" {
+  tab = open_after(slow_win)
+  tab.resize(1280, 800)
+  wait(1m)
+  tab.click(logged_move(5))
+  expect is_in_view(tab, logged_move(5), 800) and is_in_view(tab, css(".board"), 800)
+}
+
+test "pressing a threat's tree brings the board into view, where it stays traced" {
+  set_time_limit(120s)
+  tab = open_after(quick_win[..7])
+  tab.resize(390, 800)
+  scroll_down(tab)
+  expect not is_in_view(tab, css(".board"), 800)
+  tree = css(".openings .lead", showing: "64 = 2 × 32")
+  match each("mouse", "finger", "key") {
+    "mouse" => tab.click(tree)
+    "finger" => tab.tap(tree)
+    else => tab.press_in(tree, "enter")
+  }
+
+  wait(1s)
+  expect is_in_view(tab, css(".board"), 800) and marked(tab, ".plans") == [32]
+  tab.focus("Rules")
+  expect tab.count(css(".plans")) == 0
+}
+
+test "a threat's tree brings the board into view in a puzzle too" {
+  tab = open_after([])
+  tab.resize(320, 568)
+  tab.click("Puzzles")
+  make_moves(tab, [(11, 3)])
+  wait(1s)
+  tree = css(".threats.azure .lead:first-child")
+  tab.scroll_by(tree, 0.0, 5000.0)
+  expect not is_in_view(tab, css(".board"), 568)
+  tab.click(tree)
+  expect is_in_view(tab, css(".board"), 568) and tab.count(css(".plans")) == 1
+}
