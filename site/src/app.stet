@@ -4,6 +4,10 @@ import widgets/tabs
 import ./guide { Rules }
 import ./play { Play }
 import ./puzzles { Puzzles }
+import ./session
+
+// Playing on from an earlier position can't be undone, so the player has to agree first.
+claim before session.play_on_from(_) { dialog.confirm returned true }
 
 table Screen | title: Str {
   play       | "Play"

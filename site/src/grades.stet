@@ -29,6 +29,11 @@ pub fn takes_a_piece(now: Position, move: Move) -> Bool {
 
 pub fn forces_capture(now: Position, move: Move) -> Bool {
   require now.is_legal(move)
+  spec after = now.after(move)
+  claim result
+    == (after.outcome() is none and offers_no_capture(after) and every reply: Move {
+      if after.is_legal(reply) { not offers_no_capture(after.after(reply)) }
+    })
 
   judge(now.after(move)) == :sure
 }

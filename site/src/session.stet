@@ -43,11 +43,11 @@ pub fn start_again() { keep(deal(new_seed())) }
 // Against the computer this takes back its reply too, or it would just play again.
 pub fn undo() {
   last = @current.turns.find_last_where(turn => @opponent == :friend or turn.side == :azure)
-  rewind(last else return)
+  keep(@current.first_turns(last else return))
 }
 
 // Drops the moves that came after this many.
-pub fn rewind(count: Size) { keep(@current.first_turns(count)) }
+pub fn play_on_from(count: Size) { keep(@current.first_turns(count)) }
 
 task reply {
   run while @is_computers_turn and not review.is_looking_back

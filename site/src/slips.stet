@@ -23,12 +23,17 @@ pub fn best_moves(now: Position) -> List<Move> {
   claim every move: Move { result.has(move) == is_best(now, move) }
 
   // So every exercise has an answer.
-  claim result.is_empty() == (now.outcome() is not none)
+  claim every move: Move {
+    if now.is_legal(move) { not result.is_empty() }
+  }
 
   moves = now.moves()
   best = moves.min_by(move => Int(grade_of(now, move))) else return []
   grade = grade_of(now, best)
-  moves.filter(move => grade_of(now, move) == grade).sorted_by(move => (move.from, move.to))
+  equals = moves.filter(move => grade_of(now, move) == grade)
+  prove every move: Move { equals.has(move) == is_best(now, move) }
+  prove equals.has(best)
+  equals.sorted_by(move => (move.from, move.to))
 }
 
 // Returns none for a best move.

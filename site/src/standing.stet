@@ -71,7 +71,10 @@ fn detail() -> Text {
 }
 
 fn latest_event() -> Text {
-  if review.exercise is some(exercise) and review.trial is none { return wording.slip(exercise.slip) }
+  if review.exercise is some(exercise) and review.trial is none {
+    return wording.slip(exercise.slip)
+  }
+
   if review.shown.turns.last() is some(last) { return wording.report(last) }
   if review.is_looking_back { return "Azure moves first." }
   "Pick a blue piece, and head for the small numbers in the middle."

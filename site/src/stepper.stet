@@ -23,8 +23,6 @@ pub view Stepper() {
 action offer_to_play_on() {
   skip if running
 
-  claim before session.rewind(_) { dialog.confirm returned true }
-
   dropped = session.current.turns.size - review.place
   is_agreed = await dialog.confirm(
     "Drop the last {if dropped == 1 { "move" } else { "{dropped} moves" }}, and play on?",
@@ -33,5 +31,5 @@ action offer_to_play_on() {
   )
 
   // If another tab has changed the game meanwhile, the page is back in the present.
-  if is_agreed and review.is_looking_back { session.rewind(review.place) }
+  if is_agreed and review.is_looking_back { session.play_on_from(review.place) }
 }
