@@ -159,8 +159,8 @@ test "an exercise can be done from the keyboard, and its buttons keep the focus"
   tab = open_after(quick_win)
   wait(1m)
   tab.press_in(css(".slip", showing: "Move 2,"), "enter")
-  tab.focus(square(60))
-  for key in ["enter", "left", "enter"] { tab.press(key) }
+  expect tab.is_focused(square(58))
+  for key in ["left", "left", "enter", "left", "enter"] { tab.press(key) }
   expect headline(tab) == "That's a best move"
   for control in ["Try again", "Show me", "Next slip"] {
     tab.press_in(control, "space")

@@ -36,16 +36,21 @@ view SlipCard(slip: Slip) {
   <button
     class="slip {slip.turn.side.name}"
     aria-current={review.exercise?.slip.number == slip.number}
-    on.click={
-      review.pose(slip)
-
-      // On a wide window the board is always in view, but the exercise's heading may not be.
-      Window.scroll_into_view("standing")
-      attention.reveal_board()
-    }
+    on.click={open(slip)}
   >
     <small>"Move {slip.number}, {slip.turn.side.title}"</small>
     <strong>{wording.notation(slip.turn.move)}</strong>
     <span>{slip.fault.label}</span>
   </button>
+}
+
+fn open(slip: Slip) {
+  review.pose(slip)
+
+  // The next thing to do is on the board, which may be many presses of Shift and Tab away.
+  Window.focus("square-{slip.turn.move.from}")
+
+  // On a wide window the board is always in view, but the exercise's heading may not be.
+  Window.scroll_into_view("standing")
+  attention.reveal_board()
 }
