@@ -93,6 +93,15 @@ fn long_game(shuffles: Size) -> Text {
   save_of(List.filled_by(shuffles, i => shuffle[i % 4]) + quick_win)
 }
 
+test "a judgment that's under way is dropped when the game is undone" {
+  tab = open_with_friend()
+  tab.store(:local, "game", long_game(20))
+  expect status(tab) == "Looking for slips…"
+  tab.click("Undo")
+  wait(1m)
+  expect tab.count(css(".slips")) == 0 and queried(tab).is_empty()
+}
+
 test "the page says that it's working while a long game is judged, and answers clicks" {
   set_time_limit(120s)
   tab = open_with_friend()
