@@ -2,7 +2,7 @@
 
 A board game of mental arithmetic. The numbers 1 to 81 wind outward in a spiral with the primes lit, and you take an enemy from afar by standing on the factors of its square: pieces on 6 and 10 take one on 60.
 
-Play against the computer, at three levels, or a friend at the same screen. Click or drag a piece, or use the arrow keys and Enter. Every threat is drawn as a factor tree, and pointing at one traces it on the board. Hints list the forks, and mark the moves that capture, fork, expose a piece or risk a trap. Under Puzzles are endless positions in which one fork forces a capture. Your game is kept in the browser.
+Play against the computer, at three levels, or a friend at the same screen. Click or drag a piece, or use the arrow keys and Enter. Every threat is drawn as a factor tree, and pointing at one traces it on the board. Hints list the forks, and mark the moves that capture, fork, expose a piece or risk a trap. You can step back through any game, and once it's over the page lists its slips and lets you look for the better moves. Under Puzzles are endless positions in which one fork forces a capture. Your game is kept in the browser.
 
     stet run --watch    # serves the page, and prints its address
     stet prove          # proves the claims
@@ -62,10 +62,10 @@ Pressing a slip's card sets the position before it as an exercise, with the thre
 These details were left open, and this is how they're settled.
 
 - The reply that's named for a move that gives is one that takes a piece, if there is one.
-- In an exercise, Back and Forward step from the position before the slip, and "Play on from here" isn't offered.
+- In an exercise, Back and Forward step from the position before the slip, and "Play on from here" isn't offered. Pressing a slip's card puts the keyboard's focus on the piece that slipped.
 - Changing the opponent or the hints, or visiting the puzzles, doesn't change the game, so the position that's shown stays.
 - If the game changes while "Play on from here" is asking, no move is dropped.
-- Pressing a move, a slip, a threat or any other card brings the board into view, in puzzles too. A card that was pressed stays traced until the focus leaves it.
+- Pressing a move, a slip, a threat or any other card brings the board into view, in puzzles too. What a pressed card traces stays on the board until the focus leaves it. In a short, narrow window the board shrinks to leave room for the step buttons.
 
 ## What's proved
 
@@ -97,7 +97,15 @@ These hold in every position, for every call that returns.
 - If any reply in a puzzle would take a piece or leave none to be taken, the defense plays such a reply. The solver is told to take a piece exactly when that reply took nothing and left a capture, and has solved it exactly when a Coral piece has fallen by their second move.
 - When a move takes several pieces, each equation gets a different row of the board.
 
-The proofs stop at the values that the rules give the page. None covers a view, a handler, a sentence's wording, JSON or the browser's storage, and none says that a call ends or doesn't panic.
+**Slips**
+
+- A legal move gets the first grade that fits it, as they're given above.
+- A move is judged a slip exactly when a legal move has a better grade, and it then gets the first label that fits. A winning move, or a side's only move, is never a slip. If it "missed a capture", some legal move took a piece or forced a capture.
+- The list of best moves has exactly the legal moves that aren't slips, and is never empty while there's a move to make.
+- A reply is found for a move exactly when it loses or gives. That reply is legal. It wins at once if the move loses, and otherwise takes a piece or forces a capture.
+- The three functions that step through a game, set an exercise and try a move never touch the browser's storage, where the game is kept. "Play on from here" drops moves only after a question has been answered yes. That the buttons and the board call the right function is only tested.
+
+Apart from that last point, the proofs stop at the values that the rules give the page. None covers a view, a handler, a sentence's wording, JSON or the browser's storage, and none says that a call ends or doesn't panic.
 
 ## What's checked as it runs
 
@@ -109,8 +117,12 @@ Starts and puzzles are drawn at random, or read from storage, and thrown away un
 
 ## What's only tested
 
-- **That the page shows what the rules say.** site/src/play.tests plays games by clicking, with Undo and reloads. After each step it compares every standing and opened threat's card and tree, the warning of a certain capture, the rings, hatching, pips and score with a slow, plain version of the rules (site/src/model.tests), in positions with up to 17 threats. It does the same for the threats and rings of four puzzles. Other tests read back the forks, the trees' branches, and where rings, shots and arrows are drawn.
-- That each product and fork is listed only once.
+- **That the page shows what the rules say.** site/src/play.tests plays games by clicking, with Undo and reloads. After each step it compares every standing and opened threat's card and tree, the warning of a certain capture, the rings, hatching, pips and score with a slow, plain version of the rules (site/src/model.tests), in positions with up to 17 threats. It does the same for earlier positions, for exercises before and after a move is tried, and for the threats and rings of four puzzles. Other tests read back the forks, the trees' branches, and where rings, shots and arrows are drawn.
+- That each product, fork and best move is listed only once.
+- That every move of a finished game is judged, in order, and that the cards, the log's marks and an exercise's verdicts say what was found. Grades, labels and best moves are also compared with the slow version of the rules.
+- That each step shows the position that was meant, that the computer waits meanwhile, and that a change to the game returns to the present.
+- That the page answers clicks while it judges. By hand, a game of 209 moves took 6 seconds and one of 2,009 took a minute, and no click waited more than a tenth of a second. Judging without a worker, when its script can't be loaded, was only tried by hand.
+- That the step buttons fit on a phone with the board, and that pressing a move, a card or a tree brings the board into view.
 - That clicks, drags and keys make the move that was meant, how far Undo goes back, and that a save gets through JSON, a reload and a second tab.
 - That a tab which has fallen behind doesn't overwrite a newer save. The browser has no lock, so if two tabs save within a few milliseconds, only one change is kept.
 - That each screen fits a window as narrow as 320 pixels, with the trees at full width below the controls.
@@ -128,10 +140,10 @@ It's all in site/src.
 | Part | Files |
 |-|-|
 | The rules, with their claims | spiral, factors, position, threats, dangers, game, saved_game |
-| Searches, with their claims | forks, outlook, computer, puzzle |
+| Searches, with their claims | forks, outlook, computer, puzzle, grades, slips |
 | Other plain functions | equation_layout, tree_layout, wording |
-| State | session, attention |
+| State | session, attention, review, judgment |
 | The board | board, scenery, marks, pieces, volleys, strike, squares |
-| The rest of the page | app, play, puzzles, standing, controls, threat_list, fork_list, factor_tree, history, guide |
+| The rest of the page | app, play, puzzles, standing, controls, threat_list, fork_list, factor_tree, history, stepper, slip_list, exercise, guide |
 
 The page uses Stet's look, icons, dialog and tabs. It leaves out extra/undo, since a game is already a saved list of moves; tooltips and toasts, since a line under the board explains things without covering squares; and shortcuts and list_keys, since its only keys move around a grid.
