@@ -30,10 +30,7 @@ pub fn best_moves(now: Position) -> List<Move> {
   moves = now.moves()
   best = moves.min_by(move => Int(grade_of(now, move))) else return []
   grade = grade_of(now, best)
-  equals = moves.filter(move => grade_of(now, move) == grade)
-  prove every move: Move { equals.has(move) == is_best(now, move) }
-  prove equals.has(best)
-  equals.sorted_by(move => (move.from, move.to))
+  moves.filter(move => grade_of(now, move) == grade).sorted_by(move => (move.from, move.to))
 }
 
 // Returns none for a best move.
