@@ -47,7 +47,8 @@ pub fn fault_of(now: Position, move: Move) -> Fault? {
   }
 
   // Nobody is blamed for a win or for their only move, or told of a capture that wasn't there.
-  claim if wins_at_once(now, move) or now.moves() == [move] { result is none }
+  spec is_only_move = every other: Move { other == move or not now.is_legal(other) }
+  claim if wins_at_once(now, move) or is_only_move { result is none }
   claim if result == :missed_capture {
     any other: Move {
       now.is_legal(other) and (takes_a_piece(now, other) or forces_capture(now, other))
