@@ -2,7 +2,7 @@
 
 A board game of mental arithmetic. The numbers 1 to 81 wind outward in a spiral with the primes lit, and you take an enemy from afar by standing on the factors of its square: pieces on 6 and 10 take one on 60.
 
-Play against the computer, at three levels, or a friend at the same screen. Click or drag a piece, or use the arrow keys and Enter. Every threat is drawn as a factor tree, and pointing at one traces it on the board. Hints list the forks, and mark the moves that capture, fork, expose a piece or risk a trap. You can step back through any game, and once it's over the page lists its slips and lets you look for the better moves. Under Puzzles are endless positions in which one fork forces a capture. Your game is kept in the browser.
+Play against the computer, at three levels, or a friend at the same screen, and choose which side moves first. Click or drag a piece, or use the arrow keys and Enter. Every threat is drawn as a factor tree, and pointing at one traces it on the board. Hints list the forks, and mark the moves that capture, fork, expose a piece or risk a trap. You can step back through any game, and once it's over the page lists its slips and lets you look for the better moves. Under Puzzles are endless positions in which one fork forces a capture. Your game is kept in the browser.
 
     stet run --watch    # serves the page, and prints its address
     stet prove          # proves the claims
@@ -28,7 +28,7 @@ SPEC.md leaves these open, and this is how they're settled.
 - A finished game has no next turn, so no threat is listed or ringed, and a move that ends the game is no fork.
 - A hint says when a move wins by a trap. If a reply could trap the mover, the move is marked "!", and its caption and any fork's card say so.
 - A fork "forces a capture" if no reply takes a piece, and each leaves one to be taken. The enemy may still take one back afterward.
-- A new game is dealt so that no first move forces a capture, and the armies' counts of ways to be taken differ by one at most. The first game is always the same, and a saved game only has to start with no capture available.
+- A new game is dealt so that no first move by either side forces a capture. Azure has the four rows in the south, and the armies' counts of ways to be taken differ by one at most. The first game is always the same, and a saved game only has to start with no capture available.
 - A piece on 1 adds nothing to a product, so it's left out of the trees.
 - A browser's tabs share one game. A tab that has fallen behind drops the first change that's made in it, and shows the newer game.
 
@@ -38,6 +38,20 @@ The threat display is the same in games and puzzles, with hints on or off. Say t
 - An *opened* threat is any other product by which Coral could take a piece, after a legal move that leaves that piece where it is. Each gets one tree, under its own heading, and names the pieces whose move could open it. Its target has a ring of dots, unless a standing threat rings it.
 - If every legal move allows a capture, even of the moved piece, the display says "Whatever Azure plays, Coral can take a piece."
 - It says "Coral threatens nothing" only when none of that applies. A piece can still be moved into danger, which the hints warn of.
+
+## Who moves first
+
+"First move", beside "Against", is Azure or Coral. It's Azure at first, and the browser remembers it. Azure sits in the south either way, and always opens a puzzle.
+
+- New game starts with the chosen side to move.
+- If the game has no moves, changing the choice takes effect at once: the pieces stay where they are, and the turn goes to that side. Otherwise it waits for New game, and never alters the game.
+- Nothing else changes who opened a game. Undo, "Play on from here", a reload and another tab all keep it. A save from before there was a choice opens with Azure first.
+- The computer plays Coral, and opens after its usual pause. Until the player has moved, Undo is disabled, New game doesn't ask first, and the short guide to the rules stays up.
+- The log counts from the opening move, whoever made it, and looking back at the start says who did.
+
+**In one case the pieces don't stay.** No deal may let the first move force a capture, and that rule comes first. So if the newly chosen side could force one from where the pieces stand, a new game is dealt for it, and a line under the controls says why. That happens in the first game, where Coral could play 16→2, 32→6 or 64→37, and in some games that were saved before there was a choice. It never happens in a game that's dealt now.
+
+Against the computer, "the player has moved" means that Azure has, even if a friend made Coral's move before the opponent was changed.
 
 ## Looking back
 
@@ -63,7 +77,7 @@ These details were left open, and this is how they're settled.
 
 - The reply that's named for a move that gives is one that takes a piece, if there is one.
 - In an exercise, Back and Forward step from the position before the slip, and "Play on from here" isn't offered. Pressing a slip's card puts the keyboard's focus on the piece that slipped.
-- Changing the opponent or the hints, or visiting the puzzles, doesn't change the game, so the position that's shown stays.
+- Changing the opponent, the first move or the hints, or visiting the puzzles, doesn't change the game, so the position that's shown stays.
 - If the game changes while "Play on from here" is asking, no move is dropped.
 - Pressing a move, a slip, a threat or any other card brings the board into view, in puzzles too. What a pressed card traces stays on the board until the focus leaves it. In a short, narrow window the board shrinks to leave room for the step buttons.
 
