@@ -40,16 +40,16 @@ spec fn tally(turns: [Turn], side: Side) -> Int {
 }
 
 // Returns none unless the pieces can be set out there with no capture available to either side.
-pub fn Game.begin(azure: [Square], coral: [Square]) -> Game? {
+pub fn Game.begin(azure: [Square], coral: [Square], opener: Side = :azure) -> Game? {
   claim if result is some(game) {
-    game.start.is_set_out_on(azure, coral) and game.turns.is_empty()
+    game.start.is_set_out_on(azure, coral, opener) and game.turns.is_empty()
   }
 
-  claim if Position.set_out(azure, coral) is some(start) {
+  claim if Position.set_out(azure, coral, opener) is some(start) {
     (result is not none) == (offers_no_capture(start) and offers_no_capture(start.passed()))
   }
 
-  start = try Position.set_out(azure, coral)
+  start = try Position.set_out(azure, coral, opener)
   if not is_calm(start) or not is_calm(start.passed()) { return none }
   Game { start, turns: [], now: start }
 }

@@ -32,8 +32,9 @@ test "deals differ, and there are at least 300" {
 
 test "a game can't begin with a capture open to either side" {
   (attackers, victims): (List<Square>, List<Square>) = ([6, 16, 74, 75, 76], [24, 62, 63, 65, 69])
-  expect Game.begin(attackers, victims) is none
-  expect Game.begin(victims, attackers) is none
+  opener = each(Side.all)
+  expect Game.begin(attackers, victims, opener) is none
+  expect Game.begin(victims, attackers, opener) is none
 }
 
 test "a game records each turn with what it took, and ignores an illegal move" {

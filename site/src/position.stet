@@ -1,4 +1,5 @@
 // Where the pieces stand, which moves are legal, and what a move does.
+import json { Json }
 import ./factors { Recipe, is_prime, is_recipe, is_shelter, recipes }
 import ./spiral { Square, crosses, is_beside, is_diagonal, rays }
 
@@ -12,6 +13,8 @@ pub table Side | title: Str {
   azure        | "Azure"
   coral        | "Coral"
 }
+
+pub Side is Json
 
 pub fn Side.other(self) -> Side {
   if self == :azure { :coral } else { :azure }
@@ -94,31 +97,31 @@ pub fn recipe_held(army: [Piece], target: Square) -> Recipe? {
   recipes(target).first_where(recipe => recipe.all(factor => holds(army, factor)))
 }
 
-// Sets out the pieces with Azure to move. Returns none if two share a square, or one is besieged.
-pub fn Position.set_out(azure: [Square], coral: [Square]) -> Position? {
-  claim if result is some(start) { start.is_set_out_on(azure, coral) }
+// Sets out the pieces with the opener to move. Returns none if two share a square, or one is
+// besieged.
+pub fn Position.set_out(azure: [Square], coral: [Square], opener: Side = :azure) -> Position? {
+  claim if result is some(start) { start.is_set_out_on(azure, coral, opener) }
 
   // Only an unsound start is refused.
   claim every start: Position {
-    if start.is_set_out_on(azure, coral) { result == start }
+    if start.is_set_out_on(azure, coral, opener) { result == start }
   }
 
   (own, enemy) = (azure.map(new_piece), coral.map(new_piece))
   if own.size != army_size or enemy.size != army_size { return none }
   if not is_orderly(own) or not is_orderly(enemy) { return none }
   if not stands_clear(own, enemy) or not stands_clear(enemy, own) { return none }
-  Position { turn: :azure, own, enemy }
+  Position { turn: :azure, own, enemy }.with_turn(opener)
 }
 
-// It's Azure's turn, each side has five pieces, and all of them are as they were put down.
-pub spec fn Position.is_fresh(self) -> Bool {
-  @turn == :azure and is_fresh_army(@own) and is_fresh_army(@enemy)
-}
+// Each side has five pieces, and all of them are as they were put down.
+pub spec fn Position.is_fresh(self) -> Bool { is_fresh_army(@own) and is_fresh_army(@enemy) }
 
-pub spec fn Position.is_set_out_on(self, azure: [Square], coral: [Square]) -> Bool {
+pub spec fn Position.is_set_out_on(self, azure: [Square], coral: [Square], opener: Side) -> Bool {
   @is_fresh()
-    and @own.map(piece => piece.square) == azure
-    and @enemy.map(piece => piece.square) == coral
+    and @turn == opener
+    and @army(:azure).map(piece => piece.square) == azure
+    and @army(:coral).map(piece => piece.square) == coral
 }
 
 spec fn is_fresh_army(army: [Piece]) -> Bool {

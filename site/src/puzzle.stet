@@ -22,6 +22,7 @@ spec fn is_only_answer(start: Position, answer: Move) -> Bool {
 
 // The same number always gives the same puzzle.
 pub fn compose(number: Int) -> Game {
+  claim result.start.turn == :azure
   claim result.turns.is_empty() and any answer: Move { is_only_answer(result.start, answer) }
 
   var rng = random.new(number)

@@ -2,17 +2,20 @@
 // in storage can put the board in a state that they forbid.
 import json { Json }
 import ./game { Game, follow, replays }
-import ./position { Move }
+import ./position { Move, Side }
 import ./spiral { Square }
 
 pub data SavedGame is Json {
   azure: List<Square>,
   coral: List<Square>,
   moves: List<(Square, Square)>,
+
+  // Azure opened every game that was saved without this field.
+  opener: Side = :azure,
 }
 
 spec fn SavedGame.records(self, game: Game) -> Bool {
-  game.start.is_set_out_on(@azure, @coral)
+  game.start.is_set_out_on(@azure, @coral, @opener)
     and @moves.size == game.turns.size
     and every i, turn in game.turns { @moves[i] == (turn.move.from, turn.move.to) }
 }
@@ -24,6 +27,7 @@ pub fn SavedGame.of(game: Game) -> SavedGame {
     azure: game.start.army(:azure).map(piece => piece.square),
     coral: game.start.army(:coral).map(piece => piece.square),
     moves: game.turns.map(turn => (turn.move.from, turn.move.to)),
+    opener: game.start.turn,
   }
 }
 
@@ -33,7 +37,7 @@ pub fn SavedGame.replay(self) -> Game? {
     if @records(original) { result == original }
   }
 
-  var game = try Game.begin(@azure, @coral)
+  var game = try Game.begin(@azure, @coral, @opener)
   for at, (from, to) in @moves {
     invariant every original: Game {
       if @records(original) {

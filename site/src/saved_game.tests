@@ -1,5 +1,5 @@
 import test_tabs { css, open_tab, wait }
-import ./steps { army, headline, make_moves, open_with_friend }
+import ./steps { army, headline, make_moves, news, open_with_friend }
 
 with test_tabs
 
@@ -13,6 +13,26 @@ test "a reload keeps the game, its history and the opponent" {
   expect army(tab, "coral") == "57 64 16 60 32"
 }
 
+test "a save says who opened, and one that doesn't was opened by Azure" {
+  tab = open_with_friend()
+  (field, opener, color) = each(("", "Azure", "blue"), (`,"opener":"coral"`, "Coral", "red"))
+  tab.store(
+    :local,
+    "game",
+    `{"azure":[26,42,46,74,81],"coral":[38,30,34,58,65],"moves":[]` + field + `}`,
+  )
+  tab.reload()
+  expect (army(tab, "azure"), army(tab, "coral")) == ("26 42 46 74 81", "38 30 34 58 65")
+  expect headline(tab) == "{opener} to move" and news(tab).starts_with("Pick a {color} piece,")
+
+  make_moves(tab, [(26, 51), (38, 37), (42, 72)])
+  tab.reload()
+  expect tab.texts(css(".log li")).join(" ")
+    == if opener == "Azure" { "26→51 38→37 42→72" } else { "38→37 42→72" }
+  tab.click("Start")
+  expect news(tab) == "{opener} moves first."
+}
+
 test "a save that's damaged or breaks the rules isn't played" {
   tab = open_tab("/")
   tab.store(
@@ -20,6 +40,7 @@ test "a save that's damaged or breaks the rules isn't played" {
     "game",
     each(
       "nonsense",
+      `{"azure":[26,42,46,74,81],"coral":[38,30,34,58,65],"moves":[],"opener":"green"}`,
       `{"azure":[99,80,24,76,44],"coral":[58,64,16,60,32],"moves":[]}`,
       `{"azure":[6,16,74,75,76],"coral":[24,62,63,65,69],"moves":[]}`,
       `{"azure":[74,80,24,76,44],"coral":[58,64,16,60,32],"moves":[[24,1],[44,2]]}`,

@@ -76,6 +76,8 @@ fn latest_event() -> Text {
   }
 
   if review.shown.turns.last() is some(last) { return wording.report(last) }
-  if review.is_looking_back { return "Azure moves first." }
-  "Pick a blue piece, and head for the small numbers in the middle."
+  opener = session.current.start.turn
+  if review.is_looking_back or session.is_computers_turn { return "{opener.title} moves first." }
+  color = if opener == :azure { "blue" } else { "red" }
+  "Pick a {color} piece, and head for the small numbers in the middle."
 }
