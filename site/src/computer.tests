@@ -1,9 +1,8 @@
-import ./game { deal }
 import ./model { move, random_position, set_out }
 import ./position { Outcome }
 
 fn play_match(azure: Level, coral: Level, seed: Int) -> Outcome? {
-  var now = deal(seed).start
+  var now = set_out([80, 26, 50, 42, 44], [64, 38, 66, 30, 32])
   for turn in 0..200 {
     level = if now.turn == :azure { azure } else { coral }
     now = now.after(choose_move(now, level, seed + turn) else break)

@@ -134,20 +134,28 @@ pub fn turn_for(now: Position, move: Move) -> Turn {
 // Deals Azure five squares in the south, and Coral the five that face them across the middle. The
 // numbers differ, so a deal is only kept if there are as many ways to take one army as the other,
 // give or take one.
-pub fn deal(seed: Int) -> Game {
-  claim result.turns.is_empty()
+pub fn deal(seed: Int, opener: Side = :azure) -> Game {
+  claim result.turns.is_empty() and result.start.turn == opener
 
-  // Whatever Azure opens with, Coral can keep all of its pieces through the next turn.
-  claim every move: Move {
-    if result.start.is_legal(move) { not must_allow_capture(result.start.after(move)) }
-  }
+  // The other side may yet be given the first move.
+  claim is_fair(result.start) and is_fair(result.start.passed())
 
   var rng = random.new(seed)
   loop {
     azure = rng.sample(southern_camp, army_size)
     coral = azure.map(opposite)
     if (exposure(azure) - exposure(coral)).abs() > 1 { continue }
-    if Game.begin(azure, coral) is some(game) and not can_force_capture(game.start) { return game }
+    game = Game.begin(azure, coral, opener) else continue
+    if not can_force_capture(game.start) and not can_force_capture(game.start.passed()) {
+      return game
+    }
+  }
+}
+
+// Whatever the first move is, the other side can keep all of its pieces through the next turn.
+spec fn is_fair(start: Position) -> Bool {
+  every move: Move {
+    if start.is_legal(move) { not must_allow_capture(start.after(move)) }
   }
 }
 
@@ -156,12 +164,13 @@ fn can_force_capture(start: Position) -> Bool {
   start.moves().any(move => must_allow_capture(start.after(move)))
 }
 
+// Three rows would give only 136 deals, and four give 539.
 const southern_camp = find_southern_camp()
 
 fn find_southern_camp() -> List<Square> {
   var camp = List<Square>()
   for square in 1..=last_square {
-    if point_of(square).y >= 2 and not is_shelter(square) and not is_shelter(opposite(square)) {
+    if point_of(square).y >= 1 and not is_shelter(square) and not is_shelter(opposite(square)) {
       camp.push(square)
     }
   }

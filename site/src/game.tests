@@ -12,10 +12,20 @@ test "a deal has five pieces a side in the open, and no first move takes any" (s
   }
 }
 
-test "a deal's armies are about as easy to take, and Coral can answer any first move" {
-  start = deal(each(0..20)).start
+test "a deal's armies are about as easy to take, and either side's first move can be answered" {
+  start = deal(each(0..20), each(Side.all)).start
   expect (exposure(squares(start.own)) - exposure(squares(start.enemy))).abs() <= 1
-  expect not model.can_force_capture(start)
+  expect not model.can_force_capture(start) and not model.can_force_capture(start.passed())
+}
+
+test "a deal has Azure in the south and Coral in the north, whoever opens" (
+  seed: u32,
+  opener: Side,
+) {
+  start = deal(seed, opener).start
+  expect start.turn == opener
+  expect start.army(:azure).all(piece => point_of(piece.square).y > 0)
+  expect start.army(:coral).all(piece => point_of(piece.square).y < 0)
 }
 
 // There, 26 → 2 forces the capture of 14 or 34.

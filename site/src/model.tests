@@ -2,11 +2,11 @@
 // recipes: it compares coordinates, and multiplies every group of pieces.
 import random
 import ./grades { Grade }
-import ./position { Move, Piece, Position }
+import ./position { Move, Piece, Position, Side }
 import ./spiral { Point, Square, point_of }
 
-pub fn set_out(azure: [Square], coral: [Square]) -> Position {
-  Position.set_out(azure, coral) else panic("the test's position is unsound")
+pub fn set_out(azure: [Square], coral: [Square], opener: Side = :azure) -> Position {
+  Position.set_out(azure, coral, opener) else panic("the test's position is unsound")
 }
 
 pub fn move(from: Square, to: Square) -> Move { Move { from, to } }

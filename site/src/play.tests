@@ -3,7 +3,6 @@ import json
 import random
 import test_tabs { BrowserTab, css, wait }
 import ./forks { find_forks }
-import ./game { deal }
 import ./model { Loss, groups_making, plain_captures, plain_losses, plain_moves, set_out, squares }
 import ./position { Position }
 import ./puzzle { best_defense, compose }
@@ -15,7 +14,7 @@ with test_tabs
 
 fn open_at(start: Position) -> BrowserTab {
   tab = open_with_friend()
-  saved = SavedGame { azure: squares(start.own), coral: squares(start.enemy), moves: [] }
+  saved = SavedGame { azure: squares(start.army(:azure)), coral: squares(start.army(:coral)), moves: [], opener: start.turn }
   tab.store(:local, "game", json.encode(saved))
   tab.reload()
   tab
@@ -300,11 +299,20 @@ test "every fork is listed with its targets and its own verdict" {
   expect most == 15 and verdicts.size == 3
 }
 
+// These are written out, since random play from some deals never captures.
+const random_starts: List<Position> = [
+  set_out([74, 45, 26, 48, 50], [58, 33, 38, 36, 66]),
+  set_out([80, 26, 50, 42, 44], [64, 38, 66, 30, 32]),
+  set_out([81, 45, 76, 72, 22], [65, 33, 60, 56, 14]),
+  set_out([46, 50, 81, 78, 26], [34, 66, 65, 62, 38]),
+  set_out([26, 42, 46, 74, 81], [38, 30, 34, 58, 65], opener: :coral),
+]
+
 test "the page follows a random game through its moves, Undo and reloads" {
   set_time_limit(120s)
-  seed = each(0..4)
+  seed = each(0..random_starts.size)
   var rng = random.new(seed)
-  var now = deal(seed).start, earlier = List<Position>()
+  var now = copy random_starts[seed], earlier = List<Position>()
   tab = open_at(now)
   for _ in 0..60 {
     match rng.below(10) {
