@@ -71,6 +71,15 @@ svg text {
 .controls { display: flex; flex-wrap: wrap; align-items: center; gap: 0.5rem }
 .controls label { display: flex; align-items: center; gap: 0.4rem; margin-right: auto }
 .controls select { width: auto }
+.redeal { margin: 0 }
+
+/* The two choices share a row. Where it's narrow, each has its name above it. */
+.choices { display: flex; flex-basis: 100%; gap: 1rem; container-type: inline-size }
+.choices label { margin-right: 0 }
+
+@container (max-width: 26rem) {
+  .choices label { flex-direction: column; align-items: start; gap: 0.1rem }
+}
 
 .reports { display: grid; align-content: start; gap: 0.7rem }
 .report { padding-top: 0.6rem; border-top: 1px solid var(--line) }

@@ -1,15 +1,24 @@
 import icons { Icon }
 import widgets/dialog
+import ./position { Side }
 import ./session { Opponent }
 
 pub view Controls() {
   <div class="controls">
-    <label>
-      <span class="muted">"Against"</span>
-      <select value={session.opponent} on.change={session.choose_opponent(value)}>
-        for choice in Opponent.all { <option value={choice.name}>{choice.title}</option> }
-      </select>
-    </label>
+    <div class="choices">
+      <label>
+        <span class="muted">"Against"</span>
+        <select value={session.opponent} on.change={session.choose_opponent(value)}>
+          for choice in Opponent.all { <option value={choice.name}>{choice.title}</option> }
+        </select>
+      </label>
+      <label>
+        <span class="muted">"First move"</span>
+        <select value={session.opener} on.change={session.choose_opener(value)}>
+          for side in Side.all { <option value={side.name}>{side.title}</option> }
+        </select>
+      </label>
+    </div>
     <label>
       <input
         type="checkbox"
@@ -26,6 +35,11 @@ pub view Controls() {
       "New game"
     </button>
   </div>
+  if session.was_dealt_again {
+    <p class="redeal muted" role="status">
+      "This is a new deal, since {session.current.start.turn.title}’s first move could have forced a capture in the last one."
+    </p>
+  }
 }
 
 action offer_new_game() {

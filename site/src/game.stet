@@ -88,6 +88,24 @@ pub fn Game.first_turns(self, count: Size) -> Game {
   game
 }
 
+// Gives a side the first move, if that's still to be made. If it could then force a capture, a new
+// game is dealt from the seed.
+pub fn Game.opened_by(self, side: Side, seed: Int) -> Game {
+  claim if not @turns.is_empty() or side == @start.turn { result == self }
+  claim if @turns.is_empty() { result.turns.is_empty() and result.now.turn == side }
+
+  // The pieces stay wherever that's fair, and nobody is handed a forced capture.
+  claim if is_fair(@start.with_turn(side)) {
+    every either: Side { result.now.army(either) == @now.army(either) }
+  }
+
+  claim result == self or is_fair(result.start)
+
+  if not @turns.is_empty() or side == @start.turn { return self }
+  start = @start.passed()
+  if can_force_capture(start) { deal(seed, side) } else { Game { start, turns: [], now: start } }
+}
+
 pub fn Game.captures_by(self, side: Side) -> List<Capture> {
   claim result.size == @now.score(side)
   claim every turn in @turns {
@@ -159,7 +177,7 @@ spec fn is_fair(start: Position) -> Bool {
   }
 }
 
-// Only deals are held to this, since puzzles and saved games may start with such a move.
+// Game.begin doesn't ask this, since puzzles and saved games may start with such a move.
 fn can_force_capture(start: Position) -> Bool {
   start.moves().any(move => must_allow_capture(start.after(move)))
 }

@@ -56,3 +56,12 @@ test "a game records each turn with what it took, and ignores an illegal move" {
   expect game.turns.flat_map(turn => copy turn.captures)
     == [Capture { target: 24, factors: [4, 6] }]
 }
+
+test "a deal's pieces stay where they are when the other side is given the first move" (
+  seed: u32,
+  opener: Side,
+) {
+  dealt = deal(seed, opener)
+  turned = dealt.opened_by(opener.other(), 0)
+  expect turned.now == dealt.now.passed() and turned.opened_by(opener, 0) == dealt
+}

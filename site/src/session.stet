@@ -3,7 +3,7 @@ import storage
 import worker
 import ./computer { Level, choose_move }
 import ./game { Game, deal }
-import ./position { Move }
+import ./position { Move, Position, Side }
 import ./review
 import ./saved_game { SavedGame }
 
@@ -21,15 +21,25 @@ const first_game =
 
 live saved_game = storage.slot("game", SavedGame.of(first_game))
 live saved_opponent = storage.slot<Text>("opponent", "pupil")
+live saved_opener = storage.slot("opener", Side.azure)
 live saved_hints = storage.slot("hints", true)
 
 pub live current = @saved_game.value.replay() else first_game
 pub live opponent = Opponent.from_name(@saved_opponent.value) else :pupil
+
+// The side that's to open the next game. The current one may have been opened by the other.
+pub live opener = @saved_opener.value
+
 pub live shows_hints = @saved_hints.value
 pub live outcome = @current.now.outcome()
 
 pub live is_computers_turn =
   @opponent != :friend and @current.now.turn == :coral and @outcome is none
+
+// The start that was dealt because the chosen side could have forced a capture in the one before.
+var replacement: Position? = none
+
+pub live was_dealt_again = @replacement == @current.start and @current.turns.is_empty()
 
 pub fn play(move: Move) {
   var game = copy @current
@@ -38,7 +48,14 @@ pub fn play(move: Move) {
 
 pub fn choose_opponent(choice: Opponent) { @saved_opponent.set(choice.name) }
 pub fn set_hints(is_on: Bool) { @saved_hints.set(is_on) }
-pub fn start_again() { keep(deal(new_seed())) }
+pub fn start_again() { keep(deal(new_seed(), @opener)) }
+
+pub fn choose_opener(side: Side) {
+  @saved_opener.set(side)
+  game = @current.opened_by(side, new_seed())
+  @replacement = if game.start == @current.start.with_turn(game.start.turn) { none } else { some(game.start) }
+  keep(game)
+}
 
 // Against the computer this takes back its reply too, or it would just play again.
 pub fn undo() {

@@ -1,0 +1,154 @@
+// The choice of who moves first.
+import test_tabs { BrowserTab, css, open_tab, wait }
+import ./model
+import ./steps { army, headline, make_moves, news, open_after, open_with_friend, press_slip }
+
+with test_tabs
+
+const old_save = `{"azure":[26,42,46,74,81],"coral":[38,30,34,58,65],"moves":[]}`
+const old_armies = "26 42 46 74 81 against 38 30 34 58 65"
+const corals_win = [(38, 37), (42, 72), (30, 2), (26, 51), (37, 36), (46, 76), (36, 38)]
+
+fn open_old_save(opponent: Str = "A friend") -> BrowserTab {
+  tab = open_tab("/")
+  tab.type("Against", opponent)
+  tab.store(:local, "game", old_save)
+  tab.reload()
+  tab
+}
+
+fn choose(tab: BrowserTab, side: Str) { tab.type("First move", side) }
+fn choice(tab: BrowserTab) -> Text { tab.value("First move") }
+fn armies(tab: BrowserTab) -> Text { "{army(tab, "azure")} against {army(tab, "coral")}" }
+fn logged(tab: BrowserTab) -> List<Text> { tab.texts(css(".log li")) }
+
+test "before any move, the choice passes the turn at once, and is remembered" {
+  tab = open_old_save()
+  expect choice(tab) == "azure" and headline(tab) == "Azure to move"
+  choose(tab, "Coral")
+  for _ in 0..2 {
+    make_moves(tab, [(26, 2)])
+    expect choice(tab) == "coral" and headline(tab) == "Coral to move"
+    expect armies(tab) == old_armies and tab.count(css(".redeal")) == 0
+    expect news(tab) == "Pick a red piece, and head for the small numbers in the middle."
+    tab.reload()
+  }
+
+  choose(tab, "Azure")
+  expect headline(tab) == "Azure to move" and armies(tab) == old_armies
+}
+
+test "a game that Coral opened stays Coral's until New game" {
+  tab = open_old_save()
+  choose(tab, "Coral")
+  make_moves(tab, [(38, 37)])
+  expect tab.texts(css("#move-1")) == ["38→37"] and tab.texts(css(".log li.coral")) == ["38→37"]
+  expect tab.texts(css(".threats.coral :is(strong, small)")) == ["74 = 2 × 37", "30 → 2"]
+  choose(tab, "Azure")
+  for _ in 0..2 {
+    expect armies(tab) == "26 42 46 74 81 against 37 30 34 58 65" and logged(tab) == ["38→37"]
+    expect choice(tab) == "azure" and headline(tab) == "Azure to move"
+    tab.reload()
+  }
+
+  tab.click("Undo")
+  expect headline(tab) == "Coral to move"
+  tab.reload()
+  expect headline(tab) == "Coral to move" and choice(tab) == "azure"
+  tab.click("New game")
+  expect headline(tab) == "Azure to move"
+}
+
+test "a game that Coral opened is judged, looked through and played on" {
+  tab = open_old_save()
+  choose(tab, "Coral")
+  make_moves(tab, corals_win)
+  expect headline(tab) == "Coral wins, 3–0"
+  expect tab.texts(css(".score.coral .filled")) == ["74", "72", "76"]
+  press_slip(tab, 2)
+  expect tab.texts(css(".slip")) == [
+    "Move 2, Azure 42→72 gave away a piece",
+    "Move 4, Azure 26→51 gave away a piece",
+    "Move 6, Azure 46→76 allowed a win",
+  ]
+  make_moves(tab, [(74, 75)])
+  expect headline(tab) == "That's a best move"
+
+  tab.click("Start")
+  choose(tab, each("Coral", "Azure"))
+  expect headline(tab) == "The start" and news(tab) == "Coral moves first."
+  for control in ["Play on from here", "Play on"] { tab.click(control) }
+  expect headline(tab) == "Coral to move" and armies(tab) == old_armies and logged(tab).is_empty()
+}
+
+test "after a move, the choice waits for New game" {
+  tab = open_old_save()
+  make_moves(tab, [(26, 51)])
+  choose(tab, "Coral")
+  expect tab.texts(css(".log li.azure")) == ["26→51"] and logged(tab).size == 1
+  expect headline(tab) == "Coral to move"
+  for control in ["New game", "Abandon it"] { tab.click(control) }
+  expect logged(tab).is_empty() and headline(tab) == "Coral to move"
+}
+
+test "tabs share the choice and the game, and Azure still opens a puzzle" {
+  (first, second) = (open_old_save(), open_tab("/"))
+  choose(first, "Coral")
+  make_moves(first, [(38, 37)])
+  expect logged(second) == ["38→37"] and headline(second) == "Azure to move"
+  expect choice(second) == "coral"
+  second.click("Puzzles")
+  expect armies(second) == "11 8 40 34 80 against 18 45 35 59 57"
+  make_moves(second, [(11, 3)])
+  wait(1s)
+  expect headline(second) == "That’s the fork. Now take a piece"
+}
+
+test "choosing in a tab that has missed the first move leaves that game alone" {
+  tab = open_with_friend()
+  if each(true, false) { tab.store(:local, "game", old_save) }
+  newer = old_save.replace("[]", "[[26,51]]")
+  tab.store(:local, "game", newer, is_heard: false)
+  choose(tab, "Coral")
+  expect tab.stored(:local, "game") == newer and tab.texts(css(".log li.azure")) == ["26→51"]
+  expect tab.count(css(".redeal")) == 0
+}
+
+test "a side that could force a capture is dealt a new game, and the page says why" {
+  expect model.can_force_capture(model.first_game_after([]).passed())
+  tab = open_with_friend()
+  choose(tab, "Coral")
+  dealt = armies(tab)
+  expect dealt != "74 80 24 76 44 against 58 64 16 60 32" and headline(tab) == "Coral to move"
+  expect tab.texts(css(".redeal"))
+    == ["This is a new deal, since Coral’s first move could have forced a capture in the last one."]
+
+  for side in ["Azure", "Coral"] {
+    choose(tab, side)
+    expect armies(tab) == dealt and headline(tab) == "{side} to move"
+    expect tab.count(css(".redeal")) == 0
+  }
+}
+
+test "the first game isn't dealt again once it has a move" {
+  tab = open_after([(24, 6)])
+  saved = tab.stored(:local, "game")
+  choose(tab, "Coral")
+  expect tab.stored(:local, "game") == saved and tab.count(css(".redeal")) == 0
+}
+
+test "the choice is beside Against on any window, and works from the keyboard" {
+  set_time_limit(120s)
+  tab = open_old_save()
+  for (width, height) in [(320, 568), (390, 800), (480, 800), (672, 360), (1280, 800)] {
+    tab.resize(width, height)
+    [against, first] = tab.bounding_boxes(css(".choices select")) else panic("there are two")
+    expect first.y == against.y and first.x > against.x + against.width
+    expect not tab.overflows_horizontally(css("html, .choices"))
+  }
+
+  tab.focus("Against")
+  tab.press("tab")
+  tab.press("down")
+  expect tab.is_focused("First move") and headline(tab) == "Coral to move"
+}
