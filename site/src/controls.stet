@@ -28,7 +28,7 @@ pub view Controls() {
       />
       "Hints"
     </label>
-    <button disabled={session.current.turns.is_empty()} on.click={session.undo()}>
+    <button disabled={not session.has_player_moved} on.click={session.undo()}>
       <Icon name={icons.undo_2}/>"Undo"
     </button>
     <button class.primary={session.outcome is not none} on.click={offer_new_game()}>
@@ -45,7 +45,7 @@ pub view Controls() {
 action offer_new_game() {
   skip if running
 
-  is_under_way = session.outcome is none and not session.current.turns.is_empty()
+  is_under_way = session.outcome is none and session.has_player_moved
   if is_under_way
       and not await dialog.confirm(
         "Abandon this game?",

@@ -1,6 +1,8 @@
 // The choice of who moves first.
+import json
 import test_tabs { BrowserTab, css, open_tab, wait }
 import ./model
+import ./saved_game { SavedGame }
 import ./steps { army, headline, make_moves, news, open_after, open_with_friend, press_slip }
 
 with test_tabs
@@ -91,6 +93,60 @@ test "after a move, the choice waits for New game" {
   expect logged(tab).is_empty() and headline(tab) == "Coral to move"
 }
 
+fn expect_computer_to_open(tab: BrowserTab) {
+  wait(600ms)
+  expect headline(tab) == "Coral is thinking…" and news(tab) == "Coral moves first."
+  wait(5s)
+  expect headline(tab) == "Your move" and logged(tab).size == 1
+  expect tab.count(css(".log li.coral")) == 1
+  expect tab.is_disabled("Undo") and tab.count(css(".primer")) == 1
+}
+
+test "the computer opens, and the game isn't under way until the player has moved" {
+  tab = open_old_save("Scholar (fair)")
+  choose(tab, "Coral")
+  expect_computer_to_open(tab)
+  tab.click("New game")
+  expect not tab.is_visible("Abandon it") and army(tab, "azure") != "26 42 46 74 81"
+  expect_computer_to_open(tab)
+
+  // Its opening is a move like any other, which the choice can't take back.
+  opening = logged(tab)
+  choose(tab, "Azure")
+  expect logged(tab) == opening
+  for control in ["Start", "Play on from here", "Play on"] { tab.click(control) }
+  expect_computer_to_open(tab)
+}
+
+test "Undo stops at the computer's opening move" {
+  tab = open_old_save("Scholar (fair)")
+  choose(tab, "Coral")
+  wait(5s)
+  opening = logged(tab)
+  saved = json.decode<SavedGame>(tab.stored(:local, "game") else "")
+  made = model.plain_moves((saved.replay() else panic("the page saved it")).now)[0]
+  make_moves(tab, [(made.from, made.to)])
+  wait(5s)
+  expect logged(tab).size == 3 and tab.count(css(".primer")) == 0
+  tab.click("New game")
+  tab.click("Keep playing")
+  tab.click("Undo")
+  wait(5s)
+  expect logged(tab) == opening and opening.size == 1
+  expect headline(tab) == "Your move" and tab.is_disabled("Undo")
+}
+
+test "with two tabs open the computer opens once, or not at all if Azure is chosen in time" {
+  (first, second) = (open_old_save("Scholar (fair)"), open_tab("/"))
+  choose(first, "Coral")
+  wait(each(100ms, 699ms))
+  is_withdrawn = each(true, false)
+  if is_withdrawn { choose(second, "Azure") }
+  wait(5s)
+  expect logged(first) == logged(second) and logged(first).size == if is_withdrawn { 0 } else { 1 }
+  expect headline(first) == "Your move" and headline(second) == "Your move"
+}
+
 test "tabs share the choice and the game, and Azure still opens a puzzle" {
   (first, second) = (open_old_save(), open_tab("/"))
   choose(first, "Coral")
@@ -128,6 +184,15 @@ test "a side that could force a capture is dealt a new game, and the page says w
     expect armies(tab) == dealt and headline(tab) == "{side} to move"
     expect tab.count(css(".redeal")) == 0
   }
+}
+
+test "the reason for a new deal outlasts the computer's opening" {
+  tab = open_tab("/")
+  choose(tab, "Coral")
+  expect_computer_to_open(tab)
+  expect tab.count(css(".redeal")) == 1
+  tab.click("New game")
+  expect tab.count(css(".redeal")) == 0
 }
 
 test "the first game isn't dealt again once it has a move" {

@@ -35,7 +35,7 @@ pub view Play() {
       <Stepper/>
       if review.exercise is some(exercise) { <ExercisePanel exercise={exercise}/> }
       <Controls/>
-      if session.current.turns.is_empty() { <Primer/> }
+      if not session.has_player_moved { <Primer/> }
       if not @is_over {
         <ThreatList now={review.shown.now}/>
         if @shows_hints { <ForkList now={review.shown.now}/> }

@@ -36,10 +36,16 @@ pub live outcome = @current.now.outcome()
 pub live is_computers_turn =
   @opponent != :friend and @current.now.turn == :coral and @outcome is none
 
+// Where the last turn that wasn't the computer's comes in the game.
+live players_last_turn =
+  @current.turns.find_last_where(turn => @opponent == :friend or turn.side == :azure)
+
+pub live has_player_moved = @players_last_turn is not none
+
 // The start that was dealt because the chosen side could have forced a capture in the one before.
 var replacement: Position? = none
 
-pub live was_dealt_again = @replacement == @current.start and @current.turns.is_empty()
+pub live was_dealt_again = @replacement == @current.start and not @has_player_moved
 
 pub fn play(move: Move) {
   var game = copy @current
@@ -53,15 +59,17 @@ pub fn start_again() { keep(deal(new_seed(), @opener)) }
 pub fn choose_opener(side: Side) {
   @saved_opener.set(side)
   game = @current.opened_by(side, new_seed())
-  @replacement = if game.start == @current.start.with_turn(game.start.turn) { none } else { some(game.start) }
+  @replacement = if game.start == @current.start.with_turn(game.start.turn) {
+    none
+  } else {
+    some(game.start)
+  }
+
   keep(game)
 }
 
 // Against the computer this takes back its reply too, or it would just play again.
-pub fn undo() {
-  last = @current.turns.find_last_where(turn => @opponent == :friend or turn.side == :azure)
-  keep(@current.first_turns(last else return))
-}
+pub fn undo() { keep(@current.first_turns(@players_last_turn else return)) }
 
 // Drops the moves that came after this many.
 pub fn play_on_from(count: Size) { keep(@current.first_turns(count)) }
