@@ -106,7 +106,8 @@ These hold in every position, for every call that returns.
 **A whole game**
 
 - A game's recorded turns are legal, name just the pieces that fell with a product for each, and lead from its start to its position. The captures on record for a side are as many as the pieces that it has taken.
-- Going back to an earlier turn, as Undo does, gives the very game that there was then. Replaying a game's save gives the same game.
+- Going back to an earlier turn, as Undo does, gives the very game that there was then. Replaying a game's save gives the same game. Both hold whichever side opened, and no move changes who did.
+- Giving a side the first move leaves a game that has a move just as it was. In a game with none, it's then that side's turn, and the pieces stay where they are unless it could force a capture. If anything changes, the first move can't force one. That the choice on the page calls this is only tested.
 - The computer, at every level and in puzzles, chooses a legal move whenever there is one. Its search values being trapped as a lost game, whoever is ahead.
 - If any reply in a puzzle would take a piece or leave none to be taken, the defense plays such a reply. The solver is told to take a piece exactly when that reply took nothing and left a capture, and has solved it exactly when a Coral piece has fallen by their second move.
 - When a move takes several pieces, each equation gets a different row of the board.
@@ -126,8 +127,8 @@ Apart from that last point, the proofs stop at the values that the rules give th
 Starts and puzzles are drawn at random, or read from storage, and thrown away unless they pass a check. Those checks are proved.
 
 - No game, whether it's dealt, restored or a puzzle, starts where a legal move by either side would take a piece. There's no way to make a game without this check, and it refuses no start that the rules allow.
-- In a deal, no first move forces a capture, whether or not it's a fork.
-- In a puzzle, exactly one move forces a capture without allowing one first, and it's a fork.
+- A deal has the side that was asked for to move. No first move by either side forces a capture in it, whether or not it's a fork.
+- In a puzzle, Azure is to move. Exactly one move forces a capture without allowing one first, and it's a fork.
 
 ## What's only tested
 
@@ -138,11 +139,12 @@ Starts and puzzles are drawn at random, or read from storage, and thrown away un
 - That the page answers clicks while it judges. By hand, a game of 209 moves took 6 seconds and one of 2,009 took a minute, and no click waited more than a tenth of a second. Judging without a worker, when its script can't be loaded, was only tried by hand.
 - That the step buttons fit on a phone with the board, and that pressing a move, a card or a tree brings the board into view.
 - That clicks, drags and keys make the move that was meant, how far Undo goes back, and that a save gets through JSON, a reload and a second tab.
+- That the choice of first move is remembered, shared between tabs and used by New game, that an old save opens with Azure first, and what the page shows and allows before the player has moved.
 - That a tab which has fallen behind doesn't overwrite a newer save. The browser has no lock, so if two tabs save within a few milliseconds, only one change is kept.
 - That each screen fits a window as narrow as 320 pixels, with the trees at full width below the controls.
 - That a button among the controls keeps the keyboard's focus, unless pressing it disables it.
 - That a deal or a puzzle is always found, and that every wrong move in a puzzle is reported as foiled, which is tried for the first 30.
-- That there are at least 300 deals, that their armies are about as easy to take, and that no first move forces a capture in the first game.
+- That there are at least 300 deals, that their armies are about as easy to take, with Azure's in the south, and that no first move of Azure's forces a capture in the first game.
 - How well the computer plays, and that the page asks it once for each turn.
 
 slow/contrast.py, which is run by hand, measures the number on a capturing square in pictures of the page. Other colors and the animations were only checked by eye.
