@@ -14,7 +14,13 @@ with test_tabs
 
 fn open_at(start: Position) -> BrowserTab {
   tab = open_with_friend()
-  saved = SavedGame { azure: squares(start.army(:azure)), coral: squares(start.army(:coral)), moves: [], opener: start.turn }
+  saved = SavedGame {
+    azure: squares(start.army(:azure)),
+    coral: squares(start.army(:coral)),
+    moves: [],
+    opener: start.turn,
+  }
+
   tab.store(:local, "game", json.encode(saved))
   tab.reload()
   tab
