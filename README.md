@@ -83,7 +83,7 @@ These details were left open, and this is how they're settled.
 
 ## What's proved
 
-These hold in every position, for every call that returns.
+These hold in every position. They're about the answers that the rules give the page. That the page asks the right question, draws and words the answer correctly, and gets a game in and out of the browser's storage is only tested. No proof says that a call ends or doesn't panic.
 
 **The board and its moves**
 
@@ -96,20 +96,23 @@ These hold in every position, for every call that returns.
 
 **Threats and hints**
 
-- The list of standing threats has every product by which a legal move would take a piece, with every such move. Everything in it is an exact product that lacks just one factor, and whose moves land there and take the piece. For the waiting side, that's as the board stands, and the display gets just those captures that some legal move leaves open. Once the game is over, neither side has any.
-- If a piece stays where it is and falls to the reply, its product was among the standing or opened threats given to the display. Every capture in those could happen after some legal move. No product is in both, and an opened threat names exactly the pieces whose move could open it.
+- For the side to move, every product that could take a piece is listed, with every move that makes it. Each is exact and lacks just one factor, and its moves land there and take the piece.
+- The waiting side's standing threats are found in the same way, as the board stands, less the captures that every legal move would stop. Once the game is over, neither side has a threat.
+- If a piece stays where it is and falls to the reply, its product was listed as a standing or an opened threat. The reply itself may not have been: a standing threat doesn't name a second way to its product that a move opens.
+- Every capture that's listed for the waiting side could happen after some legal move. No product is both standing and opened, and an opened threat names exactly the pieces whose move could open it.
 - A capture is called certain exactly when there's a legal move, and each one allows a capture. If there's nothing to list or announce, no reply can take a piece that stayed where it was.
 - The targets to be ringed are just the pieces in those lists, and a standing threat's ring prevails. A hint finds a piece exposed exactly when some reply would take it.
-- The forks are exactly the legal moves that leave the game going, with new threats on two or more pieces. The hints' marks name the same targets, and a fork carries just the threats on them. One is judged to allow a capture exactly when some reply takes a piece. It's judged to force a capture exactly when there are replies, none takes anything, and each leaves a capture. If it's judged that it can be parried, some reply leaves no capture.
+- The forks are exactly the legal moves that leave the game going, with new threats on two or more pieces. The hints' marks name the same targets, and a fork traces just the threats on them.
+- A fork "allows a capture" exactly when some reply takes a piece. It "forces a capture" exactly when there are replies, none takes anything, and each leaves a capture. If it "can be parried", some reply leaves no capture.
 - A hint finds that a move wins by a trap exactly when it does, and that it risks one exactly when some reply would trap the mover.
 
 **A whole game**
 
 - A game's recorded turns are legal, name just the pieces that fell with a product for each, and lead from its start to its position. The captures on record for a side are as many as the pieces that it has taken.
 - Going back to an earlier turn, as Undo does, gives the very game that there was then. Replaying a game's save gives the same game. Both hold whichever side opened, and no move changes who did.
-- Giving a side the first move leaves a game that has a move just as it was. In a game with none, it's then that side's turn, and the pieces stay where they are unless it could force a capture. If anything changes, the first move can't force one. That the choice on the page calls this is only tested.
+- Giving a side the first move leaves a game that has a move just as it was. In a game with none, it's then that side's turn, and the pieces stay where they are unless it has a move that leaves a capture after every reply. The choice never hands a side a first move that forces a capture.
 - The computer, at every level and in puzzles, chooses a legal move whenever there is one. Its search values being trapped as a lost game, whoever is ahead.
-- If any reply in a puzzle would take a piece or leave none to be taken, the defense plays such a reply. The solver is told to take a piece exactly when that reply took nothing and left a capture, and has solved it exactly when a Coral piece has fallen by their second move.
+- If any reply in a puzzle would take a piece or leave none to be taken, the defense plays such a reply. The solver is told to take a piece exactly when that reply took nothing and left a capture. After their second move, the puzzle is solved exactly when a Coral piece has fallen. That they get no third move isn't proved.
 - When a move takes several pieces, each equation gets a different row of the board.
 
 **Slips**
@@ -118,16 +121,18 @@ These hold in every position, for every call that returns.
 - A move is judged a slip exactly when a legal move has a better grade, and it then gets the first label that fits. A winning move, or a side's only move, is never a slip. If it "missed a capture", some legal move took a piece or forced a capture.
 - The list of best moves has exactly the legal moves that aren't slips, and is never empty while there's a move to make.
 - A reply is found for a move exactly when it loses or gives. That reply is legal. It wins at once if the move loses, and otherwise takes a piece or forces a capture.
-- The three functions that step through a game, set an exercise and try a move never touch the browser's storage, where the game is kept. "Play on from here" drops moves only after a question has been answered yes. That the buttons and the board call the right function is only tested.
 
-Apart from that last point, the proofs stop at the values that the rules give the page. None covers a view, a handler, a sentence's wording, JSON or the browser's storage, and none says that a call ends or doesn't panic.
+**Two proofs about the page itself**
+
+- The code that steps through a game, sets an exercise or tries a move never touches the saved game. That the buttons and the board call that code is only tested.
+- "Play on from here" drops moves only after a question has been answered yes.
 
 ## What's checked as it runs
 
 Starts and puzzles are drawn at random, or read from storage, and thrown away unless they pass a check. Those checks are proved.
 
 - No game, whether it's dealt, restored or a puzzle, starts where a legal move by either side would take a piece. There's no way to make a game without this check, and it refuses no start that the rules allow.
-- A deal has the side that was asked for to move. No first move by either side forces a capture in it, whether or not it's a fork.
+- A deal has the side that was asked for to move. No first move by either side forces a capture in it, whether or not it's a fork. The first game and saved games don't get this check.
 - In a puzzle, Azure is to move. Exactly one move forces a capture without allowing one first, and it's a fork.
 
 ## What's only tested
