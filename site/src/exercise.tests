@@ -148,6 +148,53 @@ test "whatever steps through the game or returns to the present ends the exercis
   expect headline(tab) == expected and not tab.is_visible("Try again")
 }
 
+test "Undo in an exercise takes back the move that was tried, and leaves the game alone" {
+  tab = open_after(quick_win)
+  press_slip(tab, 2)
+  make_moves(tab, [(58, 59)])
+  expect headline(tab) == "58→59 gave away a piece"
+  tab.click("Undo")
+  expect headline(tab) == "Find a better move" and army(tab, "coral") == "58 64 16 60 32"
+  expect tab.is_disabled("Undo")
+  make_moves(tab, [(60, 59)])
+  expect headline(tab) == "That's a best move"
+  if each(true, false) { tab.click("Latest") } else { tab.reload() }
+  wait(1m)
+  expect headline(tab) == "Azure wins, 4–0"
+  expect (tab.count(css(".log li")), tab.count(css(".slip"))) == (9, 3)
+}
+
+test "Undo is disabled in an exercise while no move has been tried" {
+  tab = open_after(quick_win)
+  press_slip(tab, 2)
+  expect tab.is_disabled("Undo")
+  make_moves(tab, [(58, 59)])
+  tab.click(each("Try again", "Show me", "Next slip"))
+  expect tab.is_disabled("Undo")
+}
+
+test "New game asks first in an exercise, or at an earlier position of a finished game" {
+  tab = open_after(quick_win)
+  press_slip(tab, 2)
+  make_moves(tab, [(58, 59)])
+  place: Text = each("58→59 gave away a piece", "Move 8 of 9")
+  if place == "Move 8 of 9" { tab.click(logged_move(8)) }
+  before = (tab.screen(), tab.stored(:local, "game"))
+  for control in ["New game", "Keep playing"] { tab.click(control) }
+  expect headline(tab) == place and (tab.screen(), tab.stored(:local, "game")) == before
+  for control in ["New game", "Abandon it"] { tab.click(control) }
+  expect headline(tab) == "Azure to move" and tab.count(css(".log li, .exercise")) == 0
+}
+
+test "once an exercise is left, Undo acts on the real game, and New game at its end asks nothing" {
+  (place, control, moves_left): (Int, Text, Int) = each((8, "Undo", 8), (9, "New game", 0))
+  tab = open_after(quick_win)
+  press_slip(tab, 2)
+  tab.click(logged_move(place))
+  tab.click(control)
+  expect headline(tab) == "Azure to move" and tab.count(css(".log li")) == moves_left
+}
+
 test "a change from another tab ends the exercise" {
   (first, second) = (open_after(quick_win), open_tab("/"))
   press_slip(first, 8)
