@@ -1,3 +1,4 @@
+import json
 import test_tabs { BrowserTab, css, open_tab, wait }
 import ./model { first_game_after, plain_labels }
 import ./steps {
@@ -193,6 +194,51 @@ test "once an exercise is left, Undo acts on the real game, and New game at its 
   tab.click(logged_move(place))
   tab.click(control)
   expect headline(tab) == "Azure to move" and tab.count(css(".log li")) == moves_left
+}
+
+type Stage = searching | revealed | tried_best | tried_slip
+
+fn enter_exercise(tab: BrowserTab, stage: Stage) {
+  tab.click("Play")
+  press_slip(tab, 2)
+  match stage {
+    :searching => {}
+    :revealed => tab.click("Show me")
+    :tried_best => make_moves(tab, [(60, 59)])
+    :tried_slip => make_moves(tab, [(58, 59)])
+  }
+}
+
+// The controls are read from the page, so one that's added later is tried too. The save is from
+// before there was a choice of first move, so even writing the same game again would show.
+test "nothing that's pressed or chosen in an exercise changes the game or its save, without a yes" {
+  set_time_limit(120s)
+  stage = each(Stage.all)
+  moves = json.encode(quick_win.list())
+  saved = `{"azure":[74,80,24,76,44],"coral":[58,64,16,60,32],"moves":` + moves + "}"
+  tab = open_after([])
+  tab.store(:local, "game", saved)
+  enter_exercise(tab, stage)
+
+  buttons = "button:enabled:not(.squares *, .log *)"
+  var presses: List<(Text, Text?)> = [("Hints", none)]
+  for name in tab.texts(css(buttons)) { presses.push((css(buttons, text: name), none)) }
+  for number in 1..=quick_win.size { presses.push((logged_move(number), none)) }
+  for i in 1..=tab.count(css("select")) {
+    choice = ".choices label:nth-child({i}) select"
+    for option in tab.texts(css("{choice} option")) { presses.push((css(choice), option)) }
+  }
+
+  for (target, option) in presses {
+    enter_exercise(tab, stage)
+    if option is some(chosen) { tab.type(target, chosen) } else { tab.click(target) }
+    tab.press("escape")
+    wait(5s)
+    expect tab.stored(:local, "game") == saved
+  }
+
+  tab.click("Latest")
+  expect headline(tab) == "Azure wins, 4–0" and tab.count(css(".log li")) == 9
 }
 
 test "a change from another tab ends the exercise" {
