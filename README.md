@@ -55,7 +55,7 @@ Against the computer, "the player has moved" means that Azure has, even if a fri
 
 ## Looking back
 
-Start, Back, Forward and Latest step through any game, and pressing a move in the log shows the position after it. Each side's move counts as one. An earlier position is shown as it was, with its own threat display. No piece can be moved there, and the computer waits. Latest, stepping to the last move, a reload or any change to the game returns to the present, and Undo and New game act on the real game. "Play on from here" asks first, and then drops the later moves.
+Start, Back, Forward and Latest step through any game, and pressing a move in the log shows the position after it. Each side's move counts as one. An earlier position is shown as it was, with its own threat display. No piece can be moved there, and the computer waits. Latest, stepping to the last move, a reload or any change to the game returns to the present. Outside an exercise, Undo acts on the real game. New game asks first if a game is under way, or if an exercise or an earlier position of a finished game is shown. "Play on from here" asks first, and then drops the later moves.
 
 A legal move has the first of these grades that fits it.
 
@@ -71,7 +71,7 @@ The judgment looks at a move and every reply. To see whether one of those forces
 
 Once a game is over, both sides' slips are listed, and marked "?" in the log. Each has the first label that fits: "missed a win" if a best move wins, "allowed a win" if it loses, "gave away a piece" if it gives, and otherwise "missed a capture".
 
-Pressing a slip's card sets the position before it as an exercise, with the threat display but no hints or forks. The player makes one move for the side that slipped. A best move is accepted, and any other gets its own label, with a reply that shows why if it loses or gives. "Show me" lists every best move. Looking back and trying moves never change the game or its save.
+Pressing a slip's card sets the position before it as an exercise, with the threat display but no hints or forks. The player makes one move for the side that slipped. A best move is accepted, and any other gets its own label, with a reply that shows why if it loses or gives. "Show me" lists every best move. Undo takes back the move that was tried, as "Try again" does, and is disabled when there's none. Looking back never changes the game or its save, and nor does anything that's pressed in an exercise, unless the player answers yes to a question.
 
 These details were left open, and this is how they're settled.
 
@@ -122,9 +122,10 @@ These hold in every position. They're about the answers that the rules give the 
 - The list of best moves has exactly the legal moves that aren't slips, and is never empty while there's a move to make.
 - A reply is found for a move exactly when it loses or gives. That reply is legal. It wins at once if the move loses, and otherwise takes a piece or forces a capture.
 
-**Two proofs about the page itself**
+**Three proofs about the page itself**
 
 - The code that steps through a game, sets an exercise or tries a move never touches the saved game. That the buttons and the board call that code is only tested.
+- While an exercise is shown, the one function that saves the game is only called after a question has been answered yes, whichever control was pressed. That New game also asks at an earlier position of a finished game is only tested.
 - "Play on from here" drops moves only after a question has been answered yes.
 
 ## What's checked as it runs

@@ -1,9 +1,16 @@
 import icons { Icon }
 import widgets/dialog
 import ./position { Side }
+import ./review
 import ./session { Opponent }
 
 pub view Controls() {
+  can_undo = if review.exercise is none {
+    session.has_player_moved
+  } else {
+    review.trial is not none
+  }
+
   <div class="controls">
     <div class="choices">
       <label>
@@ -28,7 +35,7 @@ pub view Controls() {
       />
       "Hints"
     </label>
-    <button disabled={not session.has_player_moved} on.click={session.undo()}>
+    <button disabled={not can_undo} on.click={undo()}>
       <Icon name={icons.undo_2}/>"Undo"
     </button>
     <button class.primary={session.outcome is not none} on.click={offer_new_game()}>
@@ -42,11 +49,17 @@ pub view Controls() {
   }
 }
 
+fn undo() {
+  if review.exercise is some(exercise) { review.pose(exercise.slip) } else { session.undo() }
+}
+
 action offer_new_game() {
   skip if running
 
   is_under_way = session.outcome is none and session.has_player_moved
-  if is_under_way
+  is_being_studied =
+    review.exercise is not none or (session.outcome is not none and review.is_looking_back)
+  if (is_under_way or is_being_studied)
       and not await dialog.confirm(
         "Abandon this game?",
         accept: "Abandon it",

@@ -139,13 +139,13 @@ test "whatever steps through the game or returns to the present ends the exercis
     ("Forward", "Move 6 of 9"),
     ("Latest", "Azure wins, 4–0"),
     (logged_move(5), "Move 5 of 9"),
-    ("Undo", "Azure to move"),
     ("New game", "Azure to move"),
   )
   tab = open_after(quick_win)
   press_slip(tab, 6)
   make_moves(tab, [(16, 4)])
   tab.click(control)
+  if control == "New game" { tab.click("Abandon it") }
   expect headline(tab) == expected and not tab.is_visible("Try again")
 }
 

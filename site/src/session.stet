@@ -47,7 +47,9 @@ var replacement: Position? = none
 
 pub live was_dealt_again = @replacement == @current.start and not @has_player_moved
 
+// Neither the player nor the computer moves in the real game while an exercise is shown.
 pub fn play(move: Move) {
+  if review.exercise is not none { return }
   var game = copy @current
   if game.play(move) { keep(game) }
 }
@@ -58,6 +60,9 @@ pub fn start_again() { keep(deal(new_seed(), @opener)) }
 
 pub fn choose_opener(side: Side) {
   @saved_opener.set(side)
+
+  // An exercise's game is over, so the choice waits for the next one.
+  if review.exercise is not none { return }
   game = @current.opened_by(side, new_seed())
   @replacement = if game.start == @current.start.with_turn(game.start.turn) {
     none
