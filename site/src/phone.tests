@@ -1,6 +1,9 @@
 // What's in view, mostly on a phone.
 import test_tabs { BrowserTab, css, wait }
-import ./steps { logged_move, make_moves, marked, open_after, press_slip, quick_win, slow_win }
+import ./steps {
+  caption, logged_move, make_moves, marked, melee, open_after, press_slip, quick_win, slow_win,
+  square,
+}
 
 with test_tabs
 
@@ -97,4 +100,33 @@ test "a threat's tree brings the board into view in a puzzle too" {
   expect not is_in_view(tab, css(".board"), 568)
   tab.click(tree)
   expect is_in_view(tab, css(".board"), 568) and tab.count(css(".plans")) == 1
+}
+
+fn expect_board_and_line(tab: BrowserTab, height: Int) {
+  expect is_in_view(tab, css(".board"), height)
+  expect is_in_view(tab, css(".caption"), height)
+}
+
+test "on a phone either way up, a card shows the whole board and its line, in a game or a puzzle" {
+  set_time_limit(120s)
+  tab = open_after(melee)
+  is_puzzle = each(false, true)
+  if is_puzzle {
+    for control in ["Puzzles", "Show me"] { tab.click(control) }
+  }
+
+  for (width, height) in [(802, 293), (750, 340), (915, 360), (667, 331), (320, 568)] {
+    tab.resize(width, height)
+    tab.click(css(".lead", showing: if is_puzzle { "11 → 3" } else { "16 = 2 × 8" }))
+    expect_board_and_line(tab, height)
+  }
+}
+
+test "on a phone held sideways, the reason for a refusal is in sight" {
+  tab = open_after([])
+  tab.resize(750, 340)
+  tab.scroll_by(css("h1"), 0.0, tab.bounding_box(css(".board")).y)
+  for number in [24, 5] { tab.tap(square(number)) }
+  expect caption(tab) == "24 can’t reach 5. Slide along a diagonal, or step one square sideways."
+  expect_board_and_line(tab, 340)
 }

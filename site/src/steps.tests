@@ -15,6 +15,9 @@ pub const slow_win = [
 // Azure's piece on 73 is then due out next turn. After 76 → 77, Coral's 56 → 74 shuts it in.
 pub const near_trap = [(74, 73), (32, 72), (44, 43), (58, 56)]
 
+// These leave Azure on 74, 80, 4, 76 and 2, and Coral on 58, 64, 16, 60 and 12.
+pub const melee = [(24, 6), (32, 31), (44, 2), (31, 3), (6, 4), (3, 12)]
+
 pub fn open_with_friend() -> BrowserTab {
   tab = open_tab("/")
   tab.type("Against", "A friend")

@@ -1,6 +1,6 @@
 import test_tabs { BrowserTab, css }
 import ./spiral
-import ./steps { make_moves, marked, open_with_friend, square }
+import ./steps { make_moves, marked, melee, open_with_friend, square }
 
 with test_tabs
 
@@ -66,9 +66,6 @@ test "a piece that can be taken by several products gets a tree for each" {
   expect tab.texts(css(".threats.azure strong")) == ["60 = 5 × 12", "60 = 6 × 10"]
   expect tab.texts(css(".threats.azure small")) == ["18 → 5", "18 → 6"]
 }
-
-// These leave Azure on 74, 80, 4, 76 and 2, and Coral on 58, 64, 16, 60 and 12.
-const melee = [(24, 6), (32, 31), (44, 2), (31, 3), (6, 4), (3, 12)]
 
 test "five threats on three pieces all show, including a product of three factors" {
   tab = open_with_friend()
