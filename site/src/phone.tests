@@ -130,3 +130,52 @@ test "on a phone held sideways, the reason for a refusal is in sight" {
   expect caption(tab) == "24 can’t reach 5. Slide along a diagonal, or step one square sideways."
   expect_board_and_line(tab, 340)
 }
+
+// A search found this. Azure's 22 → 2 would take all five pieces, which makes for a very long hint.
+const wordy_game = `{"azure":[51,15,25,34,22],"coral":[60,80,24,20,28],"moves":[[34,14],[60,16],[25,10],[16,60],[51,3],[60,16],[15,4],[16,60]]}`
+
+// These include the least that's supported, and both sides of each change in the layout.
+const widths = [320, 390, 671, 672, 750, 832, 1280]
+const heights = [280, 340, 400, 448, 449, 650, 800]
+
+fn is_board_beside_controls(tab: BrowserTab) -> Bool {
+  board = tab.bounding_box(css(".board"))
+  board.x + board.width <= tab.bounding_box(css(".controls")).x
+}
+
+test "in any window the board and its line come into view whole, and stay whole beside the cards" {
+  set_time_limit(120s)
+  width = each(widths)
+  tab = open_after([])
+  if each(false, true) {
+    for control in ["Puzzles", "Show me"] { tab.click(control) }
+    tab.click(square(11))
+  } else {
+    tab.store(:local, "game", wordy_game)
+    tab.click(square(22))
+    tab.hover(square(2))
+    expect caption(tab).char_count() > 170
+  }
+
+  card = css(".forks .lead:last-child, .threats.azure .lead:last-child")
+  for height in heights {
+    tab.resize(width, height)
+    for distance in [-5000.0, 5000.0] {
+      tab.focus(card)
+      tab.scroll_by(card, 0.0, distance)
+      tab.press("enter")
+      expect_board_and_line(tab, height)
+
+      // The line grows after the scroll.
+      tab.hover(square(2))
+      expect_board_and_line(tab, height)
+    }
+
+    if not is_board_beside_controls(tab) { continue }
+    tab.scroll_by(square(2), 0.0, -5000.0)
+    for distance in [70.0, 100.0, 5000.0] {
+      tab.scroll_by(square(2), 0.0, distance)
+      expect_board_and_line(tab, height)
+    }
+  }
+}
