@@ -56,13 +56,16 @@ svg text {
 .standing { display: grid; gap: 0.6rem }
 
 /*
- * When they stack, the board leaves room for its caption and the step buttons. Scrolling to it
- * shows those too, and the standing if that fits.
+ * The board leaves room below it for the longest caption, which when they stack is also enough for
+ * a short one and the step buttons. Scrolling to it shows that room, and the standing if that fits.
  */
 .board {
-  max-width: calc(100dvh - 7rem);
+  --room-above: clamp(0rem, 100dvh - min(100vw, 44rem) - var(--room-below), 9.5rem);
+  --room-below: 7.25rem;
+
+  max-width: calc(100dvh - var(--room-below));
   margin-inline: auto;
-  scroll-margin-block: clamp(0rem, 100dvh - min(100vw, 44rem) - 7rem, 9.5rem) 6.75rem;
+  scroll-margin-block: var(--room-above) var(--room-below);
 }
 
 .news h2 { margin: 0; font-size: 1.35rem }
@@ -93,7 +96,19 @@ svg text {
   .siege { --board-size: max(20rem, 100dvh - 8rem); max-width: calc(var(--board-size) + 38rem) }
   .layout { grid-template: auto 1fr / minmax(0, var(--board-size)) minmax(21rem, 1fr) }
   .field { grid-area: 1 / 1 / 3; position: sticky; top: 0.5rem; align-self: start }
-  .board { max-width: none; scroll-margin-block: 0 }
+  .board { --room-above: 0rem; max-width: calc(100dvh - var(--room-below) - 0.5rem) }
+
+  /* Under a board this wide, any caption fits on two rows. */
+  @media (min-height: 48rem) {
+    .board { --room-below: 3.25rem }
+  }
+
+  /* A sideways phone has no height to spare, so the margins and the caption are smaller. */
+  @media (max-height: 28rem) {
+    .siege { padding-bottom: 0.25rem }
+    .field { --caption-size: min(0.8rem, 1.75vw); --caption-row: 0.95rem; top: 0.25rem }
+    .board { --room-below: 4.25rem }
+  }
 }
 
 /* On a phone, the title makes room for the board. */

@@ -21,6 +21,6 @@
 .shelter { fill: none; stroke: var(--gold); stroke-width: 2; stroke-dasharray: 3 7; opacity: 0.7 }
 .prime .shelter { stroke-dasharray: none; opacity: 0.5 }
 
-@media (max-width: 34rem) {
+@media (max-width: 34rem), (max-height: 28rem) {
   .numeral text { font-size: 36px }
 }
