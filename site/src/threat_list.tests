@@ -105,17 +105,20 @@ test "a tree's branches join each number to its factors" {
   expect branches(tab, ".threats.azure .lead:nth-of-type(4)") == ["12-2", "12-6", "6-2", "6-3"]
 }
 
-test "a traced threat has a shot from every factor, and an arrow for every move" {
-  tab = open_with_friend()
-  make_moves(tab, melee)
-  tab.focus(css(".threats .lead", showing: "2 × 4 × 8"))
-  arrows = List.filled_by(tab.count(css(".plans .arrow")), i => {
+// The squares between which each traced arrow points.
+fn arrows(tab: BrowserTab) -> List<(Int?, Int?)> {
+  List.filled_by(tab.count(css(".plans .arrow")), i => {
     arrow = css(".plans .arrow:nth-of-type({i + 1})")
     parts = ["x1", "y1", "x2", "y2"].map(it => tab.attribute(arrow, it) else "")
     (square_under(parts[0], parts[1]), square_under(parts[2], parts[3]))
   })
+}
 
-  expect shots(tab) == [(2, 64), (4, 64), (8, 64)] and arrows == [(74, 8), (80, 8)]
+test "a traced threat has a shot from every factor, and an arrow for every move" {
+  tab = open_with_friend()
+  make_moves(tab, melee)
+  tab.focus(css(".threats .lead", showing: "2 × 4 × 8"))
+  expect shots(tab) == [(2, 64), (4, 64), (8, 64)] and arrows(tab) == [(74, 8), (80, 8)]
 }
 
 fn is_centered_on(tab: BrowserTab, mark: Str, target: Str) -> Bool {
@@ -215,4 +218,32 @@ test "a standing threat's ring prevails over an opened one's" {
   make_moves(tab, [(44, 12), (16, 2), (24, 6), (32, 4)])
   expect tab.texts(css(".openings strong")) == ["12 = 2 × 6"]
   expect marked(tab, ".sight.coral").has(12) and marked(tab, ".glimpse").is_empty()
+}
+
+// Azure's own piece on 8 is in the way of 80 → 6, until Coral takes it with 2 × 4.
+test "a standing threat's card names the move that taking its attacker would open" {
+  tab = open_with_friend()
+  make_moves(tab, [(24, 10), (16, 2), (44, 8)])
+  expect tab.texts(css(".threats.azure :is(strong, small)"))
+    == ["60 = 6 × 10", "8 → 6", "also 80 → 6", "opened by the piece on 32 or 64"]
+  expect tab.texts(css(".openings :is(strong, small)"))
+    == ["32 = 4 × 8", "10 → 4", "opened by the piece on 2"]
+  expect tab.count(css(".tree .target", text: "60")) == 1
+  expect (marked(tab, ".sight.azure"), marked(tab, ".glimpse")) == ([60], [32])
+}
+
+test "a standing threat's further moves are traced with it, as dotted arrows" {
+  tab = open_with_friend()
+  make_moves(tab, [(24, 18), (32, 6), (44, 2)])
+  expect tab.texts(css(".threats.azure :is(strong, small)"))
+    == ["16 = 2 × 8", "74 or 80 → 8", "also 18 → 8", "opened by the piece on 6"]
+  tab.hover(css(".lead", showing: "16 = 2 × 8"))
+  expect arrows(tab) == [(74, 8), (80, 8), (18, 8)] and shots(tab) == [(2, 16), (8, 16)]
+  expect tab.count(css(".arrow.later")) == 1 and tab.count(css(".arrow.later:last-of-type")) == 1
+}
+
+test "a standing threat that no move could add to names nothing more" {
+  tab = open_with_friend()
+  make_moves(tab, [(24, 6)])
+  expect tab.texts(css(".threats.azure :is(strong, small)")) == ["60 = 6 × 10", "76 → 10"]
 }
