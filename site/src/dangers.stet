@@ -44,18 +44,24 @@ spec fn names_openers(losses: [Loss], opened: OpenedThreat) -> Bool {
   }
 }
 
+spec fn names_reply(threat: Threat, loss: Loss) -> Bool {
+  shows(threat, loss) and threat.moves.has(loss.reply)
+}
+
 spec fn lists_reply(threats: [Threat], loss: Loss) -> Bool {
-  any threat in threats { shows(threat, loss) and threat.moves.has(loss.reply) }
+  any threat in threats { names_reply(threat, loss) }
+}
+
+// Some card names the very reply, with its product.
+spec fn Dangers.warns_of(self, loss: Loss) -> Bool {
+  lists_reply(@standing, loss) or any opened in @opened { names_reply(opened.threat, loss) }
 }
 
 pub fn Dangers.of(now: Position) -> Dangers {
   spec possible = find_losses(now)
 
-  // If a piece stays where it is and falls to the reply, its product was listed.
-  claim every loss in possible {
-    (any threat in result.standing { shows(threat, loss) })
-      or any opened in result.opened { shows(opened.threat, loss) }
-  }
+  // If a piece stays where it is and falls to the reply, that reply was named with its product.
+  claim every loss in possible { result.warns_of(loss) }
 
   // Nothing is listed that couldn't happen.
   claim every threat in result.standing { is_among(possible, threat) }
@@ -101,6 +107,23 @@ pub fn Dangers.opened_targets(self) -> List<Square> {
   }
 
   targets_of(@opened.map(it => copy it.threat)).filter(it => not targets_of(@standing).has(it))
+}
+
+// Whatever a player does, a piece that they leave where it is can only fall to a reply that a card
+// named, with a product that the enemy then holds.
+pub proof fn no_loss_is_a_surprise(now: Position, move: Move, reply: Move, square: Square) {
+  require now.is_legal(move) and now.after(move).is_legal(reply)
+  require holds(now.own, square) and square != move.from and Dangers.of(now) returns _
+  claim holds(now.after(move).after(reply).own, square) or any factors: Recipe {
+    is_recipe(factors, square)
+      and completes(now.after(move), reply, factors)
+      and Dangers.of(now).warns_of(Loss { move, reply, target: square, factors })
+  }
+
+  if recipe_held(now.after(move).after(reply).enemy, square) is some(factors) {
+    prove find_losses(now).has(Loss { move, reply, target: square, factors })
+    prove Dangers.of(now).warns_of(Loss { move, reply, target: square, factors })
+  }
 }
 
 // A player who's told that the enemy threatens nothing has a safe move, and whatever they play, can
@@ -182,7 +205,7 @@ fn left_open(threats: [Threat], losses: [Loss]) -> List<Threat> {
 // Makes one threat of all the losses to each product.
 fn gather(losses: [Loss]) -> List<OpenedThreat> {
   claim every loss in losses {
-    any opened in result { shows(opened.threat, loss) }
+    any opened in result { names_reply(opened.threat, loss) }
   }
 
   claim every opened in result {
@@ -194,7 +217,7 @@ fn gather(losses: [Loss]) -> List<OpenedThreat> {
 
 fn threat_behind(example: Loss, losses: [Loss]) -> OpenedThreat {
   proved require losses.has(example)
-  claim shows(result.threat, example)
+  claim names_reply(result.threat, example)
   claim is_among(losses, result.threat)
   claim names_openers(losses, result)
 

@@ -28,18 +28,25 @@ fn open_at(start: Position) -> BrowserTab {
 
 fn joined(numbers: [Square], joiner: Str) -> Text { numbers.map(it => "{it}").join(joiner) }
 
+fn landing_of(moves: Str) -> Text { moves.cut_text(" → ").1 else panic("a card names its moves") }
+
+// Reads "74 or 80 → 8" as "74 → 8" and "80 → 8".
+fn moves_in(moves: Str) -> List<Text> {
+  movers = moves.cut_text(" → ").0.replace(" or ", ", ")
+  movers.split_text(", ").list().map(mover => "{mover} → {landing_of(moves)}")
+}
+
 // Has a line such as "16 = 2 × 8 by 74 → 8" for each move on each of a side's cards.
 fn listed_captures(tab: BrowserTab, list: Str, side: Side) -> List<Text> {
   var found = List<Text>()
   for i, equation in tab.texts(css("{list}.{side.name} strong")) {
     card = "{list}.{side.name} .lead:nth-of-type({i + 1})"
-    moves = tab.texts(css("{card} small"))[0].replace(" or ", ", ")
-    (movers, some(landing)) = moves.cut_text(" → ") else panic("a card names its moves")
-    for mover in movers.split_text(", ") { found.push("{equation} by {mover} → {landing}") }
+    moves = tab.texts(css("{card} small"))[0]
+    for move in moves_in(moves) { found.push("{equation} by {move}") }
 
     tree = tab.texts(css("{card} .tree.{side.name} :is(.target, .attacker)"))
     expect "{tree[0]} = {tree[1..].join(" × ")}" == equation
-    expect tab.texts(css("{card} .missing")) == [landing]
+    expect tab.texts(css("{card} .missing")) == [landing_of(moves)]
   }
 
   found
@@ -109,6 +116,7 @@ fn expect_threats_shown(tab: BrowserTab, now: Position) {
   standing = plain_captures(now.passed()).filter(it => losses.any(loss => capture_in(loss) == it))
   expect_listed(tab, ".threats", waiter, standing)
   expect_marked(tab, ".sight.{waiter.name}", targets_in(standing))
+  expect_further_shown(tab, waiter, losses.filter(loss => not standing.has(capture_in(loss))))
 
   opened = losses.filter(loss => not standing.any(it => it.1 == loss.factors))
   expect_opened_shown(tab, mover, opened)
@@ -122,6 +130,34 @@ fn expect_threats_shown(tab: BrowserTab, now: Position) {
     == (losses.is_empty() and not is_certain)
 }
 
+// After its standing moves, a card names every other reply that could make its product.
+fn expect_further_shown(tab: BrowserTab, side: Side, others: [Loss]) {
+  for i, equation in tab.texts(css(".threats.{side.name} strong")) {
+    losses = others.filter(loss => equation_of(loss.target, loss.factors) == equation)
+    notes = tab.texts(css(".threats.{side.name} .lead:nth-of-type({i + 1}) small"))[1..]
+    if losses.is_empty() {
+      expect notes.is_empty()
+      continue
+    }
+
+    [moves, openers] = notes else panic("{equation} leaves out a move")
+    named = moves.strip_prefix("also ") else panic("further moves are set apart")
+    expect moves_in(named).sorted() == distinct_replies(losses)
+    expect openers.replace(" or ", ", ") == openers_of(losses)
+  }
+}
+
+fn distinct_replies(losses: [Loss]) -> List<Text> {
+  var replies = List<Text>()
+  for loss in losses { replies.push_unique("{loss.reply.from} → {loss.reply.to}") }
+  replies.sorted()
+}
+
+fn openers_of(losses: [Loss]) -> Text {
+  openers = every_square.filter(square => losses.any(loss => loss.made.from == square))
+  "opened by the piece on {joined(openers, ", ")}"
+}
+
 fn expect_opened_shown(tab: BrowserTab, mover: Side, opened: [Loss]) {
   heading = "{mover.other().title} could take, depending on {mover.title}'s move"
   expect tab.texts(css(".openings h3")).join("") == if opened.is_empty() { "" } else { heading }
@@ -129,8 +165,7 @@ fn expect_opened_shown(tab: BrowserTab, mover: Side, opened: [Loss]) {
   notes = tab.texts(css(".openings small:last-child"))
   for i, equation in tab.texts(css(".openings strong")) {
     losses = opened.filter(loss => equation_of(loss.target, loss.factors) == equation)
-    openers = every_square.filter(square => losses.any(loss => loss.made.from == square))
-    expect notes[i].replace(" or ", ", ") == "opened by the piece on {joined(openers, ", ")}"
+    expect notes[i].replace(" or ", ", ") == openers_of(losses)
   }
 }
 
