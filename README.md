@@ -35,6 +35,7 @@ SPEC.md leaves these open, and this is how they're settled.
 The threat display is the same in games and puzzles, with hints on or off. Say that it's Azure's turn.
 
 - Coral's *standing* threats are those that it has as the board stands. Forks, starts and puzzles go by these alone. The display leaves out any capture that every legal move would stop, since it couldn't happen.
+- A standing threat's card also names every *further* move that could make its product, after a legal move that leaves its target where it is. These come after "also", under the same tree, with the pieces whose move could open any of them. They're traced as dotted arrows, and add no ring.
 - An *opened* threat is any other product by which Coral could take a piece, after a legal move that leaves that piece where it is. Each gets one tree, under its own heading, and names the pieces whose move could open it. Its target has a ring of dots, unless a standing threat rings it.
 - If every legal move allows a capture, even of the moved piece, the display says "Whatever Azure plays, Coral can take a piece."
 - It says "Coral threatens nothing" only when none of that applies. A piece can still be moved into danger, which the hints warn of.
@@ -99,8 +100,9 @@ These hold in every position. They're about the answers that the rules give the 
 
 - For the side to move, every product that could take a piece is listed, with every move that makes it. Each is exact and lacks just one factor, and its moves land there and take the piece.
 - The waiting side's standing threats are found in the same way, as the board stands, less the captures that every legal move would stop. Once the game is over, neither side has a threat.
-- If a piece stays where it is and falls to the reply, its product was listed as a standing or an opened threat. The reply itself may not have been: a standing threat doesn't name a second way to its product that a move opens.
+- If a piece stays where it is and falls to the reply, that very reply was listed with its product: as a standing move, a further move or an opened threat's.
 - Every capture that's listed for the waiting side could happen after some legal move. No product is both standing and opened, and an opened threat names exactly the pieces whose move could open it.
+- A standing threat's further moves are exactly the other replies that could make its product. They come with exactly the pieces whose move could open one of them.
 - A capture is called certain exactly when there's a legal move, and each one allows a capture. If there's nothing to list or announce, no reply can take a piece that stayed where it was.
 - The targets to be ringed are just the pieces in those lists, and a standing threat's ring prevails. A hint finds a piece exposed exactly when some reply would take it.
 - The forks are exactly the legal moves that leave the game going, with new threats on two or more pieces. The hints' marks name the same targets, and a fork traces just the threats on them.
@@ -139,7 +141,7 @@ Starts and puzzles are drawn at random, or read from storage, and thrown away un
 
 ## What's only tested
 
-- **That the page shows what the rules say.** site/src/play.tests plays games by clicking, with Undo and reloads. After each step it compares every standing and opened threat's card and tree, the warning of a certain capture, the rings, hatching, pips and score with a slow, plain version of the rules (site/src/model.tests), in positions with up to 17 threats. It does the same for earlier positions, for exercises before and after a move is tried, and for the threats and rings of four puzzles. Other tests read back the forks, the trees' branches, and where rings, shots and arrows are drawn.
+- **That the page shows what the rules say.** site/src/play.tests plays games by clicking, with Undo and reloads. After each step it compares every standing and opened threat's card and tree, with any further moves, the warning of a certain capture, the rings, hatching, pips and score with a slow, plain version of the rules (site/src/model.tests), in positions with up to 17 threats. It does the same for earlier positions, for exercises before and after a move is tried, and for the threats and rings of four puzzles. Other tests read back the forks, the trees' branches, and where rings, shots and arrows are drawn.
 - That each product, fork and best move is listed only once.
 - That every move of a finished game is judged, in order, and that the cards, the log's marks and an exercise's verdicts say what was found. Grades, labels and best moves are also compared with the slow version of the rules.
 - That each step shows the position that was meant, that the computer waits meanwhile, and that a change to the game returns to the present.

@@ -18,7 +18,13 @@ pub var inspected: Square? = none
 pub var complaint: Text? = none
 
 // Threats to draw on the board. If they come of a fork, `preparation` is the move that makes it.
-pub data Plan { side: Side, threats: List<Threat>, preparation: Move? = none }
+// `further_moves` would carry them out too, if the other side's move opened the way.
+pub data Plan {
+  side: Side,
+  threats: List<Threat>,
+  preparation: Move? = none,
+  further_moves: List<Move> = [],
+}
 
 pub var spotlight: Plan? = none
 

@@ -4,11 +4,20 @@ import ./position { Move, Position, holds, recipe_held }
 import ./spiral { Square }
 import ./threats { Threat, completes, find_threats, must_allow_capture, targets_of, threats_by }
 
-// A product that isn't a standing threat. `openers` are the pieces whose move could open it.
+// Moves that can't make their product as the board stands. `openers` are the pieces whose move
+// could open them.
 pub data OpenedThreat { threat: Threat, openers: List<Square> }
 
-// `standing` are the waiting side's threats as the board stands, less what every move would stop.
-pub data Dangers { standing: List<Threat>, opened: List<OpenedThreat>, is_capture_certain: Bool }
+// A threat as the board stands, less what every move would stop. `further` has any other moves that
+// could make the same product.
+pub data StandingThreat { threat: Threat, further: OpenedThreat? }
+
+// The waiting side's threats. `opened` are the products that aren't standing threats.
+pub data Dangers {
+  standing: List<StandingThreat>,
+  opened: List<OpenedThreat>,
+  is_capture_certain: Bool,
+}
 
 // A move, and a reply that takes a piece.
 data Loss { move: Move, reply: Move, target: Square, factors: Recipe }
@@ -52,9 +61,30 @@ spec fn lists_reply(threats: [Threat], loss: Loss) -> Bool {
   any threat in threats { names_reply(threat, loss) }
 }
 
+spec fn StandingThreat.adds_reply(self, loss: Loss) -> Bool {
+  @further is some(further) and names_reply(further.threat, loss)
+}
+
+// The further moves are just the losses' other replies that make the product, and the openers are
+// just the pieces whose move allows one of those.
+spec fn adds_the_rest(losses: [Loss], standing: StandingThreat) -> Bool {
+  (every loss in losses {
+    standing.adds_reply(loss)
+      == (shows(standing.threat, loss) and not names_reply(standing.threat, loss))
+  })
+    and if standing.further is some(further) {
+      is_among(losses, further.threat) and every square: Square {
+        further.openers.has(square)
+          == any loss in losses { standing.adds_reply(loss) and loss.move.from == square }
+      }
+    }
+}
+
 // Some card names the very reply, with its product.
 spec fn Dangers.warns_of(self, loss: Loss) -> Bool {
-  lists_reply(@standing, loss) or any opened in @opened { names_reply(opened.threat, loss) }
+  (any standing in @standing {
+    names_reply(standing.threat, loss) or standing.adds_reply(loss)
+  }) or any opened in @opened { names_reply(opened.threat, loss) }
 }
 
 pub fn Dangers.of(now: Position) -> Dangers {
@@ -64,18 +94,22 @@ pub fn Dangers.of(now: Position) -> Dangers {
   claim every loss in possible { result.warns_of(loss) }
 
   // Nothing is listed that couldn't happen.
-  claim every threat in result.standing { is_among(possible, threat) }
+  claim every standing in result.standing { is_among(possible, standing.threat) }
   claim every opened in result.opened { is_among(possible, opened.threat) }
 
   // What could happen is called standing just if it's there as the board stands.
   claim every loss in possible {
-    lists_reply(result.standing, loss) == lists_reply(threats_by(now, now.turn.other()), loss)
+    (any standing in result.standing { names_reply(standing.threat, loss) })
+      == lists_reply(threats_by(now, now.turn.other()), loss)
   }
+
+  claim every standing in result.standing { adds_the_rest(possible, standing) }
 
   // An opened threat isn't listed already, and names just the pieces whose move could open it.
   claim every opened in result.opened {
-    every threat in result.standing {
-      threat.target != opened.threat.target or threat.factors != opened.threat.factors
+    every standing in result.standing {
+      standing.threat.target != opened.threat.target
+        or standing.threat.factors != opened.threat.factors
     }
   }
 
@@ -83,30 +117,41 @@ pub fn Dangers.of(now: Position) -> Dangers {
   claim result.is_capture_certain == must_allow_capture(now)
 
   losses = find_losses(now)
-  standing = left_open(threats_by(now, now.turn.other()), losses)
-  unlisted = losses.filter(loss => not standing.any(it => loss.is_by(it.target, it.factors)))
+  threats = left_open(threats_by(now, now.turn.other()), losses)
+  unlisted = losses.filter(loss => not threats.any(it => loss.is_by(it.target, it.factors)))
   prove every opened in gather(unlisted) {
     any loss in unlisted {
       shows(opened.threat, loss) and loss.reply == opened.threat.moves[0]
     }
   }
 
-  Dangers { standing, opened: gather(unlisted), is_capture_certain: must_allow_capture(now) }
+  Dangers {
+    standing: threats.map(threat => with_further_moves(threat, losses)),
+    opened: gather(unlisted),
+    is_capture_certain: must_allow_capture(now),
+  }
 }
 
 pub fn Dangers.is_empty(self) -> Bool {
   @standing.is_empty() and @opened.is_empty() and not @is_capture_certain
 }
 
+pub fn Dangers.standing_targets(self) -> List<Square> {
+  claim every square: Square {
+    result.has(square) == any it in @standing { it.threat.target == square }
+  }
+
+  targets_of(@standing.map(it => copy it.threat))
+}
+
 // The pieces that only an opened threat could take.
 pub fn Dangers.opened_targets(self) -> List<Square> {
   claim every square: Square {
     result.has(square)
-      == (not targets_of(@standing).has(square)
-        and any it in @opened { it.threat.target == square })
+      == (not @standing_targets().has(square) and any it in @opened { it.threat.target == square })
   }
 
-  targets_of(@opened.map(it => copy it.threat)).filter(it => not targets_of(@standing).has(it))
+  targets_of(@opened.map(it => copy it.threat)).filter(it => not @standing_targets().has(it))
 }
 
 // Whatever a player does, a piece that they leave where it is can only fall to a reply that a card
@@ -202,6 +247,16 @@ fn left_open(threats: [Threat], losses: [Loss]) -> List<Threat> {
   })
 }
 
+fn with_further_moves(threat: Threat, losses: [Loss]) -> StandingThreat {
+  claim result.threat == threat and adds_the_rest(losses, result)
+
+  others = losses.filter(
+    loss => loss.is_by(threat.target, threat.factors) and not threat.moves.has(loss.reply)
+  )
+  example = others.first() else return StandingThreat { threat, further: none }
+  StandingThreat { threat, further: threat_behind(example, others) }
+}
+
 // Makes one threat of all the losses to each product.
 fn gather(losses: [Loss]) -> List<OpenedThreat> {
   claim every loss in losses {
@@ -217,7 +272,11 @@ fn gather(losses: [Loss]) -> List<OpenedThreat> {
 
 fn threat_behind(example: Loss, losses: [Loss]) -> OpenedThreat {
   proved require losses.has(example)
-  claim names_reply(result.threat, example)
+  claim shows(result.threat, example)
+  claim every loss in losses {
+    names_reply(result.threat, loss) == shows(result.threat, loss)
+  }
+
   claim is_among(losses, result.threat)
   claim names_openers(losses, result)
 

@@ -56,6 +56,9 @@ pub view Rules(on.close) {
       <li>
         "A ring of dots around a piece means that it could be taken only if its own side’s move opens the way. Its card names the pieces whose move could."
       </li>
+      <li>
+        "A card may name more moves after “also”, which are traced as dotted arrows. They’d make the same product, but only if a move opens the way for them."
+      </li>
       <li>"A hatched square is besieged: that color’s pieces already multiply to it."</li>
       <li>"The pips under a piece are the turns that it has left in shelter."</li>
       <li>

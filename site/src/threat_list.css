@@ -14,5 +14,6 @@
 .lead:hover { border-color: var(--side) }
 .lead:focus-visible { outline: 2px solid var(--side) }
 small { color: var(--faint); font-size: 0.85rem; text-wrap: balance }
+.further { margin-top: 0.3rem; padding-top: 0.3rem; border-top: 2px dotted var(--line) }
 
 .certain { margin: 0; color: var(--gold); font-weight: 600 }

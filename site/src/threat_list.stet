@@ -1,6 +1,6 @@
 // The threat display: every capture that either side could make on its next turn.
 import ./attention { Plan }
-import ./dangers { Dangers }
+import ./dangers { Dangers, OpenedThreat, StandingThreat }
 import ./factor_tree { FactorTree }
 import ./position { Position, Side }
 import ./spiral { Square }
@@ -10,7 +10,8 @@ import ./wording
 pub view ThreatList(now: Position) {
   for side in Side.all {
     if side == now.turn {
-      <StandingThreats side={side} verb="can take" threats={threats_by(now, side)}/>
+      threats = threats_by(now, side).map(threat => StandingThreat { threat, further: none })
+      <StandingThreats side={side} verb="can take" threats={threats}/>
     } else {
       <DangerList now={now}/>
     }
@@ -41,22 +42,22 @@ view DangerList(now: Position) {
   }
 }
 
-view StandingThreats(side: Side, verb: Str, threats: [Threat]) {
+view StandingThreats(side: Side, verb: Str, threats: [StandingThreat]) {
   <section class="report threats {side.name}">
     <h3>
       "{side.title} {verb}"
       if threats.is_empty() { <span class="muted">" nothing"</span> }
     </h3>
     <div class="trees">
-      for i, threat in threats key i { <ThreatCard side={side} threat={threat}/> }
+      for i, standing in threats key i {
+        <ThreatCard side={side} threat={standing.threat} further={standing.further}/>
+      }
     </div>
   </section>
 }
 
-view ThreatCard(side: Side, threat: Threat, openers: [Square] = []) {
-  movers = wording.listed(threat.moves.map(move => move.from), joiner: "or")
-
-  <Lead plan={Plan { side, threats: [threat] }}>
+view ThreatCard(side: Side, threat: Threat, openers: [Square] = [], further: OpenedThreat? = none) {
+  <Lead plan={Plan { side, threats: [threat], further_moves: further?.threat.moves else [] }}>
     <FactorTree
       side={side}
       target={threat.target}
@@ -64,11 +65,21 @@ view ThreatCard(side: Side, threat: Threat, openers: [Square] = []) {
       missing={threat.landing()}
     />
     <strong>"{threat.target} = {wording.times(threat.factors)}"</strong>
-    <small>"{movers} → {threat.landing()}"</small>
-    if openers.size > 0 {
-      <small>"opened by the piece on {wording.listed(openers, joiner: "or")}"</small>
+    <small>{moves_of(threat)}</small>
+    if openers.size > 0 { <small>{opened_by(openers)}</small> }
+    if further is some(opened) {
+      <small class="further">"also {moves_of(opened.threat)}"</small>
+      <small>{opened_by(opened.openers)}</small>
     }
   </Lead>
+}
+
+fn moves_of(threat: Threat) -> Text {
+  "{wording.listed(threat.moves.map(move => move.from), joiner: "or")} → {threat.landing()}"
+}
+
+fn opened_by(openers: [Square]) -> Text {
+  "opened by the piece on {wording.listed(openers, joiner: "or")}"
 }
 
 // Draws its plan on the board while it's pointed at, focused or pressed.

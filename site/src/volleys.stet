@@ -12,8 +12,12 @@ pub view Sights(now: Position) {
   dangers = Dangers.of(now)
 
   for side in Side.all {
-    threats = if side == now.turn { threats_by(now, side) } else { dangers.standing }
-    <Rings kind="sight" side={side} targets={targets_of(threats)}/>
+    targets = if side == now.turn {
+      targets_of(threats_by(now, side))
+    } else {
+      dangers.standing_targets()
+    }
+    <Rings kind="sight" side={side} targets={targets}/>
   }
   <Rings kind="glimpse" side={now.turn.other()} targets={dangers.opened_targets()}/>
 }
@@ -55,6 +59,7 @@ pub view Plans(plan: Plan) {
         <Arrow move={move} is_later={plan.preparation is not none}/>
       }
     }
+    for move in plan.further_moves key move.from { <Arrow move={move} is_later={true}/> }
   </g>
 }
 
