@@ -1,8 +1,8 @@
 // What's in view, mostly on a phone.
-import test_tabs { BrowserTab, css, wait }
+import test_tabs { BrowserTab, becomes_true, css, wait }
 import ./steps {
-  caption, logged_move, make_moves, marked, melee, open_after, press_slip, quick_win, slow_win,
-  square,
+  caption, headline, logged_move, make_moves, marked, melee, open_after, press_slip, quick_win,
+  slow_win, square,
 }
 
 with test_tabs
@@ -62,12 +62,22 @@ test "pressing a move or a card brings the board into view on any phone" {
   }
 }
 
-test "on a wide window, a move that's pressed stays in view beside the board" {
+fn expect_place_in_game(tab: BrowserTab, height: Int) {
+  for part in [".scores", ".news", ".stepper"] { expect is_in_view(tab, css(part), height) }
+  expect_board_and_line(tab, height)
+}
+
+test "on a wide window, pressing a move shows the score, its number and the step buttons" {
+  set_time_limit(120s)
   tab = open_after(slow_win)
-  tab.resize(1280, 800)
-  wait(1m)
-  tab.click(logged_move(5))
-  expect is_in_view(tab, logged_move(5), 800) and is_in_view(tab, css(".board"), 800)
+  expect becomes_true(1m, () => tab.count(css(".slip")) == 6)
+  for (width, height) in [(1280, 800), (1366, 650), (802, 293)] {
+    tab.resize(width, height)
+    tab.click(logged_move(5))
+    expect headline(tab) == "Move 5 of 13"
+    expect_place_in_game(tab, height)
+    tab.click("Latest")
+  }
 }
 
 test "pressing a threat's tree brings the board into view, where it stays traced" {
