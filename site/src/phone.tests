@@ -189,3 +189,24 @@ test "in any window the board and its line come into view whole, and stay whole 
     }
   }
 }
+
+test "beside the board, any move or slip shows the place in the game, and any other card stays put" {
+  set_time_limit(120s)
+  (width, height) = each((672, 280), (750, 340), (832, 448), (672, 449), (832, 1000), (1280, 720))
+  tab = open_after(slow_win)
+  tab.resize(width, height)
+  expect becomes_true(1m, () => tab.count(css(".slip")) == 6) and is_board_beside_controls(tab)
+  slip = css(".slip", showing: "Move 8,")
+  for target in [logged_move(1), logged_move(13), slip, logged_move(12), logged_move(7)] {
+    tab.click(target)
+    expect_place_in_game(tab, height)
+  }
+
+  for list in [".threats.azure", ".openings", ".forks"] {
+    card = css("{list} .lead:last-child")
+    tab.hover(card)
+    tab.click(card)
+    expect is_in_view(tab, card, height)
+    expect_board_and_line(tab, height)
+  }
+}
