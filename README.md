@@ -81,6 +81,7 @@ These details were left open, and this is how they're settled.
 - Changing the opponent, the first move or the hints, or visiting the puzzles, doesn't change the game, so the position that's shown stays.
 - If the game changes while "Play on from here" is asking, no move is dropped.
 - Pressing a move, a slip, a threat or any other card brings the board into view, in puzzles too. What a pressed card traces stays on the board until the focus leaves it.
+- Where the board is beside the controls, pressing a move or a slip also shows the score, the headline and the step buttons, even if that scrolls the move away. Any other card stays in sight there.
 - In any window at least 320 wide and 280 high, bringing the board into view shows all of it and all of the line under it. Where the board stays put beside a column that scrolls, both stay whole. So in a short window the board shrinks, to leave room for the longest line, or for a short one and the step buttons where those are below it.
 
 ## What's proved
@@ -146,7 +147,7 @@ Starts and puzzles are drawn at random, or read from storage, and thrown away un
 - That every move of a finished game is judged, in order, and that the cards, the log's marks and an exercise's verdicts say what was found. Grades, labels and best moves are also compared with the slow version of the rules.
 - That each step shows the position that was meant, that the computer waits meanwhile, and that a change to the game returns to the present.
 - That the page answers clicks while it judges. By hand, a game of 209 moves took 6 seconds and one of 2,009 took a minute, and no click waited more than a tenth of a second. Judging without a worker, when its script can't be loaded, was only tried by hand.
-- That the step buttons fit on a phone with the board, and that pressing a move, a card or a tree brings the board into view. That it then shows whole, with its line, is tried in 49 windows from 320 × 280 up, in a puzzle and in a game with a hint for five captures. Only one set of fonts was tried, and phones were emulated.
+- That the step buttons fit on a phone with the board, and that pressing a move, a card or a tree brings the board into view. That, beside the controls, a move or a slip shows the score, the headline and the step buttons too, and any other card stays in sight. That the board then shows whole, with its line, is tried in 49 windows from 320 × 280 up, in a puzzle and in a game with a hint for five captures. Only one set of fonts was tried, and phones were emulated.
 - That clicks, drags and keys make the move that was meant, how far Undo goes back, and that a save gets through JSON, a reload and a second tab.
 - That the choice of first move is remembered, shared between tabs and used by New game, that an old save opens with Azure first, and what the page shows and allows before the player has moved.
 - That a tab which has fallen behind doesn't overwrite a newer save. The browser has no lock, so if two tabs save within a few milliseconds, only one change is kept.

@@ -50,7 +50,14 @@ pub fn unpin() {
   dim()
 }
 
-pub fn reveal_board() { Window.scroll_into_view("board") }
+fn reveal_board() { Window.scroll_into_view("board") }
+
+// On a wide window the board is always in view, but the score, the headline and the step buttons
+// may not be.
+pub fn reveal_standing_and_board() {
+  Window.scroll_into_view("standing")
+  reveal_board()
+}
 
 pub fn inspect(square: Square?) {
   if square is not none and square != @inspected { @complaint = none }

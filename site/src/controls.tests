@@ -3,7 +3,9 @@ import json
 import test_tabs { BrowserTab, css, open_tab, wait }
 import ./model
 import ./saved_game { SavedGame }
-import ./steps { army, headline, make_moves, news, open_after, open_with_friend, press_slip }
+import ./steps {
+  army, headline, logged_move, make_moves, news, open_after, open_with_friend, press_slip,
+}
 
 with test_tabs
 
@@ -44,7 +46,7 @@ test "a game that Coral opened stays Coral's until New game" {
   tab = open_old_save()
   choose(tab, "Coral")
   make_moves(tab, [(38, 37)])
-  expect tab.texts(css("#move-1")) == ["38→37"] and tab.texts(css(".log li.coral")) == ["38→37"]
+  expect tab.texts(logged_move(1)) == ["38→37"] and tab.texts(css(".log li.coral")) == ["38→37"]
   expect tab.texts(css(".threats.coral :is(strong, small)")) == ["74 = 2 × 37", "30 → 2"]
   choose(tab, "Azure")
   for _ in 0..2 {

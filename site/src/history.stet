@@ -30,16 +30,12 @@ pub view MoveLog(turns: [Turn]) {
       for i, turn in turns key i {
         <li class={turn.side.name}>
           <button
-            id="move-{i + 1}"
             aria-current={
               if review.place == i + 1 and review.exercise is none { some("step") } else { none }
             }
             on.click={
               review.go_to(i + 1)
-
-              // The reports above change height, which on a wide window could push this away.
-              Window.scroll_into_view("move-{i + 1}")
-              attention.reveal_board()
+              attention.reveal_standing_and_board()
             }
           >
             {wording.notation(turn.move)}

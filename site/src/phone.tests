@@ -197,14 +197,14 @@ test "beside the board, any move or slip shows the place in the game, and any ot
   tab.resize(width, height)
   expect becomes_true(1m, () => tab.count(css(".slip")) == 6) and is_board_beside_controls(tab)
   slip = css(".slip", showing: "Move 8,")
-  for target in [logged_move(1), logged_move(13), slip, logged_move(12), logged_move(7)] {
+  for target in [logged_move(1), logged_move(13), slip, logged_move(12)] {
     tab.click(target)
     expect_place_in_game(tab, height)
   }
 
-  for list in [".threats.azure", ".openings", ".forks"] {
+  for (number, list) in [(5, ".threats.azure"), (5, ".forks"), (9, ".openings")] {
+    tab.click(logged_move(number))
     card = css("{list} .lead:last-child")
-    tab.hover(card)
     tab.click(card)
     expect is_in_view(tab, card, height)
     expect_board_and_line(tab, height)

@@ -49,8 +49,5 @@ fn open(slip: Slip) {
 
   // The next thing to do is on the board, which may be many presses of Shift and Tab away.
   Window.focus("square-{slip.turn.move.from}")
-
-  // On a wide window the board is always in view, but the exercise's heading may not be.
-  Window.scroll_into_view("standing")
-  attention.reveal_board()
+  attention.reveal_standing_and_board()
 }
