@@ -31,6 +31,16 @@ test "a drag that's escaped, or ends off the board, makes no move" {
   expect army(tab, "azure") == "74 80 24 76 44" and tab.count(css(".carried")) == 0
 }
 
+test "an arrow key doesn't change where a dragged piece lands, but Escape still cancels the drag" {
+  (keys, landing): (List<Text>, Int) =
+    each((["left"], 6), (["escape"], 24), (["left", "escape"], 24))
+  tab = open_with_friend()
+  carry(tab, 24, square(6))
+  for key in keys { tab.press(key) }
+  tab.pointer_up()
+  expect army(tab, "azure") == "74 80 {landing} 76 44"
+}
+
 type Hold = by_drag | by_click | by_key
 
 test "however a Coral piece is held, it's put back when the computer takes over" {
