@@ -1,4 +1,6 @@
+import random
 import test_tabs { BrowserTab, css, open_blank_tab }
+import ./model { first_game_after, plain_moves }
 import ./steps { army, caption, marked, open_with_friend, square }
 
 with test_tabs
@@ -39,6 +41,45 @@ test "an arrow key doesn't change where a dragged piece lands, but Escape still 
   for key in keys { tab.press(key) }
   tab.pointer_up()
   expect army(tab, "azure") == "74 80 {landing} 76 44"
+}
+
+const stray_keys: List<Text> = ["left", "right", "up", "down", "enter", "space"]
+
+// Half of the drops are legal moves, and the rest are on any square.
+test "whatever stray keys are pressed, a dragged piece lands where it's let go, or not at all" {
+  set_time_limit(120s)
+  var rng = random.new(each(0..3))
+  now = first_game_after([])
+  legal = plain_moves(now)
+  tab = open_with_friend()
+  for _ in 0..15 {
+    var made = copy legal[rng.below(legal.size)]
+    if rng.below(2) == 0 { made.to = 1 + rng.below(81) }
+    carry(tab, made.from, square(1))
+    for stop in [1 + rng.below(81), made.to] {
+      tab.point_at(square(stop), 20.0, 20.0)
+      shown = caption(tab)
+      for _ in 0..rng.below(4) { tab.press(stray_keys[rng.below(stray_keys.size)]) }
+      expect caption(tab) == shown
+    }
+
+    tab.pointer_up()
+    expected = if legal.has(made) { "{made.from}→{made.to}" } else { "" }
+    expect tab.texts(css(".log li")).join(" ") == expected
+    if legal.has(made) { tab.click("Undo") }
+  }
+}
+
+test "a second finger doesn't change where a dragged piece lands" {
+  tab = open_blank_tab()
+  tab.add_touch_screen()
+  tab.visit("/")
+  tab.finger_down(square(24), 15.0, 15.0)
+  tab.finger_move(square(6), 15.0, 15.0)
+  tab.finger_down(square(each(23, 44)), 15.0, 15.0, finger: 2)
+  if each(true, false) { tab.finger_up(finger: 2) }
+  tab.finger_up()
+  expect army(tab, "azure") == "74 80 6 76 44"
 }
 
 type Hold = by_drag | by_click | by_key
