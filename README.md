@@ -2,7 +2,7 @@
 
 A board game of mental arithmetic. The numbers 1 to 81 wind outward in a spiral with the primes lit, and you take an enemy from afar by standing on the factors of its square: pieces on 6 and 10 take one on 60.
 
-Play against the computer, at three levels, or a friend at the same screen, and choose which side moves first. Click or drag a piece, or use the arrow keys and Enter. Every threat is drawn as a factor tree, and pointing at one traces it on the board. Hints list the forks, and mark the moves that capture, fork, expose a piece or risk a trap. You can step back through any game, and once it's over the page lists its slips and lets you look for the better moves. Under Puzzles are endless positions in which one fork forces a capture. Your game is kept in the browser.
+Play against the computer, at three levels, or a friend at the same screen, and choose which side moves first. Click or drag a piece, or use the arrow keys and Enter. A dragged piece lands where it's let go, whatever arrow keys are pressed meanwhile, and Escape cancels the drag. Every threat is drawn as a factor tree, and pointing at one traces it on the board. Hints list the forks, and mark the moves that capture, fork, expose a piece or risk a trap. You can step back through any game, and once it's over the page lists its slips and lets you look for the better moves. Under Puzzles are endless positions in which one fork forces a capture. Your game is kept in the browser.
 
     stet run --watch    # serves the page, and prints its address
     stet prove          # proves the claims
@@ -148,7 +148,7 @@ Starts and puzzles are drawn at random, or read from storage, and thrown away un
 - That each step shows the position that was meant, that the computer waits meanwhile, and that a change to the game returns to the present.
 - That the page answers clicks while it judges. By hand, a game of 209 moves took 6 seconds and one of 2,009 took a minute, and no click waited more than a tenth of a second. Judging without a worker, when its script can't be loaded, was only tried by hand.
 - That the step buttons fit on a phone with the board, and that pressing a move, a card or a tree brings the board into view. That, beside the controls, a move or a slip shows the score, the headline and the step buttons too, and any other card stays in sight. That the board then shows whole, with its line, is tried in 49 windows from 320 × 280 up, in a puzzle and in a game with a hint for five captures. Only one set of fonts was tried, and phones were emulated.
-- That clicks, drags and keys make the move that was meant, how far Undo goes back, and that a save gets through JSON, a reload and a second tab.
+- That clicks, drags and keys make the move that was meant, even with stray keys or a second finger during a drag, how far Undo goes back, and that a save gets through JSON, a reload and a second tab.
 - That the choice of first move is remembered, shared between tabs and used by New game, that an old save opens with Azure first, and what the page shows and allows before the player has moved.
 - That a tab which has fallen behind doesn't overwrite a newer save. The browser has no lock, so if two tabs save within a few milliseconds, only one change is kept.
 - That each screen fits a window as narrow as 320 pixels, with the trees at full width below the controls.

@@ -10,6 +10,14 @@ pub var selected: Square? = none
 pub data Grip { square: Square, pointer: Int, offset: (F64, F64)? = none }
 
 pub var grip: Grip? = none
+pub live is_carrying = @grip?.offset is not none
+
+// The square that a dragged piece is over, where it would land. Only its own pointer changes this.
+pub fn Grip.landing(self) -> Square? {
+  (dx, dy) = try @offset
+  origin = point_of(@square)
+  square_at(Point { x: origin.x + nearest(dx), y: origin.y + nearest(dy) })
+}
 
 // The square that has the pointer or the focus.
 pub var inspected: Square? = none
@@ -69,10 +77,9 @@ pub fn let_go() { @grip = none }
 
 pub fn carry(dx: F64, dy: F64) {
   held = @grip else return
-  origin = point_of(held.square)
   @selected = held.square
   @grip = Grip { ..held, offset: (dx, dy) }
-  inspect(square_at(Point { x: origin.x + nearest(dx), y: origin.y + nearest(dy) }))
+  inspect(@grip?.landing())
 }
 
 fn nearest(squares: F64) -> Int { squares.round().to_int_clamped(-width, width) }

@@ -20,6 +20,7 @@ pub view Squares(now: Position, is_active: Bool, on.press: Square) {
   var was_dragged = false
 
   fn grasp(square: Square, event: PointerEvent) {
+    if attention.is_carrying and attention.grip?.pointer != event.id { return }
     @was_dragged = false
     if is_active and event.button == 0 and holds(now.own, square) {
       attention.grasp(square, event.id)
@@ -36,18 +37,20 @@ pub view Squares(now: Position, is_active: Bool, on.press: Square) {
 
   fn drop(event: PointerEvent) {
     if attention.grip?.pointer != event.id { return }
+    landing = attention.grip?.landing()
     attention.let_go()
-    if @was_dragged and attention.inspected is some(to) and not holds(now.own, to) { on.press(to) }
+    if @was_dragged and landing is some(to) and not holds(now.own, to) { on.press(to) }
   }
 
   fn click(square: Square, event: PointerEvent) {
     is_echo = @was_dragged and event.click_count > 0
-    if is_active and not is_echo { on.press(square) }
+    if is_active and not is_echo and not attention.is_carrying { on.press(square) }
   }
 
   fn steer(event: KeyEvent) {
     (dx, dy) = arrow(event.key) else return
     event.prevent_default()
+    if attention.is_carrying { return }
     here = point_of(@cursor)
     next = square_at(Point { x: here.x + dx, y: here.y + dy }) else return
     Window.focus("square-{next}")
