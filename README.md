@@ -2,7 +2,7 @@
 
 A board game of mental arithmetic. The numbers 1 to 81 wind outward in a spiral with the primes lit, and you take an enemy from afar by standing on the factors of its square: pieces on 6 and 10 take one on 60.
 
-Play against the computer, at three levels, or a friend at the same screen, and choose which side moves first. Click or drag a piece, or use the arrow keys and Enter. A dragged piece lands where it's let go, whatever arrow keys are pressed meanwhile, and Escape cancels the drag. Every threat is drawn as a factor tree, and pointing at one traces it on the board. Hints list the forks, and mark the moves that capture, fork, expose a piece or risk a trap. You can step back through any game, and once it's over the page lists its slips and lets you look for the better moves. Under Puzzles are endless positions in which one fork forces a capture. Your game is kept in the browser.
+Play against the computer, at three levels, or a friend at the same screen, and choose which side moves first. Click or drag a piece, or use the arrow keys and Enter. A dragged piece lands where it's let go, whatever arrow keys are pressed meanwhile, and Escape cancels the drag. Every threat is drawn as a factor tree, and pointing at one traces it on the board. Hints list the forks, and mark the moves that capture, fork, expose a piece or risk a trap. You can step back through any game, and once it's over the page lists its slips and lets you look for the better moves. Under Puzzles are endless positions in which one fork forces a capture. Puzzles only go forward, so there's no way back to one that was skipped or solved. Your game is kept in the browser.
 
     stet run --watch    # serves the page, and prints its address
     stet prove          # proves the claims
@@ -38,7 +38,7 @@ The threat display is the same in games and puzzles, with hints on or off. Say t
 - A standing threat's card also names every *further* move that could make its product, after a legal move that leaves its target where it is. These come after "also", under the same tree, with the pieces whose move could open any of them. They're traced as dotted arrows, and add no ring.
 - An *opened* threat is any other product by which Coral could take a piece, after a legal move that leaves that piece where it is. Each gets one tree, under its own heading, and names the pieces whose move could open it. Its target has a ring of dots, unless a standing threat rings it.
 - If every legal move allows a capture, even of the moved piece, the display says "Whatever Azure plays, Coral can take a piece."
-- It says "Coral threatens nothing" only when none of that applies. A piece can still be moved into danger, which the hints warn of.
+- It says "Coral threatens nothing" only when none of that applies. A piece that could only fall by moving into danger isn't threatened, though the hints warn of that move.
 
 ## Who moves first
 
@@ -146,6 +146,7 @@ Starts and puzzles are drawn at random, or read from storage, and thrown away un
 - That each product, fork and best move is listed only once.
 - That every move of a finished game is judged, in order, and that the cards, the log's marks and an exercise's verdicts say what was found. Grades, labels and best moves are also compared with the slow version of the rules.
 - That each step shows the position that was meant, that the computer waits meanwhile, and that a change to the game returns to the present.
+- That Undo in an exercise takes back the tried move, and when New game asks.
 - That the page answers clicks while it judges. By hand, a game of 209 moves took 6 seconds and one of 2,009 took a minute, and no click waited more than a tenth of a second. Judging without a worker, when its script can't be loaded, was only tried by hand.
 - That the step buttons fit on a phone with the board, and that pressing a move, a card or a tree brings the board into view. That, beside the controls, a move or a slip shows the score, the headline and the step buttons too, and any other card stays in sight. That the board then shows whole, with its line, is tried in 49 windows from 320 × 280 up, in a puzzle and in a game with a hint for five captures. Only one set of fonts was tried, and phones were emulated.
 - That clicks, drags and keys make the move that was meant, even with stray keys or a second finger during a drag, how far Undo goes back, and that a save gets through JSON, a reload and a second tab.

@@ -48,3 +48,7 @@ The four questions above are still open, and these follow them.
 5. **In an exercise, Undo cuts the real game.** Play the game in question 4, press the first slip's card, and try 58→59. Undo looks like the way to take that back, but it drops the game's winning move without asking, and the slips go with it. README.md says that Undo acts on the real game. Should it be disabled in an exercise, or take back the move that was tried?
 6. **A skipped puzzle can't be got back.** A double click on "Next puzzle" goes from puzzle 1 to puzzle 3, and that's saved. Nothing on the page leads to an earlier one. Should there be a way back?
 7. **An arrow key during a drag changes where the piece lands.** Drag 24 onto 6 with the mouse, press the left arrow, and let go. The page plays 24→23. It takes a stray key, and Undo mends it.
+
+## 2027-01-08, the owner's answers
+
+Nothing above is still open. The layout bug and questions 2, 4, 5 and 7 were faults, and are fixed. Questions 1, 3 and 6 are settled with no change: the first game stays and choosing Coral in it deals again, a piece that could only fall by moving into danger isn't threatened, and puzzles only go forward.
