@@ -129,7 +129,7 @@ These hold in every position. They're about the answers that the rules give the 
 **Three proofs about the page itself**
 
 - The code that steps through a game, sets an exercise or tries a move never touches the saved game. That the buttons and the board call that code is only tested.
-- While an exercise is shown, the one function that saves the game is only called after a question has been answered yes, whichever control was pressed. That New game also asks at an earlier position of a finished game is only tested.
+- While an exercise is shown, the one function that saves the game is only called after a question has been answered yes, whichever control was pressed.
 - "Play on from here" drops moves only after a question has been answered yes.
 
 ## What's checked as it runs
@@ -146,9 +146,11 @@ Starts and puzzles are drawn at random, or read from storage, and thrown away un
 - That each product, fork and best move is listed only once.
 - That every move of a finished game is judged, in order, and that the cards, the log's marks and an exercise's verdicts say what was found. Grades, labels and best moves are also compared with the slow version of the rules.
 - That each step shows the position that was meant, that the computer waits meanwhile, and that a change to the game returns to the present.
-- That Undo in an exercise takes back the tried move, and when New game asks.
+- That Undo in an exercise takes back the tried move, and that New game asks just when it should.
 - That the page answers clicks while it judges. By hand, a game of 209 moves took 6 seconds and one of 2,009 took a minute, and no click waited more than a tenth of a second. Judging without a worker, when its script can't be loaded, was only tried by hand.
-- That the step buttons fit on a phone with the board, and that pressing a move, a card or a tree brings the board into view. That, beside the controls, a move or a slip shows the score, the headline and the step buttons too, and any other card stays in sight. That the board then shows whole, with its line, is tried in 49 windows from 320 × 280 up, in a puzzle and in a game with a hint for five captures. Only one set of fonts was tried, and phones were emulated.
+- That the step buttons fit on a phone with the board, and that pressing a move, a card or a tree brings the board into view.
+- That the board then shows whole, with its line. This is tried in 49 windows from 320 × 280 up, in a puzzle and in a game with a hint for five captures. Only one set of fonts was tried, and phones were emulated.
+- That a move or a slip shows the score, the headline and the step buttons beside the board, and that any other card stays in sight there.
 - That clicks, drags and keys make the move that was meant, even with stray keys or a second finger during a drag, how far Undo goes back, and that a save gets through JSON, a reload and a second tab.
 - That the choice of first move is remembered, shared between tabs and used by New game, that an old save opens with Azure first, and what the page shows and allows before the player has moved.
 - That a tab which has fallen behind doesn't overwrite a newer save. The browser has no lock, so if two tabs save within a few milliseconds, only one change is kept.
