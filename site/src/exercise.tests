@@ -196,6 +196,44 @@ test "once an exercise is left, Undo acts on the real game, and New game at its 
   expect headline(tab) == "Azure to move" and tab.count(css(".log li")) == moves_left
 }
 
+test "a move that's been tried is still shown after a visit to the puzzles" {
+  tab = open_after(quick_win)
+  press_slip(tab, 2)
+  make_moves(tab, [(58, 59)])
+  for control in ["Puzzles", "Play"] { tab.click(control) }
+  expect headline(tab) == "58→59 gave away a piece"
+  expect news(tab) == "Azure could reply 76→10, which takes 60 with 6 × 10."
+  tab.click("Undo")
+  expect headline(tab) == "Find a better move"
+}
+
+test "a first move that's chosen in an exercise waits for New game" {
+  tab = open_after(quick_win)
+  press_slip(tab, 6)
+  tab.type("First move", "Coral")
+  expect headline(tab) == "Find a better move"
+  for control in ["New game", "Abandon it"] { tab.click(control) }
+  expect headline(tab) == "Coral to move" and tab.count(css(".log li, .redeal")) == 0
+}
+
+test "Next slip hides the best moves, and only its card is marked as current" {
+  tab = open_after(quick_win)
+  press_slip(tab, 2)
+  for control in ["Show me", "Next slip"] { tab.click(control) }
+  expect best_listed(tab) == ""
+  expect tab.texts(css(".slip[aria-current=true] small")) == ["Move 6, Coral"]
+  expect tab.count(css(".log [aria-current]")) == 0 and not tab.is_visible("Play on from here")
+}
+
+test "Start leaves an exercise on the first move, though Back has nowhere to go" {
+  tab = open_after(near_trap + [(76, 77), (56, 74)])
+  press_slip(tab, 1)
+  expect tab.texts(css(".stepper :disabled")) == ["Back"]
+  tab.click("Start")
+  expect headline(tab) == "The start" and tab.is_visible("Play on from here")
+  expect tab.texts(css(".stepper :disabled")) == ["Start", "Back"]
+}
+
 type Stage = searching | revealed | tried_best | tried_slip
 
 fn enter_exercise(tab: BrowserTab, stage: Stage) {

@@ -1,6 +1,7 @@
-import test_tabs { BrowserTab, css, open_tab, wait }
+import test_tabs { BrowserTab, becomes_true, css, open_tab, wait }
 import ./steps {
   army, headline, logged_move, make_moves, marked, news, open_after, open_with_friend, quick_win,
+  square,
 }
 
 with test_tabs
@@ -47,6 +48,15 @@ test "an earlier position has its own last move, and its forks if hints are on" 
   expect forks.size == 3 and tab.texts(css(".forks .lead")) == forks
   tab.click("Hints")
   expect headline(tab) == "Move 5 of 9" and tab.count(css(".forks")) == 0
+}
+
+test "an earlier position has the rest that a piece had left then" {
+  tab = open_after([(24, 23), (58, 57), (80, 81), (57, 58), (81, 80), (58, 57), (23, 22)])
+  tab.click(logged_move(4))
+  expect tab.name_of(square(23)) == "23, prime, Azure piece, may stay 1 more turn"
+  tab.click(logged_move(6))
+  expect tab.name_of(square(23)) == "23, prime, Azure piece, must leave"
+  expect news(tab) == "Coral moved 58 to 57. Time’s up: the piece on 23 must leave shelter now."
 }
 
 test "Latest, or stepping to the last move, returns to the present, where play goes on" {
@@ -116,6 +126,16 @@ test "playing on from an earlier position asks first, and then drops the later m
   expect log.size == 4 and news(tab).starts_with("Coral moved")
   tab.reload()
   expect tab.texts(css(".log li")) == log and headline(tab) == "Your move"
+}
+
+test "playing on from before the winning move drops it, and the slips with it" {
+  tab = open_after(quick_win)
+  expect becomes_true(1m, () => tab.count(css(".slip, .query")) == 6)
+  for control in ["Back", "Play on from here"] { tab.click(control) }
+  expect tab.is_visible("Drop the last move, and play on?")
+  tab.click("Play on")
+  expect headline(tab) == "Azure to move" and tab.count(css(".log li")) == 8
+  expect tab.count(css(".slips, .query")) == 0
 }
 
 test "no move is dropped if another tab changes the game while the question is open" {

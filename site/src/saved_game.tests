@@ -13,6 +13,23 @@ test "a reload keeps the game, its history and the opponent" {
   expect army(tab, "coral") == "57 64 16 60 32"
 }
 
+test "a reload keeps the hints off, and still lists the threats" {
+  tab = steps.open_after([(24, 10), (58, 57)])
+  expect tab.texts(css(".forks strong")) == ["80 → 8", "44 → 8"]
+  tab.click("Hints")
+  tab.reload()
+  expect not tab.is_checked("Hints") and tab.count(css(".forks")) == 0
+  expect tab.texts(css(".threats.azure :is(strong, small)")) == ["60 = 6 × 10", "80 → 6"]
+}
+
+test "a saved opponent that doesn't exist becomes the pupil, and the game is kept" {
+  tab = steps.open_after([(24, 6), (58, 57)])
+  tab.store(:local, "opponent", `"wizard"`)
+  tab.reload()
+  expect tab.value("Against") == "pupil" and headline(tab) == "Your move"
+  expect tab.texts(css(".log li")) == ["24→6", "58→57"]
+}
+
 test "a save says who opened, and one that doesn't was opened by Azure" {
   tab = open_with_friend()
   (field, opener, color) = each(("", "Azure", "blue"), (`,"opener":"coral"`, "Coral", "red"))
