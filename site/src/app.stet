@@ -10,8 +10,10 @@ import ./session
 // Playing on from an earlier position can't be undone, so the player has to agree first.
 claim before session.play_on_from(_) { dialog.confirm returned true }
 
-// While an exercise is shown, the game is only saved once the player has answered yes.
-claim before session.keep(_) { review.exercise is none or dialog.confirm returned true }
+// In an exercise, before or after a move is tried, the game is only saved on the player's yes.
+claim before session.keep(_) {
+  review.showing is not (:exercise(_) | :trial(_)) or dialog.confirm returned true
+}
 
 table Screen | title: Str {
   play       | "Play"

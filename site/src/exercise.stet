@@ -3,30 +3,31 @@ import ./attention { Plan }
 import ./factor_tree { FactorTree }
 import ./game { Turn, turn_for }
 import ./position { Position }
-import ./review { Exercise }
-import ./slips { best_moves }
+import ./review
+import ./slips { Slip, best_moves }
 import ./threat_list { Lead }
 import ./threats { Threat }
 import ./wording
 
-pub view ExercisePanel(exercise: Exercise) {
-  trial = review.trial
+pub view ExercisePanel(slip: Slip) {
+  is_solved = review.showing is :trial(trial) and trial.fault is none
+  is_failed = review.showing is :trial(_) and not is_solved
 
   <div class="exercise" role="group" aria-label="Find a better move">
-    <button class.primary={trial?.fault is not none} on.click={review.pose(exercise.slip)}>
-      "Try again"
-    </button>
-    <button on.click={review.pose(exercise.slip, progress: :revealed)}>"Show me"</button>
+    <button class.primary={is_failed} on.click={review.pose(slip)}>"Try again"</button>
+    <button on.click={review.pose(slip, shows_best_moves: true)}>"Show me"</button>
     <button
-      class.primary={trial is some(tried) and tried.fault is none}
+      class.primary={is_solved}
       disabled={review.next_slip is none}
-      on.click={if review.next_slip is some(slip) { review.pose(slip) }}
+      on.click={if review.next_slip is some(next) { review.pose(next) }}
     >
       "Next slip"
     </button>
   </div>
-  if exercise.progress is :revealed { <BestMoves now={review.shown.now}/> }
-  if trial?.reply is some(reply) {
+  if review.showing is :exercise(exercise) and exercise.shows_best_moves {
+    <BestMoves now={exercise.game.now}/>
+  }
+  if review.showing is :trial(trial) and trial.reply is some(reply) {
     <section class="report refutation {reply.side.name}">
       <h3>"{reply.side.title}’s reply"</h3>
       <div class="trees"><TurnCard turn={reply}/></div>

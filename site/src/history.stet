@@ -30,9 +30,7 @@ pub view MoveLog(turns: [Turn]) {
       for i, turn in turns key i {
         <li class={turn.side.name}>
           <button
-            aria-current={
-              if review.place == i + 1 and review.exercise is none { some("step") } else { none }
-            }
+            aria-current={if review.is_at_step(i + 1) { some("step") } else { none }}
             on.click={
               review.go_to(i + 1)
               attention.reveal_standing_and_board()

@@ -1,5 +1,6 @@
 // The screen on which a game is played.
 import ./board { Board }
+import ./commands
 import ./controls { Controls }
 import ./exercise { ExercisePanel }
 import ./fork_list { ForkList }
@@ -15,30 +16,24 @@ import ./threat_list { ThreatList }
 
 pub view Play() {
   live is_over = review.shown.now.outcome() is not none
-  live shows_hints = session.shows_hints and review.exercise is none
-  live can_move = if review.is_looking_back {
-    review.exercise is not none and review.trial is none
-  } else {
-    not @is_over and not session.is_computers_turn
-  }
 
   <div class="layout">
     <Standing/>
     <Board
       now={review.shown.now}
       last={review.shown.turns.last()}
-      is_active={@can_move}
-      shows_hints={@shows_hints}
-      on.move={if review.is_looking_back { review.try_move(value) } else { session.play(value) }}
+      is_active={commands.offers.moves}
+      shows_hints={commands.offers.hints}
+      on.move={commands.make_move(value)}
     />
     <div class="reports">
       <Stepper/>
-      if review.exercise is some(exercise) { <ExercisePanel exercise={exercise}/> }
+      if review.slip is some(slip) { <ExercisePanel slip={slip}/> }
       <Controls/>
       if not session.has_player_moved { <Primer/> }
       if not @is_over {
         <ThreatList now={review.shown.now}/>
-        if @shows_hints { <ForkList now={review.shown.now}/> }
+        if commands.offers.hints { <ForkList now={review.shown.now}/> }
       } else {
         for side in Side.all {
           <Spoils side={side} captures={review.shown.captures_by(side)}/>

@@ -1,5 +1,5 @@
-// Which of the game's positions is shown, and any move that's tried there. Nothing here changes the
-// game.
+// What the page is showing: the game as it stands, or something from its past. Nothing here changes
+// the game, and commands.stet says what the player may do in each case.
 import ./attention
 import ./game { Game, Turn, turn_for }
 import ./judgment
@@ -7,55 +7,65 @@ import ./position { Move }
 import ./session
 import ./slips { Fault, Slip, fault_of, refutation }
 
-// A move that was tried in place of a slip. `game` is a copy that ends with it.
-pub data Trial { game: Game, move: Move, fault: Fault?, reply: Turn? }
+// Each case but the present has its own copy of the game, which ends at the position that's shown.
+pub type Showing = present | earlier(Game) | exercise(Exercise) | trial(Trial)
 
-pub type Progress = searching | revealed | tried(Trial)
-pub data Exercise { slip: Slip, progress: Progress }
+// The position before a slip, where the player looks for a better move.
+pub data Exercise { slip: Slip, game: Game, shows_best_moves: Bool }
 
-// The game as it was at the position that's being looked back at.
-var earlier: Game? = none
+// The position after a move that was tried in an exercise. A best move has no fault.
+pub data Trial { slip: Slip, game: Game, move: Move, fault: Fault?, reply: Turn? }
 
-pub var exercise: Exercise? = none
+pub var showing = Showing.present
 
-pub live is_looking_back = @earlier is not none
-pub live trial: Trial? = if @exercise?.progress is some(:tried(it)) { some(it) } else { none }
-pub live shown = @trial?.game else @earlier else session.current
+pub live shown = match @showing {
+  :present => session.current
+  :earlier(game) => game
+  :exercise(exercise) => exercise.game
+  :trial(trial) => trial.game
+}
 
-// How many of the real game's moves led to the position that's shown.
-pub live place = @earlier?.turns.size else session.current.turns.size
+// The slip that the player is looking to better, whether or not they've tried a move.
+pub live slip: Slip? = match @showing {
+  :present | :earlier(_) => none
+  :exercise(exercise) => exercise.slip
+  :trial(trial) => trial.slip
+}
 
-pub live next_slip: Slip? = judgment.found?.first_where(slip => slip.number > @place + 1)
+pub live next_slip: Slip? = judgment.found?.first_where(it => it.number > @place + 1)
+
+// How many of the real game's moves led to what's shown.
+pub live place: Size = if @slip is some(slip) { slip.number - 1 } else { @shown.turns.size }
+
+// Whether `go_to(count)` would show just what's showing. An exercise is none of the game's steps.
+pub fn is_at_step(count: Size) -> Bool { @slip is none and @place == count }
 
 // Shows the position after this many moves.
 pub fn go_to(count: Size) {
   claim never uses Storage
 
   is_past = count < session.current.turns.size
-  @earlier = if is_past { some(session.current.first_turns(count)) } else { none }
-  @exercise = none
+  @showing = if is_past { :earlier(session.current.first_turns(count)) } else { :present }
 }
 
 pub fn go_to_latest() { go_to(session.current.turns.size) }
 
-pub fn pose(slip: Slip, progress: Progress = :searching) {
+pub fn pose(slip: Slip, shows_best_moves: Bool = false) {
   claim never uses Storage
 
-  go_to(slip.number - 1)
-  @exercise = Exercise { slip, progress }
+  game = session.current.first_turns(slip.number - 1)
+  @showing = :exercise(Exercise { slip, game, shows_best_moves })
   attention.clear()
 }
 
-pub fn try_move(move: Move) {
+pub fn try_move(exercise: Exercise, move: Move) {
   claim never uses Storage
 
-  slip = copy (@exercise?.slip else return)
-  var game = copy @shown
-  before = copy game.now
+  before = exercise.game.now
+  var game = copy exercise.game
   if not game.play(move) { return }
   reply = refutation(before, move).map(it => turn_for(game.now, it))
-  made = Trial { game, move, fault: fault_of(before, move), reply }
-  @exercise = Exercise { slip, progress: :tried(made) }
+  @showing = :trial(Trial { slip: exercise.slip, game, move, fault: fault_of(before, move), reply })
 }
 
 task follow_game {

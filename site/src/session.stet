@@ -1,10 +1,8 @@
-// The game that's being played, and the computer's part in it.
+// The game that's being played and the player's choices, which the browser keeps.
 import storage
-import worker
-import ./computer { Level, choose_move }
+import ./computer { Level }
 import ./game { Game, deal }
 import ./position { Move, Position, Side }
-import ./review
 import ./saved_game { SavedGame }
 
 // Who plays Coral.
@@ -47,22 +45,18 @@ var replacement: Position? = none
 
 pub live was_dealt_again = @replacement == @current.start and not @has_player_moved
 
-// Neither the player nor the computer moves in the real game while an exercise is shown.
 pub fn play(move: Move) {
-  if review.exercise is not none { return }
   var game = copy @current
   if game.play(move) { keep(game) }
 }
 
 pub fn choose_opponent(choice: Opponent) { @saved_opponent.set(choice.name) }
+pub fn remember_opener(side: Side) { @saved_opener.set(side) }
 pub fn set_hints(is_on: Bool) { @saved_hints.set(is_on) }
 pub fn start_again() { keep(deal(new_seed(), @opener)) }
 
-pub fn choose_opener(side: Side) {
-  @saved_opener.set(side)
-
-  // An exercise's game is over, so the choice waits for the next one.
-  if review.exercise is not none { return }
+// A game that has a move stays as it is.
+pub fn give_first_move(side: Side) {
   game = @current.opened_by(side, new_seed())
   @replacement = if game.start == @current.start.with_turn(game.start.turn) {
     none
@@ -79,19 +73,6 @@ pub fn undo() { keep(@current.first_turns(@players_last_turn else return)) }
 // Drops the moves that came after this many.
 pub fn play_on_from(count: Size) { keep(@current.first_turns(count)) }
 
-task reply {
-  run while @is_computers_turn and not review.is_looking_back
-  restart on @current, @opponent
-
-  (now, seed) = (copy @current.now, new_seed())
-  level = @opponent.level else return
-
-  // The pause lets the player watch their own move land.
-  await sleep(if @current.turns.last()?.captures.is_empty() == false { 1800ms } else { 700ms })
-  chosen = await worker.run(() => choose_move(now, level, seed)) else choose_move(now, level, seed)
-  if chosen is some(move) { play(move) }
-}
-
 // A tab that's frozen misses what the others save. If the game has gone on without this one, its
 // change is dropped, and it catches up instead.
 fn keep(game: Game) {
@@ -99,4 +80,4 @@ fn keep(game: Game) {
   @saved_game.change(saved => if saved == shown { saved = SavedGame.of(game) })
 }
 
-fn new_seed() -> Int { Random.below(1 << 30) }
+pub fn new_seed() -> Int { Random.below(1 << 30) }

@@ -35,7 +35,7 @@ pub view SlipList() {
 view SlipCard(slip: Slip) {
   <button
     class="slip {slip.turn.side.name}"
-    aria-current={review.exercise?.slip.number == slip.number}
+    aria-current={review.slip?.number == slip.number}
     on.click={open(slip)}
   >
     <small>"Move {slip.number}, {slip.turn.side.title}"</small>

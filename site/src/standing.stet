@@ -1,4 +1,5 @@
 // The score, and whose turn it is.
+import ./game { Game }
 import ./position { Side, captures_to_win, longest_rest }
 import ./review
 import ./session
@@ -38,17 +39,19 @@ fn spoken_score(taken: Int) -> Text {
 }
 
 fn headline() -> Text {
-  if review.trial is some(trial) {
-    fault = trial.fault else return "That's a best move"
-    return "{wording.notation(trial.move)} {fault.label}"
+  match review.showing {
+    :present => state_of_play()
+    :earlier(game) if game.turns.is_empty() => "The start"
+    :earlier(game) => "Move {game.turns.size} of {session.current.turns.size}"
+    :exercise(_) => "Find a better move"
+    :trial(trial) => match trial.fault {
+      some(fault) => "{wording.notation(trial.move)} {fault.label}"
+      none => "That's a best move"
+    }
   }
+}
 
-  if review.exercise is not none { return "Find a better move" }
-  if review.is_looking_back {
-    if review.place == 0 { return "The start" }
-    return "Move {review.place} of {session.current.turns.size}"
-  }
-
+fn state_of_play() -> Text {
   now = session.current.now
   match session.outcome {
     some(:won(side)) => "{side.title} wins, {now.score(side)}–{now.score(side.other())}"
@@ -60,24 +63,24 @@ fn headline() -> Text {
 }
 
 fn detail() -> Text {
-  now = review.shown.now
-  if review.trial?.reply is some(reply) { return wording.retort(now, reply) }
-  var text = latest_event()
-  if now.outcome() is none and now.own.first_where(it => it.rested == longest_rest) is some(due) {
-    text += " {wording.must_leave(due.square)}"
+  game = review.shown
+  event = match review.showing {
+    :present if game.turns.is_empty() and not session.is_computers_turn => invitation(game.now.turn)
+    :exercise(exercise) => wording.slip(exercise.slip)
+    :trial(trial) if trial.reply is some(reply) => return wording.retort(game.now, reply)
+    :present | :earlier(_) | :trial(_) => latest_event(game)
   }
 
-  text
+  if game.now.outcome() is not none { return event }
+  due = game.now.own.first_where(it => it.rested == longest_rest) else return event
+  "{event} {wording.must_leave(due.square)}"
 }
 
-fn latest_event() -> Text {
-  if review.exercise is some(exercise) and review.trial is none {
-    return wording.slip(exercise.slip)
-  }
-
-  if review.shown.turns.last() is some(last) { return wording.report(last) }
-  opener = session.current.start.turn
-  if review.is_looking_back or session.is_computers_turn { return "{opener.title} moves first." }
+fn invitation(opener: Side) -> Text {
   color = if opener == :azure { "blue" } else { "red" }
   "Pick a {color} piece, and head for the small numbers in the middle."
+}
+
+fn latest_event(game: Game) -> Text {
+  wording.report(game.turns.last() else return "{game.start.turn.title} moves first.")
 }
