@@ -1,5 +1,6 @@
 import test_tabs { BrowserTab, css, open_tab }
-import ./steps
+import ./samples { quick_win }
+import ./steps { make_moves, marked, open_with_friend, press_slip }
 
 with test_tabs
 
@@ -8,7 +9,7 @@ test "the board shows 81 numbers with the primes lit, and five pieces a side" {
   expect tab.texts(css(".numeral")) == List.filled_by(81, i => "{i + 1}")
   expect tab.texts(css(".numeral.prime")).join(" ")
     == "2 3 5 7 11 13 17 19 23 29 31 37 41 43 47 53 59 61 67 71 73 79"
-  expect steps.marked(tab, ".lamps").map(it => "{it}") == tab.texts(css(".numeral.prime"))
+  expect marked(tab, ".lamps").map(it => "{it}") == tab.texts(css(".numeral.prime"))
   expect tab.texts(css(".numeral.prime:has(.shelter)")) == tab.texts(css(".numeral.prime"))
   expect tab.texts(css(".numeral:not(.prime):has(circle)")) == ["1", "4", "9", "25", "49"]
   expect tab.attribute(css(".numeral", text: "57"), "transform") == "translate(400 -400)"
@@ -22,7 +23,7 @@ test "the board shows 81 numbers with the primes lit, and five pieces a side" {
 test "the rules are summed up until the first move, and can always be opened in full" {
   tab = open_tab("/")
   expect tab.count(css(".primer")) == 1
-  steps.make_moves(tab, [(24, 8)])
+  make_moves(tab, [(24, 8)])
   expect tab.count(css(".primer")) == 0
   tab.click("Rules")
   expect tab.is_visible("The finer points") and tab.has_text(css("dialog"), "four moves ahead")
@@ -46,18 +47,18 @@ fn expect_to_fit(tab: BrowserTab) {
 
 test "every screen fits every layout's narrowest window" {
   set_time_limit(120s)
-  tab = steps.open_with_friend()
+  tab = open_with_friend()
   expect_to_fit(tab)
-  steps.make_moves(tab, steps.quick_win[..8])
+  make_moves(tab, quick_win[..8])
   expect_to_fit(tab)
-  steps.make_moves(tab, steps.quick_win[8..])
+  make_moves(tab, quick_win[8..])
   expect_to_fit(tab)
-  steps.press_slip(tab, 2)
+  press_slip(tab, 2)
   expect_to_fit(tab)
 
   // These leave an opened threat, and a capture that's certain.
   tab.store(:local, "game", none)
-  steps.make_moves(tab, [(44, 12), (16, 2), (24, 6), (32, 4)])
+  make_moves(tab, [(44, 12), (16, 2), (24, 6), (32, 4)])
   expect tab.count(css(".openings, .certain")) == 2
   expect_to_fit(tab)
   for control in ["Puzzles", "Show me", "Rules"] {
@@ -68,12 +69,12 @@ test "every screen fits every layout's narrowest window" {
 
 test "every control keeps the focus when it's pressed, unless that disables it" {
   set_time_limit(120s)
-  tab = steps.open_with_friend()
+  tab = open_with_friend()
   match each(Screen.all) {
-    :play => steps.make_moves(tab, steps.quick_win)
+    :play => make_moves(tab, quick_win)
     :puzzles => {
       tab.click("Puzzles")
-      steps.make_moves(tab, [(11, 3)])
+      make_moves(tab, [(11, 3)])
     }
   }
 

@@ -1,5 +1,5 @@
 import test_tabs { css }
-import ./steps { army, caption, headline, make_moves, marked, news, square, open_with_friend }
+import ./steps { army, caption, headline, make_moves, marked, news, open_with_friend, square }
 
 with test_tabs
 

@@ -1,7 +1,7 @@
 // What may be done to the game, which depends on what the page is showing. Every change to it goes
 // through here, whether it's the player's or the computer's.
-import widgets/dialog
 import worker
+import widgets/dialog
 import ./computer { choose_move }
 import ./position { Move, Side }
 import ./review

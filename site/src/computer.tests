@@ -1,5 +1,5 @@
-import ./model { move, random_position, set_out }
 import ./position { Outcome }
+import ./samples { after_moves, first_game_after, move, near_trap, random_position, set_out }
 
 fn play_match(azure: Level, coral: Level, seed: Int) -> Outcome? {
   var now = set_out([80, 26, 50, 42, 44], [64, 38, 66, 30, 32])
@@ -32,7 +32,7 @@ test "the scholar gets out of the way of a threat" {
 
 // Coral is a piece up. 65 → 5 would take another, and leave Azure's piece on 2 with no way out.
 test "every level sees a capture that traps" {
-  now = model.after_moves(set_out([48, 74, 50, 42, 81], [36, 58, 66, 30, 65]), [
+  now = after_moves(set_out([48, 74, 50, 42, 81], [36, 58, 66, 30, 65]), [
     (81, 1), (66, 6), (74, 2), (30, 31), (50, 49), (36, 4), (1, 8), (31, 30), (2, 10), (4, 2),
     (49, 50), (2, 12), (10, 2), (6, 1), (50, 10), (1, 4), (42, 20),
   ])
@@ -42,8 +42,7 @@ test "every level sees a capture that traps" {
 }
 
 test "the scholar and the professor spring a trap" {
-  start = set_out([74, 80, 24, 76, 44], [58, 64, 16, 60, 32])
-  now = model.after_moves(start, [(74, 73), (32, 72), (44, 43), (58, 56), (76, 77)])
+  now = first_game_after(near_trap + [(76, 77)])
   expect choose_move(now, each(Level.scholar, Level.professor), each(0..3)) == move(56, 74)
 }
 

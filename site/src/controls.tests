@@ -2,16 +2,18 @@
 import json
 import test_tabs { BrowserTab, css, open_tab, wait }
 import ./model
+import ./samples { Moves, first_start }
 import ./saved_game { SavedGame }
 import ./steps {
-  army, headline, logged_move, make_moves, news, open_after, open_with_friend, press_slip,
+  army, headline, logged_move, make_move, make_moves, news, open_after, open_with_friend,
+  press_slip,
 }
 
 with test_tabs
 
 const old_save = `{"azure":[26,42,46,74,81],"coral":[38,30,34,58,65],"moves":[]}`
 const old_armies = "26 42 46 74 81 against 38 30 34 58 65"
-const corals_win = [(38, 37), (42, 72), (30, 2), (26, 51), (37, 36), (46, 76), (36, 38)]
+const corals_win: Moves = [(38, 37), (42, 72), (30, 2), (26, 51), (37, 36), (46, 76), (36, 38)]
 
 fn open_old_save(opponent: Str = "A friend") -> BrowserTab {
   tab = open_tab("/")
@@ -127,7 +129,7 @@ test "Undo stops at the computer's opening move" {
   opening = logged(tab)
   saved = json.decode<SavedGame>(tab.stored(:local, "game") else "")
   made = model.plain_moves((saved.replay() else panic("the page saved it")).now)[0]
-  make_moves(tab, [(made.from, made.to)])
+  make_move(tab, made)
   wait(5s)
   expect logged(tab).size == 3 and tab.count(css(".primer")) == 0
   tab.click("New game")
@@ -173,7 +175,7 @@ test "choosing in a tab that has missed the first move leaves that game alone" {
 }
 
 test "a side that could force a capture is dealt a new game, and the page says why" {
-  expect model.can_force_capture(model.first_game_after([]).passed())
+  expect model.can_force_capture(first_start.passed())
   tab = open_with_friend()
   choose(tab, "Coral")
   dealt = armies(tab)

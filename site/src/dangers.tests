@@ -1,4 +1,5 @@
-import ./model { plain_losses, random_position }
+import ./model { plain_losses }
+import ./samples { random_position }
 
 test "each product that could take a piece has one tree, whose moves land together" (seed: u32) {
   now = random_position(seed)

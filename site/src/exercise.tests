@@ -1,9 +1,10 @@
 import json
 import test_tabs { BrowserTab, css, open_tab, wait }
-import ./model { first_game_after, plain_labels }
+import ./model { plain_labels }
+import ./samples { first_game_after, near_trap, quick_win, slow_win }
 import ./steps {
-  army, caption, headline, logged_move, make_moves, marked, near_trap, news, open_after, press_slip,
-  quick_win, slow_win, square,
+  army, caption, headline, logged_move, make_move, make_moves, marked, news, open_after, press_slip,
+  square,
 }
 
 with test_tabs
@@ -92,7 +93,7 @@ test "exactly the best moves are accepted, and every other gets its own label" {
   tab = open_after(slow_win)
   press_slip(tab, 8)
   for (made, label) in plain_labels(first_game_after(slow_win[..7])) {
-    make_moves(tab, [(made.from, made.to)])
+    make_move(tab, made)
     verdict = label.map(it => "{made.from}→{made.to} {it}") else "That's a best move"
     expect headline(tab) == verdict
     tab.click("Try again")

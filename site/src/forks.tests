@@ -1,6 +1,5 @@
-import ./model {
-  groups_making, move, plain_moves, random_position, set_out, squares, squares_after,
-}
+import ./model { groups_making, plain_moves, squares, squares_after }
+import ./samples { move, random_position, set_out }
 
 // The pieces that the side to move could take, found by trying every move.
 fn plain_targets(now: Position) -> List<Square> {

@@ -1,4 +1,5 @@
-import ./model { move, squares }
+import ./model { squares }
+import ./samples { move }
 
 test "a deal has five pieces a side in the open, and no first move takes any" (seed: u32) {
   start = deal(seed).start

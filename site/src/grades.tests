@@ -1,8 +1,9 @@
 import random
-import ./model {
-  after_moves, first_game_after, move, plain_grade, plain_moves, random_position, set_out,
+import ./model { plain_grade, plain_moves }
+import ./samples {
+  after_moves, first_game_after, first_start, move, near_trap, quick_win, random_position, set_out,
+  slow_win,
 }
-import ./steps { near_trap, quick_win, slow_win }
 
 fn grades_in(now: Position) -> List<Grade> { now.moves().map(it => grade_of(now, it)) }
 
@@ -21,7 +22,7 @@ test "a move gains by taking a piece safely, or by forcing a capture" {
 
 test "a move gives if a reply forces a capture, though none takes a piece" {
   expect is_calm(first_game_after([(74, 73)]))
-  expect grade_of(first_game_after([]), move(74, 73)) == :gives
+  expect grade_of(first_start, move(74, 73)) == :gives
 }
 
 fn before_exchange() -> Position {

@@ -1,5 +1,6 @@
 import test_tabs { css }
-import ./steps { make_moves, open_with_friend, quick_win }
+import ./samples { quick_win }
+import ./steps { make_moves, news, open_with_friend }
 
 with test_tabs
 
@@ -28,7 +29,7 @@ test "a move that takes two pieces plays out, reports and logs both" {
   tab = open_with_friend()
   make_moves(tab, quick_win)
   expect tab.texts(css(".equation")) == ["2 × 4 × 8 = 64", "4 × 8 = 32"]
-  expect steps.news(tab) == "Azure moved 6 to 4, taking 64 with 2 × 4 × 8 and 32 with 4 × 8."
+  expect news(tab) == "Azure moved 6 to 4, taking 64 with 2 × 4 × 8 and 32 with 4 × 8."
   expect tab.texts(css(".log li")).last() == "6→4 takes 64 and 32"
 }
 

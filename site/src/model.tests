@@ -1,46 +1,11 @@
-// A slow, plain version of the rules, and helpers for the other tests. It knows nothing of rays or
-// recipes: it compares coordinates, and multiplies every group of pieces.
-import random
+// A slow, plain version of the rules. It knows nothing of rays or recipes: it compares coordinates,
+// and multiplies every group of pieces.
 import ./grades { Grade }
-import ./position { Move, Piece, Position, Side }
+import ./position { Move, Piece, Position }
+import ./samples { move }
 import ./spiral { Point, Square, point_of }
 
-pub fn set_out(azure: [Square], coral: [Square], opener: Side = :azure) -> Position {
-  Position.set_out(azure, coral, opener) else panic("the test's position is unsound")
-}
-
-pub fn move(from: Square, to: Square) -> Move { Move { from, to } }
-
-pub fn after_moves(start: Position, moves: [(Square, Square)]) -> Position {
-  var now = copy start
-  for (from, to) in moves { now = now.after(move(from, to)) }
-  now
-}
-
-// The position after these moves of the first game.
-pub fn first_game_after(moves: [(Int, Int)]) -> Position {
-  start = set_out([74, 80, 24, 76, 44], [58, 64, 16, 60, 32])
-  after_moves(start, moves.map(((from, to)) => (Square(from), Square(to))))
-}
-
 pub fn squares(army: [Piece]) -> List<Square> { army.map(piece => piece.square) }
-
-// A position from the middle of a random game. Low squares are favored, since captures need them.
-// Only one piece a side starts in shelter, because two would be due out together and jam the game.
-pub fn random_position(seed: Int) -> Position {
-  var rng = random.new(seed)
-  loop {
-    places: List<Square> = List.filled_by(10, i => 1 + rng.below(if i % 5 == 0 { 12 } else { 60 }))
-    var now = Position.set_out(places[..5], places[5..]) else continue
-    if [now.own, now.enemy].any(army => army.count(piece => piece.rested > 0) > 1) { continue }
-    for _ in 0..rng.below(8) {
-      moves = now.moves()
-      now = now.after(rng.sample(moves, min(6, moves.size)).min_by(it => it.to) else break)
-    }
-
-    return now
-  }
-}
 
 // Every group of two or more of the numbers that multiplies to the target.
 pub fn groups_making(target: Square, numbers: [Square]) -> List<List<Square>> {

@@ -1,5 +1,6 @@
 import test_tabs { css }
-import ./steps { caption, make_moves, marked, open_with_friend, square }
+import ./samples { near_trap }
+import ./steps { caption, headline, make_moves, marked, open_with_friend, square }
 
 with test_tabs
 
@@ -73,12 +74,12 @@ test "a move that traps is no fork, and its hint says that it wins" {
   tab.hover(square(10))
   expect caption(tab) == "76 → 10 wins. Coral would have no legal move."
   tab.click(square(10))
-  expect steps.headline(tab) == "Azure wins: Coral has no legal move"
+  expect headline(tab) == "Azure wins: Coral has no legal move"
 }
 
 test "a move that lets the enemy trap the mover is marked, and the trap's hint says that it wins" {
   tab = open_with_friend()
-  make_moves(tab, steps.near_trap)
+  make_moves(tab, near_trap)
   tab.click(square(73))
   expect marked(tab, ".destination").has(74) and not marked(tab, ":has(> .peril)").has(74)
   tab.click(square(76))
@@ -90,7 +91,7 @@ test "a move that lets the enemy trap the mover is marked, and the trap's hint s
   tab.hover(square(74))
   expect caption(tab) == "56 → 74 wins. Azure would have no legal move."
   tab.click(square(74))
-  expect steps.headline(tab) == "Coral wins: Azure has no legal move"
+  expect headline(tab) == "Coral wins: Azure has no legal move"
 }
 
 // After the fork, Azure's piece on 2 is due out, and 66 → 8 closes its last diagonal.
@@ -106,7 +107,7 @@ test "a fork that risks a trap says so on its card" {
   expect caption(tab) == "57 → 3 forks 24 and 66. Coral could trap Azure in reply."
   tab.click(square(3))
   make_moves(tab, [(66, 8)])
-  expect steps.headline(tab) == "Coral wins: Azure has no legal move"
+  expect headline(tab) == "Coral wins: Azure has no legal move"
 }
 
 // Coral's 2 can slide to 74 and shut Azure in, or stay for 2 × 14 or 2 × 40.

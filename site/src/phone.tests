@@ -1,8 +1,8 @@
 // What's in view, mostly on a phone.
 import test_tabs { BrowserTab, becomes_true, css, wait }
+import ./samples { melee, quick_win, slow_win }
 import ./steps {
-  caption, headline, logged_move, make_moves, marked, melee, open_after, press_slip, quick_win,
-  slow_win, square,
+  caption, headline, logged_move, make_moves, marked, open_after, press_slip, square,
 }
 
 with test_tabs

@@ -3,12 +3,15 @@ import json
 import random
 import test_tabs { BrowserTab, css, wait }
 import ./forks { find_forks }
-import ./model { Loss, groups_making, plain_captures, plain_losses, plain_moves, set_out, squares }
+import ./model { Loss, groups_making, plain_captures, plain_losses, plain_moves, squares }
 import ./position { Position }
 import ./puzzle { best_defense, compose }
+import ./samples { first_game_after, first_start, move, quick_win, set_out, slow_win }
 import ./saved_game { SavedGame }
 import ./spiral { Square }
-import ./steps { army, headline, logged_move, make_moves, open_with_friend }
+import ./steps {
+  army, headline, logged_move, make_move, make_moves, open_after, open_with_friend, press_slip,
+}
 
 with test_tabs
 
@@ -216,7 +219,7 @@ test "every capture is listed and ringed, however crowded the game" {
   tab = open_at(now)
   for (from, to) in saved.moves {
     make_moves(tab, [(from, to)])
-    now = now.after(model.move(from, to))
+    now = now.after(move(from, to))
     expect_shown(tab, now)
   }
 
@@ -226,13 +229,13 @@ test "every capture is listed and ringed, however crowded the game" {
 // Azure's last move, 6 → 4, takes whatever Coral has left on 32 and 64.
 test "the page follows a game to a win by three captures, or by more" {
   (last_reply, score): ((Square, Square), Int) = each(((64, 63), 3), ((57, 58), 4))
-  var now = set_out([74, 80, 24, 76, 44], [58, 64, 16, 60, 32])
-  var moves = steps.quick_win.map(((from, to)) => (Square(from), Square(to)))
+  var now = copy first_start
+  var moves = copy quick_win
   moves[7] = last_reply
   tab = open_at(now)
   for (from, to) in moves {
     make_moves(tab, [(from, to)])
-    now = now.after(model.move(from, to))
+    now = now.after(move(from, to))
     expect_shown(tab, now)
   }
 
@@ -243,7 +246,7 @@ test "each earlier position is shown as it was, with its own threats, whichever 
   set_time_limit(120s)
   saved = crowded_games[1]
   var positions: List<Position> = [set_out(saved.azure, saved.coral)]
-  for i, (from, to) in saved.moves { positions.push(positions[i].after(model.move(from, to))) }
+  for i, (from, to) in saved.moves { positions.push(positions[i].after(move(from, to))) }
   tab = open_with_friend()
   tab.store(:local, "game", json.encode(saved))
   for place in reverse 0..saved.moves.size {
@@ -262,13 +265,13 @@ test "each earlier position is shown as it was, with its own threats, whichever 
 
 test "an exercise shows the threats before the slip, and then those after the move that's tried" {
   set_time_limit(120s)
-  tab = steps.open_after(steps.slow_win)
+  tab = open_after(slow_win)
   for number in [2, 7, 8, 11] {
-    now = model.first_game_after(steps.slow_win[..number - 1])
-    steps.press_slip(tab, number)
+    now = first_game_after(slow_win[..number - 1])
+    press_slip(tab, number)
     for made in plain_moves(now).sorted_by(it => it.to)[..3] {
       expect_shown(tab, now)
-      make_moves(tab, [(made.from, made.to)])
+      make_move(tab, made)
       expect_shown(tab, now.after(made))
       tab.click("Try again")
     }
@@ -294,7 +297,7 @@ test "a puzzle lists and rings every capture at each step, however it ends" {
     }
 
     made = chosen else panic("a puzzle can end in each way")
-    if now.turn == :azure { make_moves(tab, [(made.from, made.to)]) } else { wait(1s) }
+    if now.turn == :azure { make_move(tab, made) } else { wait(1s) }
     now = now.after(made)
     expect_threats_shown(tab, now)
   }
@@ -322,7 +325,7 @@ test "every fork is listed with its targets and its own verdict" {
   tab = open_at(now)
   for (from, to) in saved.moves {
     make_moves(tab, [(from, to)])
-    now = now.after(model.move(from, to))
+    now = now.after(move(from, to))
     var expected = List<Text>()
     for fork in find_forks(now) {
       verdict = plain_verdict(now.after(fork.move))
@@ -366,7 +369,7 @@ test "the page follows a random game through its moves, Undo and reloads" {
         // Low squares are favored, since captures need them.
         moves = plain_moves(now)
         made = rng.sample(moves, min(8, moves.size)).min_by(it => it.to) else continue
-        make_moves(tab, [(made.from, made.to)])
+        make_move(tab, made)
         earlier.push(now)
         now = now.after(made)
       }

@@ -1,4 +1,5 @@
-import ./model { after_moves, move, random_position, set_out, squares }
+import ./model { squares }
+import ./samples { after_moves, move, random_position, set_out }
 
 test "a piece slides diagonally until it's blocked, or steps one square sideways" {
   start = set_out([10, 74, 75, 76, 77], [36, 62, 63, 65, 69])

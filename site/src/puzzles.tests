@@ -1,5 +1,5 @@
 import test_tabs { BrowserTab, css, open_tab, wait }
-import ./steps { army, headline, make_moves, marked, square }
+import ./steps { army, headline, make_moves, marked, news, open_with_friend, square }
 
 with test_tabs
 
@@ -14,7 +14,7 @@ fn open_puzzles() -> BrowserTab {
 test "the first puzzle promises a capture, and not a piece won, since Coral can take one back" {
   tab = open_puzzles()
   expect (army(tab, "azure"), army(tab, "coral")) == ("11 8 40 34 80", "18 45 35 59 57")
-  expect steps.news(tab)
+  expect news(tab)
     == "Just one move forces a capture without allowing one first. It threatens two or more pieces."
   tab.click("Show me")
   expect tab.texts(css(".forks .lead"))[0] == "11 → 3 forks 18, 45 and 57 forces a capture"
@@ -127,7 +127,7 @@ test "trying again before Coral replies cancels the reply" {
 }
 
 test "a visit to the puzzles leaves the game as it was, with nothing in hand" {
-  tab = steps.open_with_friend()
+  tab = open_with_friend()
   make_moves(tab, [(44, 2), (58, 57)])
   tab.click("Puzzles")
   tab.click(square(80))

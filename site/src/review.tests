@@ -1,7 +1,7 @@
 import test_tabs { BrowserTab, becomes_true, css, open_tab, wait }
+import ./samples { quick_win }
 import ./steps {
-  army, headline, logged_move, make_moves, marked, news, open_after, open_with_friend, quick_win,
-  square,
+  army, headline, logged_move, make_moves, marked, news, open_after, open_with_friend, square,
 }
 
 with test_tabs

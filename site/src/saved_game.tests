@@ -1,5 +1,6 @@
 import test_tabs { css, open_tab, wait }
-import ./steps { army, headline, make_moves, news, open_with_friend }
+import ./samples { quick_win }
+import ./steps { army, headline, make_moves, news, open_after, open_with_friend }
 
 with test_tabs
 
@@ -14,7 +15,7 @@ test "a reload keeps the game, its history and the opponent" {
 }
 
 test "a reload keeps the hints off, and still lists the threats" {
-  tab = steps.open_after([(24, 10), (58, 57)])
+  tab = open_after([(24, 10), (58, 57)])
   expect tab.texts(css(".forks strong")) == ["80 → 8", "44 → 8"]
   tab.click("Hints")
   tab.reload()
@@ -23,7 +24,7 @@ test "a reload keeps the hints off, and still lists the threats" {
 }
 
 test "a saved opponent that doesn't exist becomes the pupil, and the game is kept" {
-  tab = steps.open_after([(24, 6), (58, 57)])
+  tab = open_after([(24, 6), (58, 57)])
   tab.store(:local, "opponent", `"wizard"`)
   tab.reload()
   expect tab.value("Against") == "pupil" and headline(tab) == "Your move"
@@ -99,7 +100,7 @@ test "a move in a tab that has fallen behind doesn't erase the game that went on
 type Change = make_move | undo | start_again | play_on | let_computer_reply
 
 fn quick_win_after(turns: Int) -> Text {
-  moves = steps.quick_win[..turns].map(((from, to)) => (Square(from), Square(to)))
+  moves = quick_win[..turns]
   json.encode(SavedGame { azure: [74, 80, 24, 76, 44], coral: [58, 64, 16, 60, 32], moves })
 }
 
@@ -111,7 +112,7 @@ test "whatever changes the game, a tab that has missed a save keeps that save an
   tab.store(:local, "game", quick_win_after(seen))
   tab.store(:local, "game", quick_win_after(saved), is_heard: false)
   match change {
-    :make_move => make_moves(tab, [steps.quick_win[seen]])
+    :make_move => make_moves(tab, [quick_win[seen]])
     :undo => tab.click("Undo")
     :start_again => {
       tab.click("New game")
@@ -138,11 +139,11 @@ test "the game goes on when nothing can be saved" {
 
 test "moves that couldn't be saved aren't undone by the older save, and are kept once there's room" {
   tab = open_with_friend()
-  make_moves(tab, steps.quick_win[..2])
+  make_moves(tab, quick_win[..2])
   tab.set_storage_full(true)
-  make_moves(tab, steps.quick_win[2..5])
+  make_moves(tab, quick_win[2..5])
   expect tab.count(css(".log li")) == 5 and tab.stored(:local, "game") == quick_win_after(2)
   tab.set_storage_full(false)
-  make_moves(tab, steps.quick_win[5..6])
+  make_moves(tab, quick_win[5..6])
   expect tab.stored(:local, "game") == quick_win_after(6)
 }

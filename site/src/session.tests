@@ -1,5 +1,6 @@
 import test_tabs { css, open_tab, wait }
 import ./model
+import ./samples { quick_win }
 import ./steps { army, headline, make_moves, marked, news, open_with_friend, square }
 
 with test_tabs
@@ -40,7 +41,7 @@ test "Undo takes back a move, with the reply if that has come" {
 test "against the computer, each Undo goes back one round" {
   tab = open_with_friend()
   var rounds = List<(Text, Text)>()
-  for moves in steps.quick_win[..8].chunks(2) {
+  for moves in quick_win[..8].chunks(2) {
     rounds.push((army(tab, "azure"), army(tab, "coral")))
     make_moves(tab, moves)
   }
@@ -111,7 +112,7 @@ test "each new game is a fresh deal with no threats" {
 
 test "reaching three captures wins, and then nothing moves" {
   tab = open_with_friend()
-  make_moves(tab, steps.quick_win)
+  make_moves(tab, quick_win)
   expect headline(tab) == "Azure wins, 4–0"
   expect tab.name_of(css(".score.azure .slots")) == "4 captures"
   expect tab.texts(css(".score.azure .filled")) == ["60", "16", "64", "32"]
@@ -125,7 +126,7 @@ test "Coral can win too" {
   tab = open_with_friend()
   tab.store(:local, "game", `{"azure":[57,64,16,60,32],"coral":[74,80,24,76,44],"moves":[[57,58]]}`)
   tab.reload()
-  make_moves(tab, steps.quick_win)
+  make_moves(tab, quick_win)
   expect headline(tab) == "Coral wins, 4–0" and tab.count(css(".triumph.coral")) == 1
   expect tab.texts(css(".score.coral .filled")) == ["60", "16", "64", "32"]
   expect tab.texts(css(".spoils h3")) == ["Azure took nothing", "Coral took"]

@@ -1,10 +1,9 @@
 import json
 import test_tabs { BrowserTab, becomes_true, css, wait }
+import ./samples { Moves, near_trap, quick_win, slow_win }
 import ./saved_game { SavedGame }
 import ./spiral { Square }
-import ./steps {
-  headline, logged_move, make_moves, near_trap, open_after, open_with_friend, quick_win, slow_win,
-}
+import ./steps { headline, logged_move, open_after, open_with_friend }
 
 with test_tabs
 
@@ -82,14 +81,13 @@ test "when one finished game replaces another, so do its slips" {
   expect cards(tab) == quick_win_cards and queried(tab) == [2, 6, 8]
 }
 
-fn save_of(moves: [(Int, Int)]) -> Text {
-  made = moves.map(((from, to)) => (Square(from), Square(to)))
-  json.encode(SavedGame { azure: [74, 80, 24, 76, 44], coral: [58, 64, 16, 60, 32], moves: made })
+fn save_of(moves: [(Square, Square)]) -> Text {
+  json.encode(SavedGame { azure: [74, 80, 24, 76, 44], coral: [58, 64, 16, 60, 32], moves })
 }
 
 // Both sides shuffle to and fro for this many moves, and then the quick win follows.
 fn long_game(shuffles: Size) -> Text {
-  shuffle = [(80, 81), (58, 57), (81, 80), (57, 58)]
+  shuffle: Moves = [(80, 81), (58, 57), (81, 80), (57, 58)]
   save_of(List.filled_by(shuffles, i => shuffle[i % 4]) + quick_win)
 }
 

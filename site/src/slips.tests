@@ -1,7 +1,10 @@
-import ./model { first_game_after, move, plain_labels, random_position }
-import ./steps { near_trap, quick_win, slow_win }
+import ./model { plain_labels }
+import ./samples {
+  first_game_after, first_start, move, near_trap, quick_win, random_position, slow_win,
+}
+import ./spiral { Square }
 
-fn best_after(moves: [(Int, Int)]) -> Text {
+fn best_after(moves: [(Square, Square)]) -> Text {
   best_moves(first_game_after(moves)).map(it => "{it.from}→{it.to}").join(" ")
 }
 
@@ -30,7 +33,7 @@ test "a slip has the first label that fits" {
 
 test "a move that loses or gives is refuted, by a capture if there is one" {
   expect refutation(first_game_after(quick_win[..1]), move(16, 15)) == move(76, 10)
-  expect refutation(first_game_after([]), move(74, 73)) == move(32, 6)
+  expect refutation(first_start, move(74, 73)) == move(32, 6)
   expect refutation(first_game_after(near_trap), move(76, 77)) == move(56, 74)
   expect refutation(first_game_after(slow_win[..6]), move(74, 75)) is none
 }

@@ -1,11 +1,12 @@
 import random
 import test_tabs { BrowserTab, css, open_blank_tab }
-import ./model { first_game_after, plain_moves }
-import ./steps { army, caption, marked, open_with_friend, square }
+import ./model { plain_moves }
+import ./samples { first_start }
+import ./steps { army, caption, make_moves, marked, open_with_friend, square }
 
 with test_tabs
 
-fn carry(tab: BrowserTab, from: Int, to: Str) {
+fn carry(tab: BrowserTab, from: Square, to: Str) {
   tab.point_at(square(from), 20.0, 20.0)
   tab.pointer_down()
   tab.point_at(to, 20.0, 20.0)
@@ -49,7 +50,7 @@ const stray_keys: List<Text> = ["left", "right", "up", "down", "enter", "space"]
 test "whatever stray keys are pressed, a dragged piece lands where it's let go, or not at all" {
   set_time_limit(120s)
   var rng = random.new(each(0..3))
-  now = first_game_after([])
+  now = first_start
   legal = plain_moves(now)
   tab = open_with_friend()
   for _ in 0..15 {
@@ -87,7 +88,7 @@ type Hold = by_drag | by_click | by_key
 test "however a Coral piece is held, it's put back when the computer takes over" {
   hold = each(Hold.all)
   tab = open_with_friend()
-  steps.make_moves(tab, [(44, 2)])
+  make_moves(tab, [(44, 2)])
   match hold {
     :by_drag => carry(tab, 58, square(57))
     :by_click => tab.click(square(58))

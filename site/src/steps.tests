@@ -1,22 +1,7 @@
 // Steps that the page tests share.
 import test_tabs { BrowserTab, becomes_true, css, open_tab }
-
-// Azure takes 60 with 6 × 10 and 16 with 2 × 8, and then lands on 4 to take both 32 and 64.
-pub const quick_win = [
-  (24, 6), (58, 57), (44, 8), (57, 58), (76, 10), (58, 57), (10, 2), (57, 58), (6, 4),
-]
-
-// Azure passes up a capture and then a win, before winning in the same way.
-pub const slow_win = [
-  (24, 6), (58, 57), (44, 8), (57, 58), (76, 10), (58, 57), (74, 75), (57, 58), (10, 2), (58, 57),
-  (75, 74), (57, 58), (6, 4),
-]
-
-// Azure's piece on 73 is then due out next turn. After 76 → 77, Coral's 56 → 74 shuts it in.
-pub const near_trap = [(74, 73), (32, 72), (44, 43), (58, 56)]
-
-// These leave Azure on 74, 80, 4, 76 and 2, and Coral on 58, 64, 16, 60 and 12.
-pub const melee = [(24, 6), (32, 31), (44, 2), (31, 3), (6, 4), (3, 12)]
+import ./position { Move }
+import ./spiral { Square }
 
 pub fn open_with_friend() -> BrowserTab {
   tab = open_tab("/")
@@ -24,19 +9,21 @@ pub fn open_with_friend() -> BrowserTab {
   tab
 }
 
-pub fn open_after(moves: [(Int, Int)]) -> BrowserTab {
+pub fn open_after(moves: [(Square, Square)]) -> BrowserTab {
   tab = open_with_friend()
   make_moves(tab, moves)
   tab
 }
 
-pub fn square(number: Int) -> Text { css("#square-{number}") }
+pub fn square(number: Square) -> Text { css("#square-{number}") }
 
-pub fn make_moves(tab: BrowserTab, moves: [(Int, Int)]) {
-  for (from, to) in moves {
-    tab.click(square(from))
-    tab.click(square(to))
-  }
+pub fn make_moves(tab: BrowserTab, moves: [(Square, Square)]) {
+  for (from, to) in moves { make_move(tab, Move { from, to }) }
+}
+
+pub fn make_move(tab: BrowserTab, move: Move) {
+  tab.click(square(move.from))
+  tab.click(square(move.to))
 }
 
 // Moves are numbered from 1.

@@ -1,6 +1,7 @@
 import test_tabs { BrowserTab, css }
+import ./samples { Moves, melee }
 import ./spiral
-import ./steps { make_moves, marked, melee, open_with_friend, square }
+import ./steps { headline, make_moves, marked, open_with_friend, square }
 
 with test_tabs
 
@@ -11,7 +12,7 @@ test "a game starts with no threats" {
 }
 
 // These leave Azure on 74, 80, 24, 76 and 2, and Coral on 58, 64, 16, 60 and 4.
-const skirmish = [(44, 2), (32, 4)]
+const skirmish: Moves = [(44, 2), (32, 4)]
 
 test "both sides' captures are listed, and their targets are ringed" {
   tab = open_with_friend()
@@ -161,7 +162,7 @@ test "a trapped side has no next turn, so nothing is ringed" {
   make_moves(tab, [(72, 73), (71, 72), (77, 78), (65, 5)])
   expect marked(tab, ".sight") == [75]
   make_moves(tab, [(78, 77), (69, 70)])
-  expect steps.headline(tab) == "Coral wins: Azure has no legal move"
+  expect headline(tab) == "Coral wins: Azure has no legal move"
   expect marked(tab, ".sight").is_empty()
 }
 
@@ -169,7 +170,7 @@ const opened_heading = "Coral could take, depending on Azure's move"
 const certain_capture = "Whatever Azure plays, Coral can take a piece."
 
 // Azure's piece on 4 is all that keeps Coral's 16 from 2, and after these it has to leave.
-const pinned = [(44, 2), (32, 13), (2, 4), (13, 12), (80, 49), (58, 59)]
+const pinned: Moves = [(44, 2), (32, 13), (2, 4), (13, 12), (80, 49), (58, 59)]
 
 test "a threat that a move would open is listed and ringed, with hints on or off" {
   tab = open_with_friend()

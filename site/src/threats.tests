@@ -1,4 +1,5 @@
-import ./model { after_moves, move, random_position, set_out }
+import ./model
+import ./samples { after_moves, move, random_position, set_out }
 
 test "each product is a threat of its own, with every move that completes it" {
   now = set_out([2, 6, 16, 14, 76], [24, 48, 63, 65, 69])
