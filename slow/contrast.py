@@ -32,7 +32,7 @@ SCENES = [
 def take_pictures():
     """Returns the box around each scene's number, as x, y, width and height."""
     lines = [
-        f"tab = steps.open_with_friend(); steps.make_moves(tab, {moves}); "
+        f"tab = steps.open_after({moves}); "
         f'tab.click(steps.square({piece})); wait(3s); tab.screenshot("contrast-{scene}"); '
         f"_ = tab.bounding_box(css(\".captures [data-square='{square}']\")); "
         f'box = tab.bounding_box(css(".numeral text", text: "{square}")); '

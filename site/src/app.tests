@@ -1,6 +1,6 @@
 import test_tabs { BrowserTab, css, open_tab }
-import ./samples { quick_win }
-import ./steps { make_moves, marked, open_with_friend, press_slip }
+import ./samples { quick_win, save_of }
+import ./steps { make_moves, marked, open_after, press_slip, save_from_another_tab }
 
 with test_tabs
 
@@ -47,7 +47,7 @@ fn expect_to_fit(tab: BrowserTab) {
 
 test "every screen fits every layout's narrowest window" {
   set_time_limit(120s)
-  tab = open_with_friend()
+  tab = open_after([])
   expect_to_fit(tab)
   make_moves(tab, quick_win[..8])
   expect_to_fit(tab)
@@ -57,7 +57,7 @@ test "every screen fits every layout's narrowest window" {
   expect_to_fit(tab)
 
   // These leave an opened threat, and a capture that's certain.
-  tab.store(:local, "game", none)
+  save_from_another_tab(tab, save_of([]))
   make_moves(tab, [(44, 12), (16, 2), (24, 6), (32, 4)])
   expect tab.count(css(".openings, .certain")) == 2
   expect_to_fit(tab)
@@ -69,7 +69,7 @@ test "every screen fits every layout's narrowest window" {
 
 test "every control keeps the focus when it's pressed, unless that disables it" {
   set_time_limit(120s)
-  tab = open_with_friend()
+  tab = open_after([])
   match each(Screen.all) {
     :play => make_moves(tab, quick_win)
     :puzzles => {

@@ -1,12 +1,10 @@
 import test_tabs { css }
-import ./steps { army, caption, headline, make_moves, marked, news, open_with_friend, square }
+import ./steps { army, caption, headline, make_moves, marked, news, open_after, square }
 
 with test_tabs
 
-// The first game has Azure on 74, 80, 24, 76 and 44, and Coral on 58, 64, 16, 60 and 32.
-
 test "a piece that's picked up shows where it can go, until it's put back" {
-  tab = open_with_friend()
+  tab = open_after([])
   tab.click(square(24))
   expect marked(tab, ".destination") == [6, 8, 9, 10, 18, 23, 25, 28, 38, 46, 47, 48, 54, 66]
   tab.click(square(74))
@@ -20,8 +18,7 @@ test "a piece that's picked up shows where it can go, until it's put back" {
 }
 
 test "a refused move is explained, and the piece stays in hand" {
-  tab = open_with_friend()
-  make_moves(tab, [(80, 8)])
+  tab = open_after([(80, 8)])
   expect caption(tab) == "A piece is in the way between 80 and 8."
   tab.click(square(7))
   expect caption(tab) == "80 can’t reach 7. Slide along a diagonal, or step one square sideways."
@@ -35,8 +32,7 @@ test "a refused move is explained, and the piece stays in hand" {
 }
 
 test "a product takes a piece, scores, and keeps the enemy off that square" {
-  tab = open_with_friend()
-  make_moves(tab, [(44, 2), (58, 57), (24, 8)])
+  tab = open_after([(44, 2), (58, 57), (24, 8)])
   expect army(tab, "coral") == "57 64 60 32"
   expect news(tab) == "Azure moved 24 to 8, taking 16 with 2 × 8."
   expect tab.texts(css(".score.azure .filled")) == ["16"]
@@ -48,8 +44,7 @@ test "a product takes a piece, scores, and keeps the enemy off that square" {
 }
 
 test "a piece on a prime counts down, and then has to leave" {
-  tab = open_with_friend()
-  make_moves(tab, [(24, 23), (58, 57)])
+  tab = open_after([(24, 23), (58, 57)])
   expect tab.name_of(square(23)) == "23, prime, Azure piece, may stay 2 more turns"
   expect tab.count(css(".pip.lit")) == 2
   make_moves(tab, [(80, 81), (57, 58), (81, 80), (58, 57)])
@@ -63,7 +58,7 @@ test "a piece on a prime counts down, and then has to leave" {
 }
 
 test "the board can be played from the keyboard" {
-  tab = open_with_friend()
+  tab = open_after([])
   tab.focus(square(74))
   for key in ["down", "enter", "escape"] { tab.press(key) }
   expect marked(tab, ".origin").is_empty()

@@ -2,34 +2,25 @@
 import json
 import test_tabs { BrowserTab, css, open_tab, wait }
 import ./model
-import ./samples { Moves, first_start }
+import ./samples { Moves, fair_start, first_armies, first_start, old_save_of }
 import ./saved_game { SavedGame }
 import ./steps {
-  army, headline, logged_move, make_move, make_moves, news, open_after, open_with_friend,
-  press_slip,
+  armies, army, headline, logged_move, make_move, make_moves, news, open_after, open_saved,
+  press_slip, save_from_another_tab, stored_game,
 }
 
 with test_tabs
 
-const old_save = `{"azure":[26,42,46,74,81],"coral":[38,30,34,58,65],"moves":[]}`
+const old_save = old_save_of([], start: fair_start)
 const old_armies = "26 42 46 74 81 against 38 30 34 58 65"
 const corals_win: Moves = [(38, 37), (42, 72), (30, 2), (26, 51), (37, 36), (46, 76), (36, 38)]
 
-fn open_old_save(opponent: Str = "A friend") -> BrowserTab {
-  tab = open_tab("/")
-  tab.type("Against", opponent)
-  tab.store(:local, "game", old_save)
-  tab.reload()
-  tab
-}
-
 fn choose(tab: BrowserTab, side: Str) { tab.type("First move", side) }
 fn choice(tab: BrowserTab) -> Text { tab.value("First move") }
-fn armies(tab: BrowserTab) -> Text { "{army(tab, "azure")} against {army(tab, "coral")}" }
 fn logged(tab: BrowserTab) -> List<Text> { tab.texts(css(".log li")) }
 
 test "before any move, the choice passes the turn at once, and is remembered" {
-  tab = open_old_save()
+  tab = open_saved(old_save)
   expect choice(tab) == "azure" and headline(tab) == "Azure to move"
   choose(tab, "Coral")
   for _ in 0..2 {
@@ -45,7 +36,7 @@ test "before any move, the choice passes the turn at once, and is remembered" {
 }
 
 test "a game that Coral opened stays Coral's until New game" {
-  tab = open_old_save()
+  tab = open_saved(old_save)
   choose(tab, "Coral")
   make_moves(tab, [(38, 37)])
   expect tab.texts(logged_move(1)) == ["38→37"] and tab.texts(css(".log li.coral")) == ["38→37"]
@@ -66,7 +57,7 @@ test "a game that Coral opened stays Coral's until New game" {
 }
 
 test "a game that Coral opened is judged, looked through and played on" {
-  tab = open_old_save()
+  tab = open_saved(old_save)
   choose(tab, "Coral")
   make_moves(tab, corals_win)
   expect headline(tab) == "Coral wins, 3–0"
@@ -88,7 +79,7 @@ test "a game that Coral opened is judged, looked through and played on" {
 }
 
 test "after a move, the choice waits for New game" {
-  tab = open_old_save()
+  tab = open_saved(old_save)
   make_moves(tab, [(26, 51)])
   choose(tab, "Coral")
   expect tab.texts(css(".log li.azure")) == ["26→51"] and logged(tab).size == 1
@@ -107,7 +98,7 @@ fn expect_computer_to_open(tab: BrowserTab) {
 }
 
 test "the computer opens, and the game isn't under way until the player has moved" {
-  tab = open_old_save("Scholar (fair)")
+  tab = open_saved(old_save, against: "Scholar (fair)")
   choose(tab, "Coral")
   expect_computer_to_open(tab)
   tab.click("New game")
@@ -123,11 +114,11 @@ test "the computer opens, and the game isn't under way until the player has move
 }
 
 test "Undo stops at the computer's opening move" {
-  tab = open_old_save("Scholar (fair)")
+  tab = open_saved(old_save, against: "Scholar (fair)")
   choose(tab, "Coral")
   wait(5s)
   opening = logged(tab)
-  saved = json.decode<SavedGame>(tab.stored(:local, "game") else "")
+  saved = json.decode<SavedGame>(stored_game(tab) else "")
   made = model.plain_moves((saved.replay() else panic("the page saved it")).now)[0]
   make_move(tab, made)
   wait(5s)
@@ -141,7 +132,7 @@ test "Undo stops at the computer's opening move" {
 }
 
 test "with two tabs open the computer opens once, or not at all if Azure is chosen in time" {
-  (first, second) = (open_old_save("Scholar (fair)"), open_tab("/"))
+  (first, second) = (open_saved(old_save, against: "Scholar (fair)"), open_tab("/"))
   choose(first, "Coral")
   wait(each(100ms, 699ms))
   is_withdrawn = each(true, false)
@@ -152,7 +143,7 @@ test "with two tabs open the computer opens once, or not at all if Azure is chos
 }
 
 test "tabs share the choice and the game, and Azure still opens a puzzle" {
-  (first, second) = (open_old_save(), open_tab("/"))
+  (first, second) = (open_saved(old_save), open_tab("/"))
   choose(first, "Coral")
   make_moves(first, [(38, 37)])
   expect logged(second) == ["38→37"] and headline(second) == "Azure to move"
@@ -165,21 +156,20 @@ test "tabs share the choice and the game, and Azure still opens a puzzle" {
 }
 
 test "choosing in a tab that has missed the first move leaves that game alone" {
-  tab = open_with_friend()
-  if each(true, false) { tab.store(:local, "game", old_save) }
-  newer = old_save.replace("[]", "[[26,51]]")
-  tab.store(:local, "game", newer, is_heard: false)
+  tab = if each(true, false) { open_saved(old_save) } else { open_after([]) }
+  newer = old_save_of([(26, 51)], start: fair_start)
+  save_from_another_tab(tab, newer, is_heard: false)
   choose(tab, "Coral")
-  expect tab.stored(:local, "game") == newer and tab.texts(css(".log li.azure")) == ["26→51"]
+  expect stored_game(tab) == newer and tab.texts(css(".log li.azure")) == ["26→51"]
   expect tab.count(css(".redeal")) == 0
 }
 
 test "a side that could force a capture is dealt a new game, and the page says why" {
   expect model.can_force_capture(first_start.passed())
-  tab = open_with_friend()
+  tab = open_after([])
   choose(tab, "Coral")
   dealt = armies(tab)
-  expect dealt != "74 80 24 76 44 against 58 64 16 60 32" and headline(tab) == "Coral to move"
+  expect dealt != first_armies and headline(tab) == "Coral to move"
   expect tab.texts(css(".redeal"))
     == ["This is a new deal, since Coral’s first move could have forced a capture in the last one."]
 
@@ -201,14 +191,14 @@ test "the reason for a new deal outlasts the computer's opening" {
 
 test "the first game isn't dealt again once it has a move" {
   tab = open_after([(24, 6)])
-  saved = tab.stored(:local, "game")
+  saved = stored_game(tab)
   choose(tab, "Coral")
-  expect tab.stored(:local, "game") == saved and tab.count(css(".redeal")) == 0
+  expect stored_game(tab) == saved and tab.count(css(".redeal")) == 0
 }
 
 test "the choice is beside Against on any window, and works from the keyboard" {
   set_time_limit(120s)
-  tab = open_old_save()
+  tab = open_saved(old_save)
   for (width, height) in [(320, 568), (390, 800), (480, 800), (672, 360), (1280, 800)] {
     tab.resize(width, height)
     [against, first] = tab.bounding_boxes(css(".choices select")) else panic("there are two")

@@ -1,10 +1,9 @@
-import json
 import test_tabs { BrowserTab, css, open_tab, wait }
 import ./model { plain_labels }
-import ./samples { first_game_after, near_trap, quick_win, slow_win }
+import ./samples { first_game_after, near_trap, old_save_of, quick_win, slow_win }
 import ./steps {
-  army, caption, headline, logged_move, make_move, make_moves, marked, news, open_after, press_slip,
-  square,
+  armies, army, caption, headline, logged_move, make_move, make_moves, marked, news, open_after,
+  open_saved, press_slip, square, stored_game,
 }
 
 with test_tabs
@@ -13,13 +12,13 @@ fn best_listed(tab: BrowserTab) -> Text { tab.texts(css(".best strong")).join(" 
 
 test "a slip's card sets an exercise without hints, which leaves the save alone" {
   tab = open_after(quick_win)
-  saved = tab.stored(:local, "game")
+  saved = stored_game(tab)
   tab.click(logged_move(1))
   expect tab.count(css(".forks .lead")) == 2
   press_slip(tab, 2)
   expect headline(tab) == "Find a better move" and tab.count(css(".forks, .best")) == 0
   expect news(tab) == "On move 2, Coral played 58→57, which gave away a piece."
-  expect (army(tab, "azure"), army(tab, "coral")) == ("74 80 6 76 44", "58 64 16 60 32")
+  expect armies(tab) == "74 80 6 76 44 against 58 64 16 60 32"
   expect tab.texts(css(".threats.azure strong")) == ["60 = 6 × 10"]
   tab.click(square(16))
   tab.hover(square(15))
@@ -32,7 +31,7 @@ test "a slip's card sets an exercise without hints, which leaves the save alone"
   expect tab.texts(css(".refutation :is(strong, .target, .attacker, small)"))
     == ["76→10", "60", "6", "10", "60 = 6 × 10"]
   make_moves(tab, [(76, 10)])
-  expect army(tab, "azure") == "74 80 6 76 44" and tab.stored(:local, "game") == saved
+  expect army(tab, "azure") == "74 80 6 76 44" and stored_game(tab) == saved
 
   tab.click("Try again")
   expect headline(tab) == "Find a better move" and army(tab, "coral") == "58 64 16 60 32"
@@ -41,11 +40,11 @@ test "a slip's card sets an exercise without hints, which leaves the save alone"
 
   tab.click("Next slip")
   expect headline(tab) == "Find a better move" and news(tab).starts_with("On move 6,")
-  expect (army(tab, "azure"), army(tab, "coral")) == ("74 80 6 10 8", "58 64 16 32")
+  expect armies(tab) == "74 80 6 10 8 against 58 64 16 32"
   expect tab.is_enabled("Next slip")
   tab.click("Next slip")
   expect news(tab).starts_with("On move 8,") and tab.is_disabled("Next slip")
-  expect tab.stored(:local, "game") == saved and tab.count(css(".log li")) == 9
+  expect stored_game(tab) == saved and tab.count(css(".log li")) == 9
 }
 
 test "a reply may be named for forcing a capture, or for winning by a trap" {
@@ -181,9 +180,9 @@ test "New game asks first in an exercise, or at an earlier position of a finishe
   make_moves(tab, [(58, 59)])
   place: Text = each("58→59 gave away a piece", "Move 8 of 9")
   if place == "Move 8 of 9" { tab.click(logged_move(8)) }
-  before = (tab.screen(), tab.stored(:local, "game"))
+  before = (tab.screen(), stored_game(tab))
   for control in ["New game", "Keep playing"] { tab.click(control) }
-  expect headline(tab) == place and (tab.screen(), tab.stored(:local, "game")) == before
+  expect headline(tab) == place and (tab.screen(), stored_game(tab)) == before
   for control in ["New game", "Abandon it"] { tab.click(control) }
   expect headline(tab) == "Azure to move" and tab.count(css(".log li, .exercise")) == 0
 }
@@ -253,10 +252,8 @@ fn enter_exercise(tab: BrowserTab, stage: Stage) {
 test "nothing that's pressed or chosen in an exercise changes the game or its save, without a yes" {
   set_time_limit(120s)
   stage = each(Stage.all)
-  moves = json.encode(quick_win.list())
-  saved = `{"azure":[74,80,24,76,44],"coral":[58,64,16,60,32],"moves":` + moves + "}"
-  tab = open_after([])
-  tab.store(:local, "game", saved)
+  saved = old_save_of(quick_win)
+  tab = open_saved(saved)
   enter_exercise(tab, stage)
 
   buttons = "button:enabled:not(.squares *, .log *)"
@@ -273,7 +270,7 @@ test "nothing that's pressed or chosen in an exercise changes the game or its sa
     if option is some(chosen) { tab.type(target, chosen) } else { tab.click(target) }
     tab.press("escape")
     wait(5s)
-    expect tab.stored(:local, "game") == saved
+    expect stored_game(tab) == saved
   }
 
   tab.click("Latest")

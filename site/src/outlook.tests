@@ -1,6 +1,6 @@
 import test_tabs { css }
-import ./samples { near_trap }
-import ./steps { caption, headline, make_moves, marked, open_with_friend, square }
+import ./samples { near_trap, set_out }
+import ./steps { caption, headline, make_moves, marked, open_after, square }
 
 with test_tabs
 
@@ -8,7 +8,7 @@ const times_sign = "M-6-6 6 6M6-6-6 6"
 const letter_y = "M-6-7 0 0 6-7M0 0V8"
 
 test "pointing at a square says how it can be made" {
-  tab = open_with_friend()
+  tab = open_after([])
   tab.hover(square(30))
   expect caption(tab) == "30 = 2 × 15 = 3 × 10 = 5 × 6 = 2 × 3 × 5"
   tab.hover(square(23))
@@ -19,8 +19,7 @@ test "pointing at a square says how it can be made" {
 }
 
 test "a piece's moves are marked where they capture or expose a piece" {
-  tab = open_with_friend()
-  make_moves(tab, [(44, 2), (32, 4)])
+  tab = open_after([(44, 2), (32, 4)])
   tab.click(square(24))
   expect marked(tab, ".captures") == [8]
   expect tab.attribute(css(".captures .flag path"), "d") == times_sign
@@ -37,7 +36,7 @@ test "a piece's moves are marked where they capture or expose a piece" {
 // With another piece on 8, Azure's 10 can slide to 2 or to 4, making 16 or 32. If Coral blocks
 // that diagonal, the 8 goes on to 6 and takes 60.
 test "a fork is listed, traced and marked" {
-  tab = open_with_friend()
+  tab = open_after([])
   expect tab.texts(css(".forks")) == ["Azure can fork nothing"]
   make_moves(tab, [(24, 10), (58, 57)])
   expect tab.texts(css(".forks strong")) == ["80 → 8", "44 → 8"]
@@ -53,8 +52,7 @@ test "a fork is listed, traced and marked" {
 }
 
 test "with hints off the threats are still listed, but moves and forks aren't judged" {
-  tab = open_with_friend()
-  make_moves(tab, [(44, 2), (32, 4)])
+  tab = open_after([(44, 2), (32, 4)])
   tab.click("Hints")
   tab.click(square(24))
   tab.hover(square(8))
@@ -65,9 +63,11 @@ test "with hints off the threats are still listed, but moves and forks aren't ju
 
 // Coral's piece on 2 is due out of shelter, and 10 is its last way out.
 test "a move that traps is no fork, and its hint says that it wins" {
-  tab = open_with_friend()
-  tab.store(:local, "game", `{"azure":[76,74,24,42,78],"coral":[60,58,16,30,62],"moves":[]}`)
-  make_moves(tab, [(74, 12), (58, 6), (24, 48), (6, 5), (42, 14), (5, 1), (48, 8), (1, 2)])
+  start = set_out([76, 74, 24, 42, 78], [60, 58, 16, 30, 62])
+  tab = open_after(
+    [(74, 12), (58, 6), (24, 48), (6, 5), (42, 14), (5, 1), (48, 8), (1, 2)],
+    start: start,
+  )
   expect tab.texts(css(".forks strong")) == ["12 → 3", "14 → 3"]
   tab.click(square(76))
   expect marked(tab, ".forking").is_empty()
@@ -78,8 +78,7 @@ test "a move that traps is no fork, and its hint says that it wins" {
 }
 
 test "a move that lets the enemy trap the mover is marked, and the trap's hint says that it wins" {
-  tab = open_with_friend()
-  make_moves(tab, near_trap)
+  tab = open_after(near_trap)
   tab.click(square(73))
   expect marked(tab, ".destination").has(74) and not marked(tab, ":has(> .peril)").has(74)
   tab.click(square(76))
@@ -96,9 +95,8 @@ test "a move that lets the enemy trap the mover is marked, and the trap's hint s
 
 // After the fork, Azure's piece on 2 is due out, and 66 → 8 closes its last diagonal.
 test "a fork that risks a trap says so on its card" {
-  tab = open_with_friend()
-  tab.store(:local, "game", `{"azure":[2,65,10,60,57],"coral":[46,8,12,55,24],"moves":[]}`)
-  make_moves(tab, [(60, 16), (8, 66)])
+  start = set_out([2, 65, 10, 60, 57], [46, 8, 12, 55, 24])
+  tab = open_after([(60, 16), (8, 66)], start: start)
   expect tab.texts(css(".forks .lead"))
     == ["57 → 3 forks 24 and 66 can be parried Coral could trap Azure"]
   tab.click(square(57))
@@ -112,8 +110,7 @@ test "a fork that risks a trap says so on its card" {
 
 // Coral's 2 can slide to 74 and shut Azure in, or stay for 2 × 14 or 2 × 40.
 test "a move that risks both a trap and a piece names both" {
-  tab = open_with_friend()
-  make_moves(tab, [(74, 73), (32, 72), (44, 43), (16, 2)])
+  tab = open_after([(74, 73), (32, 72), (44, 43), (16, 2)])
   tab.click(square(24))
   tab.hover(square(28))
   expect caption(tab) == "After 24 → 28, Coral could trap Azure in reply, or take 28 or 80."

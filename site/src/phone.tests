@@ -1,8 +1,8 @@
 // What's in view, mostly on a phone.
 import test_tabs { BrowserTab, becomes_true, css, wait }
-import ./samples { melee, quick_win, slow_win }
+import ./samples { melee, quick_win, save_of, set_out, slow_win }
 import ./steps {
-  caption, headline, logged_move, make_moves, marked, open_after, press_slip, square,
+  caption, headline, logged_move, make_moves, marked, open_after, open_saved, press_slip, square,
 }
 
 with test_tabs
@@ -142,7 +142,10 @@ test "on a phone held sideways, the reason for a refusal is in sight" {
 }
 
 // A search found this. Azure's 22 → 2 would take all five pieces, which makes for a very long hint.
-const wordy_game = `{"azure":[51,15,25,34,22],"coral":[60,80,24,20,28],"moves":[[34,14],[60,16],[25,10],[16,60],[51,3],[60,16],[15,4],[16,60]]}`
+const wordy_game = save_of(
+  [(34, 14), (60, 16), (25, 10), (16, 60), (51, 3), (60, 16), (15, 4), (16, 60)],
+  start: set_out([51, 15, 25, 34, 22], [60, 80, 24, 20, 28]),
+)
 
 // These include the least that's supported, and both sides of each change in the layout.
 const widths = [320, 390, 671, 672, 750, 832, 1280]
@@ -156,12 +159,12 @@ fn is_board_beside_controls(tab: BrowserTab) -> Bool {
 test "in any window the board and its line come into view whole, and stay whole beside the cards" {
   set_time_limit(120s)
   width = each(widths)
-  tab = open_after([])
-  if each(false, true) {
+  is_puzzle = each(false, true)
+  tab = if is_puzzle { open_after([]) } else { open_saved(wordy_game) }
+  if is_puzzle {
     for control in ["Puzzles", "Show me"] { tab.click(control) }
     tab.click(square(11))
   } else {
-    tab.store(:local, "game", wordy_game)
     tab.click(square(22))
     tab.hover(square(2))
     expect caption(tab).char_count() > 170

@@ -1,33 +1,19 @@
 // Plays whole games on the page, and compares what it shows with the plain rules after every step.
-import json
 import random
 import test_tabs { BrowserTab, css, wait }
 import ./forks { find_forks }
 import ./model { Loss, groups_making, plain_captures, plain_losses, plain_moves, squares }
 import ./position { Position }
 import ./puzzle { best_defense, compose }
-import ./samples { first_game_after, first_start, move, quick_win, set_out, slow_win }
-import ./saved_game { SavedGame }
+import ./samples {
+  Moves, fair_start, first_game_after, first_start, move, quick_win, save_of, set_out, slow_win,
+}
 import ./spiral { Square }
 import ./steps {
-  army, headline, logged_move, make_move, make_moves, open_after, open_with_friend, press_slip,
+  army, headline, logged_move, make_move, make_moves, open_after, open_saved, press_slip,
 }
 
 with test_tabs
-
-fn open_at(start: Position) -> BrowserTab {
-  tab = open_with_friend()
-  saved = SavedGame {
-    azure: squares(start.army(:azure)),
-    coral: squares(start.army(:coral)),
-    moves: [],
-    opener: start.turn,
-  }
-
-  tab.store(:local, "game", json.encode(saved))
-  tab.reload()
-  tab
-}
 
 fn joined(numbers: [Square], joiner: Str) -> Text { numbers.map(it => "{it}").join(joiner) }
 
@@ -180,29 +166,28 @@ fn expect_marked(tab: BrowserTab, kind: Str, expected: [Square]) {
   }
 }
 
+data Record { start: Position, moves: Moves }
+
 // A search found these, since random play is seldom so crowded. The first ends with 17 threats on
 // all five of a side's pieces, the second with five or more for each side, and the third with one
 // that four different moves complete.
-const crowded_games: List<SavedGame> = [
-  SavedGame {
-    azure: [50, 74, 48, 26, 42],
-    coral: [66, 58, 36, 38, 30],
+const crowded_games: List<Record> = [
+  Record {
+    start: set_out([50, 74, 48, 26, 42], [66, 58, 36, 38, 30]),
     moves: [
       (74, 2), (30, 12), (42, 41), (58, 20), (50, 80), (38, 8), (2, 10), (8, 2), (41, 42), (66, 6),
       (10, 54), (2, 10), (48, 24), (12, 3), (26, 78), (10, 2), (80, 48),
     ],
   },
-  SavedGame {
-    azure: [46, 80, 76, 42, 24],
-    coral: [34, 64, 60, 30, 16],
+  Record {
+    start: set_out([46, 80, 76, 42, 24], [34, 64, 60, 30, 16]),
     moves: [
       (42, 32), (30, 12), (24, 10), (16, 5), (46, 20), (34, 40), (32, 13), (5, 15), (10, 36),
       (15, 5), (13, 14), (64, 63), (36, 10), (5, 16), (76, 24), (16, 5), (14, 15), (63, 36),
     ],
   },
-  SavedGame {
-    azure: [81, 46, 74, 26, 44],
-    coral: [65, 34, 58, 38, 32],
+  Record {
+    start: set_out([81, 46, 74, 26, 44], [65, 34, 58, 38, 32]),
     moves: [
       (26, 2), (38, 18), (46, 23), (32, 42), (74, 72), (65, 5), (2, 30), (34, 15), (23, 55),
       (5, 16), (30, 2), (15, 3), (55, 45), (42, 6), (44, 42), (3, 14), (2, 30), (14, 3), (81, 9),
@@ -214,10 +199,10 @@ const crowded_games: List<SavedGame> = [
 test "every capture is listed and ringed, however crowded the game" {
   set_time_limit(120s)
   (index, last_count) = each((0, 17), (1, 11), (2, 15))
-  saved = crowded_games[index]
-  var now = set_out(saved.azure, saved.coral)
-  tab = open_at(now)
-  for (from, to) in saved.moves {
+  game = crowded_games[index]
+  var now = copy game.start
+  tab = open_after([], start: now)
+  for (from, to) in game.moves {
     make_moves(tab, [(from, to)])
     now = now.after(move(from, to))
     expect_shown(tab, now)
@@ -232,7 +217,7 @@ test "the page follows a game to a win by three captures, or by more" {
   var now = copy first_start
   var moves = copy quick_win
   moves[7] = last_reply
-  tab = open_at(now)
+  tab = open_after([], start: now)
   for (from, to) in moves {
     make_moves(tab, [(from, to)])
     now = now.after(move(from, to))
@@ -244,12 +229,11 @@ test "the page follows a game to a win by three captures, or by more" {
 
 test "each earlier position is shown as it was, with its own threats, whichever way it's reached" {
   set_time_limit(120s)
-  saved = crowded_games[1]
-  var positions: List<Position> = [set_out(saved.azure, saved.coral)]
-  for i, (from, to) in saved.moves { positions.push(positions[i].after(move(from, to))) }
-  tab = open_with_friend()
-  tab.store(:local, "game", json.encode(saved))
-  for place in reverse 0..saved.moves.size {
+  game = crowded_games[1]
+  var positions: List<Position> = [game.start]
+  for i, (from, to) in game.moves { positions.push(positions[i].after(move(from, to))) }
+  tab = open_saved(save_of(game.moves, start: game.start))
+  for place in reverse 0..game.moves.size {
     tab.click("Back")
     expect_shown(tab, positions[place])
   }
@@ -283,7 +267,7 @@ type Ending = solved | missed | foiled
 test "a puzzle lists and rings every capture at each step, however it ends" {
   set_time_limit(120s)
   (number, ending) = (each(5..9), each(Ending.all))
-  tab = open_with_friend()
+  tab = open_after([])
   tab.store(:local, "puzzle", "{number}")
   tab.click("Puzzles")
   var now = compose(number).start
@@ -304,9 +288,8 @@ test "a puzzle lists and rings every capture at each step, however it ends" {
 }
 
 // This ends with 15 forks, of all three kinds.
-const forking_game = SavedGame {
-  azure: [80, 24, 44, 76, 22],
-  coral: [64, 16, 32, 60, 14],
+const forking_game = Record {
+  start: set_out([80, 24, 44, 76, 22], [64, 16, 32, 60, 14]),
   moves: [
     (22, 20), (14, 12), (44, 74), (16, 70), (24, 18), (12, 3), (18, 8), (3, 12), (8, 22), (64, 4),
     (74, 44),
@@ -320,10 +303,10 @@ fn plain_verdict(forked: Position) -> Text {
 
 test "every fork is listed with its targets and its own verdict" {
   set_time_limit(120s)
-  saved = forking_game
-  var now = set_out(saved.azure, saved.coral), most = 0, verdicts = Set<Text>()
-  tab = open_at(now)
-  for (from, to) in saved.moves {
+  game = forking_game
+  var now = copy game.start, most = 0, verdicts = Set<Text>()
+  tab = open_after([], start: now)
+  for (from, to) in game.moves {
     make_moves(tab, [(from, to)])
     now = now.after(move(from, to))
     var expected = List<Text>()
@@ -349,7 +332,7 @@ const random_starts: List<Position> = [
   set_out([80, 26, 50, 42, 44], [64, 38, 66, 30, 32]),
   set_out([81, 45, 76, 72, 22], [65, 33, 60, 56, 14]),
   set_out([46, 50, 81, 78, 26], [34, 66, 65, 62, 38]),
-  set_out([26, 42, 46, 74, 81], [38, 30, 34, 58, 65], opener: :coral),
+  fair_start.passed(),
 ]
 
 test "the page follows a random game through its moves, Undo and reloads" {
@@ -357,7 +340,7 @@ test "the page follows a random game through its moves, Undo and reloads" {
   seed = each(0..random_starts.size)
   var rng = random.new(seed)
   var now = copy random_starts[seed], earlier = List<Position>()
-  tab = open_at(now)
+  tab = open_after([], start: now)
   for _ in 0..60 {
     match rng.below(10) {
       0 => tab.reload()

@@ -1,5 +1,5 @@
 import test_tabs { BrowserTab, css, open_tab, wait }
-import ./steps { army, headline, make_moves, marked, news, open_with_friend, square }
+import ./steps { armies, army, headline, make_moves, marked, news, open_after, square }
 
 with test_tabs
 
@@ -13,7 +13,7 @@ fn open_puzzles() -> BrowserTab {
 
 test "the first puzzle promises a capture, and not a piece won, since Coral can take one back" {
   tab = open_puzzles()
-  expect (army(tab, "azure"), army(tab, "coral")) == ("11 8 40 34 80", "18 45 35 59 57")
+  expect armies(tab) == "11 8 40 34 80 against 18 45 35 59 57"
   expect news(tab)
     == "Just one move forces a capture without allowing one first. It threatens two or more pieces."
   tab.click("Show me")
@@ -123,12 +123,11 @@ test "trying again before Coral replies cancels the reply" {
   make_moves(tab, [(80, 81)])
   tab.click("Try again")
   wait(5s)
-  expect (army(tab, "azure"), army(tab, "coral")) == ("11 8 40 34 80", "18 45 35 59 57")
+  expect armies(tab) == "11 8 40 34 80 against 18 45 35 59 57"
 }
 
 test "a visit to the puzzles leaves the game as it was, with nothing in hand" {
-  tab = open_with_friend()
-  make_moves(tab, [(44, 2), (58, 57)])
+  tab = open_after([(44, 2), (58, 57)])
   tab.click("Puzzles")
   tab.click(square(80))
   tab.click("Play")

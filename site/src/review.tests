@@ -1,7 +1,7 @@
 import test_tabs { BrowserTab, becomes_true, css, open_tab, wait }
-import ./samples { quick_win }
+import ./samples { first_armies, quick_win }
 import ./steps {
-  army, headline, logged_move, make_moves, marked, news, open_after, open_with_friend, square,
+  armies, army, headline, logged_move, make_moves, marked, news, open_after, square, stored_game,
 }
 
 with test_tabs
@@ -11,11 +11,11 @@ fn highlighted(tab: BrowserTab) -> List<Text> { tab.texts(css(".log [aria-curren
 
 test "a finished game can be looked through, and a reload returns to its end" {
   tab = open_after(quick_win)
-  saved = tab.stored(:local, "game")
+  saved = stored_game(tab)
   tab.click(logged_move(5))
   expect headline(tab) == "Move 5 of 9" and highlighted(tab) == ["76→10 takes 60"]
   expect news(tab) == "Azure moved 76 to 10, taking 60 with 6 × 10."
-  expect (army(tab, "azure"), army(tab, "coral")) == ("74 80 6 10 8", "58 64 16 32")
+  expect armies(tab) == "74 80 6 10 8 against 58 64 16 32"
   expect tab.texts(css(".score.azure .filled")) == ["60"]
   expect tab.texts(css(".threats.azure strong")) == ["16 = 2 × 8", "32 = 4 × 8"]
   expect tab.count(css(".triumph, .spoils")) == 0 and disabled_steps(tab).is_empty()
@@ -26,16 +26,16 @@ test "a finished game can be looked through, and a reload returns to its end" {
   expect tab.texts(css(".openings.azure strong")).has("64 = 2 × 32")
   tab.click("Start")
   expect headline(tab) == "The start" and disabled_steps(tab) == ["Start", "Back"]
-  expect (army(tab, "azure"), army(tab, "coral")) == ("74 80 24 76 44", "58 64 16 60 32")
+  expect armies(tab) == first_armies
   expect highlighted(tab).is_empty() and tab.count(css(".trail")) == 0
-  expect tab.stored(:local, "game") == saved
+  expect stored_game(tab) == saved
 
   tab.reload()
   expect headline(tab) == "Azure wins, 4–0" and tab.count(css(".log li")) == 9
 }
 
 test "there's nothing to step through before the first move" {
-  expect disabled_steps(open_with_friend()) == ["Start", "Back", "Forward", "Latest"]
+  expect disabled_steps(open_after([])) == ["Start", "Back", "Forward", "Latest"]
 }
 
 test "an earlier position has its own last move, and its forks if hints are on" {

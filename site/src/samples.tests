@@ -1,6 +1,8 @@
 // The positions and games that the tests share.
+import json
 import random
 import ./position { Move, Position, Side }
+import ./saved_game { SavedGame }
 import ./spiral { Square }
 
 // Each move is written as the square that it leaves and the one that it lands on.
@@ -21,6 +23,29 @@ pub fn after_moves(start: Position, moves: [(Square, Square)]) -> Position {
 pub const first_start = set_out([74, 80, 24, 76, 44], [58, 64, 16, 60, 32])
 
 pub fn first_game_after(moves: [(Square, Square)]) -> Position { after_moves(first_start, moves) }
+
+// How `steps.armies` reads the first game before any move.
+pub const first_armies = "74 80 24 76 44 against 58 64 16 60 32"
+
+// The text that the page would save after these moves.
+pub fn save_of(moves: [(Square, Square)], start: Position = first_start) -> Text {
+  (azure, coral) =
+    (start.army(:azure).map(it => it.square), start.army(:coral).map(it => it.square))
+  json.encode(SavedGame { azure, coral, moves, opener: start.turn })
+}
+
+// A save from before there was a choice of first move. Writing the same game again changes its
+// text.
+pub fn old_save_of(moves: [(Square, Square)], start: Position = first_start) -> Text {
+  rest = save_of(moves, start: start).strip_suffix(`,"opener":"azure"}`)
+  (rest else panic("Azure opened every such game")) + "}"
+}
+
+// A game that's dealt now could start here, with either side to move.
+pub const fair_start = set_out([26, 42, 46, 74, 81], [38, 30, 34, 58, 65])
+
+// If Azure steps from 72 to 73, and Coral follows onto 72, that piece has no way out of shelter.
+pub const cramped_start = set_out([72, 74, 75, 76, 77], [21, 71, 63, 65, 69])
 
 // The moves below are from the first game.
 

@@ -1,7 +1,7 @@
 import test_tabs { css, open_tab, wait }
 import ./model
-import ./samples { quick_win }
-import ./steps { army, headline, make_moves, marked, news, open_with_friend, square }
+import ./samples { cramped_start, first_armies, first_start, quick_win, save_of, set_out }
+import ./steps { armies, army, headline, make_moves, marked, news, open_after, open_saved, square }
 
 with test_tabs
 
@@ -19,10 +19,8 @@ test "each opponent plays at the level that it's named for" {
   expect Opponent.all.map(it => it.level) == [:pupil, :scholar, :professor, none]
 
   // These are the first puzzle's armies with the colors swapped, so Coral has one winning fork.
-  tab = open_tab("/")
-  tab.type("Against", "Professor (hard)")
-  tab.store(:local, "game", `{"azure":[18,45,35,59,58],"coral":[11,8,40,34,80],"moves":[]}`)
-  tab.reload()
+  start = set_out([18, 45, 35, 59, 58], [11, 8, 40, 34, 80])
+  tab = open_saved(save_of([], start: start), against: "Professor (hard)")
   make_moves(tab, [(58, 57)])
   wait(10s)
   expect news(tab) == "Coral moved 11 to 3."
@@ -34,22 +32,22 @@ test "Undo takes back a move, with the reply if that has come" {
   wait(each(100ms, 705ms, 5s))
   tab.click("Undo")
   wait(5s)
-  expect (army(tab, "azure"), army(tab, "coral")) == ("74 80 24 76 44", "58 64 16 60 32")
+  expect armies(tab) == first_armies
   expect tab.is_disabled("Undo")
 }
 
 test "against the computer, each Undo goes back one round" {
-  tab = open_with_friend()
-  var rounds = List<(Text, Text)>()
+  tab = open_after([])
+  var rounds = List<Text>()
   for moves in quick_win[..8].chunks(2) {
-    rounds.push((army(tab, "azure"), army(tab, "coral")))
+    rounds.push(armies(tab))
     make_moves(tab, moves)
   }
 
   tab.type("Against", "Pupil (easy)")
-  for round, armies in reverse rounds {
+  for round, before in reverse rounds {
     tab.click("Undo")
-    expect (army(tab, "azure"), army(tab, "coral")) == armies
+    expect armies(tab) == before
     expect tab.count(css(".log li")) == 2 * round and headline(tab) == "Your move"
   }
 }
@@ -60,17 +58,14 @@ test "a reply is dropped if another tab takes the move back meanwhile" {
   wait(each(100ms, 699ms, 705ms))
   second.click("Undo")
   wait(5s)
-  for tab in [first, second] {
-    expect (army(tab, "azure"), army(tab, "coral")) == ("74 80 24 76 44", "58 64 16 60 32")
-  }
+  for tab in [first, second] { expect armies(tab) == first_armies }
 }
 
 test "between friends Undo takes back one move, restores its capture and drops the piece in hand" {
-  tab = open_with_friend()
-  make_moves(tab, [(44, 2), (58, 57), (24, 8)])
+  tab = open_after([(44, 2), (58, 57), (24, 8)])
   tab.click(square(64))
   tab.click("Undo")
-  expect (army(tab, "azure"), army(tab, "coral")) == ("74 80 24 76 2", "57 64 16 60 32")
+  expect armies(tab) == "74 80 24 76 2 against 57 64 16 60 32"
   expect tab.count(css(".filled")) == 0 and marked(tab, ".origin").is_empty()
 }
 
@@ -83,8 +78,7 @@ test "a friend can take over while the computer is thinking" {
 }
 
 test "a game that's under way is only abandoned after asking" {
-  tab = open_with_friend()
-  make_moves(tab, [(44, 2)])
+  tab = open_after([(44, 2)])
   tab.click("New game")
   tab.click("Keep playing")
   expect army(tab, "azure") == "74 80 24 76 2"
@@ -99,7 +93,7 @@ test "no first move forces a capture in the first game, which isn't dealt" {
 }
 
 test "each new game is a fresh deal with no threats" {
-  tab = open_with_friend()
+  tab = open_after([])
   var deals = Set<Text>()
   for _ in 0..5 {
     tab.click("New game")
@@ -111,8 +105,7 @@ test "each new game is a fresh deal with no threats" {
 }
 
 test "reaching three captures wins, and then nothing moves" {
-  tab = open_with_friend()
-  make_moves(tab, quick_win)
+  tab = open_after(quick_win)
   expect headline(tab) == "Azure wins, 4–0"
   expect tab.name_of(css(".score.azure .slots")) == "4 captures"
   expect tab.texts(css(".score.azure .filled")) == ["60", "16", "64", "32"]
@@ -123,9 +116,9 @@ test "reaching three captures wins, and then nothing moves" {
 }
 
 test "Coral can win too" {
-  tab = open_with_friend()
-  tab.store(:local, "game", `{"azure":[57,64,16,60,32],"coral":[74,80,24,76,44],"moves":[[57,58]]}`)
-  tab.reload()
+  // Azure's move leaves the first game's armies, with the colors swapped.
+  start = set_out([57, 64, 16, 60, 32], model.squares(first_start.own))
+  tab = open_saved(save_of([(57, 58)], start: start))
   make_moves(tab, quick_win)
   expect headline(tab) == "Coral wins, 4–0" and tab.count(css(".triumph.coral")) == 1
   expect tab.texts(css(".score.coral .filled")) == ["60", "16", "64", "32"]
@@ -133,16 +126,15 @@ test "Coral can win too" {
 }
 
 test "a side with no legal move loses" {
-  tab = open_with_friend()
-  tab.store(:local, "game", `{"azure":[72,74,75,76,77],"coral":[21,71,63,65,69],"moves":[]}`)
-  tab.reload()
-  make_moves(tab, [(72, 73), (71, 72), (77, 78), (63, 64), (78, 77), (64, 63)])
+  tab = open_after(
+    [(72, 73), (71, 72), (77, 78), (63, 64), (78, 77), (64, 63)],
+    start: cramped_start,
+  )
   expect headline(tab) == "Coral wins: Azure has no legal move"
 }
 
 test "a trap wins even from behind, takes nothing, and outlasts a reload until it's undone" {
-  tab = open_with_friend()
-  make_moves(tab, [(24, 6), (16, 2), (74, 73), (2, 3), (73, 7), (64, 2)])
+  tab = open_after([(24, 6), (16, 2), (74, 73), (2, 3), (73, 7), (64, 2)])
   make_moves(tab, [(44, 8), (3, 12), (7, 6), (60, 16), (76, 10)])
   for _ in 0..2 {
     expect headline(tab) == "Azure wins: Coral has no legal move"

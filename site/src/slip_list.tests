@@ -1,9 +1,6 @@
-import json
 import test_tabs { BrowserTab, becomes_true, css, wait }
-import ./samples { Moves, near_trap, quick_win, slow_win }
-import ./saved_game { SavedGame }
-import ./spiral { Square }
-import ./steps { headline, logged_move, open_after, open_with_friend }
+import ./samples { Moves, near_trap, quick_win, save_of, set_out, slow_win }
+import ./steps { headline, logged_move, open_after, open_saved, save_from_another_tab }
 
 with test_tabs
 
@@ -59,17 +56,11 @@ test "a game that ends in a trap is judged too" {
 }
 
 test "a game may have no slips" {
-  tab = open_with_friend()
-  saved = SavedGame {
-    azure: [76, 50, 78, 48, 24],
-    coral: [60, 66, 62, 36, 16],
-    moves: [
-      (50, 2), (66, 8), (78, 20), (16, 4), (2, 3), (4, 6), (3, 14), (36, 4), (20, 19), (8, 2),
-      (19, 15), (62, 38),
-    ],
-  }
-
-  tab.store(:local, "game", json.encode(saved))
+  moves: Moves = [
+    (50, 2), (66, 8), (78, 20), (16, 4), (2, 3), (4, 6), (3, 14), (36, 4), (20, 19), (8, 2),
+    (19, 15), (62, 38),
+  ]
+  tab = open_saved(save_of(moves, start: set_out([76, 50, 78, 48, 24], [60, 66, 62, 36, 16])))
   expect cards(tab).is_empty() and status(tab) == "No slips found" and queried(tab).is_empty()
   expect headline(tab).starts_with("Coral wins")
 }
@@ -77,12 +68,8 @@ test "a game may have no slips" {
 test "when one finished game replaces another, so do its slips" {
   tab = open_after(slow_win)
   expect cards(tab).size == 6
-  tab.store(:local, "game", save_of(quick_win))
+  save_from_another_tab(tab, save_of(quick_win))
   expect cards(tab) == quick_win_cards and queried(tab) == [2, 6, 8]
-}
-
-fn save_of(moves: [(Square, Square)]) -> Text {
-  json.encode(SavedGame { azure: [74, 80, 24, 76, 44], coral: [58, 64, 16, 60, 32], moves })
 }
 
 // Both sides shuffle to and fro for this many moves, and then the quick win follows.
@@ -92,8 +79,7 @@ fn long_game(shuffles: Size) -> Text {
 }
 
 test "a judgment that's under way is dropped when the game is undone" {
-  tab = open_with_friend()
-  tab.store(:local, "game", long_game(20))
+  tab = open_saved(long_game(20))
   expect status(tab) == "Looking for slips…"
   tab.click("Undo")
   wait(1m)
@@ -102,8 +88,7 @@ test "a judgment that's under way is dropped when the game is undone" {
 
 test "the page says that it's working while a long game is judged, and answers clicks" {
   set_time_limit(120s)
-  tab = open_with_friend()
-  tab.store(:local, "game", long_game(60))
+  tab = open_saved(long_game(60))
   expect status(tab) == "Looking for slips…"
   tab.click("Back")
   expect headline(tab) == "Move 68 of 69" and status(tab) == "Looking for slips…"

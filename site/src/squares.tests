@@ -2,7 +2,7 @@ import random
 import test_tabs { BrowserTab, css, open_blank_tab }
 import ./model { plain_moves }
 import ./samples { first_start }
-import ./steps { army, caption, make_moves, marked, open_with_friend, square }
+import ./steps { army, caption, marked, open_after, square }
 
 with test_tabs
 
@@ -13,7 +13,7 @@ fn carry(tab: BrowserTab, from: Square, to: Str) {
 }
 
 test "a piece can be dragged, and a refused drop leaves it selected" {
-  tab = open_with_friend()
+  tab = open_after([])
   carry(tab, 24, square(1))
   expect tab.texts(css(".carried")) == ["24"]
   tab.pointer_up()
@@ -24,7 +24,7 @@ test "a piece can be dragged, and a refused drop leaves it selected" {
 }
 
 test "a drag that's escaped, or ends off the board, makes no move" {
-  tab = open_with_friend()
+  tab = open_after([])
   carry(tab, 24, square(8))
   tab.press("escape")
   tab.pointer_up()
@@ -37,7 +37,7 @@ test "a drag that's escaped, or ends off the board, makes no move" {
 test "an arrow key doesn't change where a dragged piece lands, but Escape still cancels the drag" {
   (keys, landing): (List<Text>, Int) =
     each((["left"], 6), (["escape"], 24), (["left", "escape"], 24))
-  tab = open_with_friend()
+  tab = open_after([])
   carry(tab, 24, square(6))
   for key in keys { tab.press(key) }
   tab.pointer_up()
@@ -52,7 +52,7 @@ test "whatever stray keys are pressed, a dragged piece lands where it's let go, 
   var rng = random.new(each(0..3))
   now = first_start
   legal = plain_moves(now)
-  tab = open_with_friend()
+  tab = open_after([])
   for _ in 0..15 {
     var made = copy legal[rng.below(legal.size)]
     if rng.below(2) == 0 { made.to = 1 + rng.below(81) }
@@ -87,8 +87,7 @@ type Hold = by_drag | by_click | by_key
 
 test "however a Coral piece is held, it's put back when the computer takes over" {
   hold = each(Hold.all)
-  tab = open_with_friend()
-  make_moves(tab, [(44, 2)])
+  tab = open_after([(44, 2)])
   match hold {
     :by_drag => carry(tab, 58, square(57))
     :by_click => tab.click(square(58))

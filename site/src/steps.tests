@@ -1,19 +1,34 @@
 // Steps that the page tests share.
 import test_tabs { BrowserTab, becomes_true, css, open_tab }
-import ./position { Move }
+import ./position { Move, Position }
+import ./samples { save_of }
 import ./spiral { Square }
 
-pub fn open_with_friend() -> BrowserTab {
-  tab = open_tab("/")
-  tab.type("Against", "A friend")
-  tab
-}
-
-pub fn open_after(moves: [(Square, Square)]) -> BrowserTab {
-  tab = open_with_friend()
+// Makes these moves by clicking. With no `start`, it's a first visit, and nothing has been saved.
+pub fn open_after(moves: [(Square, Square)], start: Position? = none) -> BrowserTab {
+  tab = open_saved(start.map(it => save_of([], start: it)))
   make_moves(tab, moves)
   tab
 }
+
+// Opens the page in a browser that has this text as its saved game.
+pub fn open_saved(save: Text?, against: Str = "A friend") -> BrowserTab {
+  tab = open_tab("/")
+  tab.type("Against", against)
+  if save is some(text) {
+    save_from_another_tab(tab, text, is_heard: false)
+    tab.reload()
+  }
+
+  tab
+}
+
+// A tab that doesn't hear of the save falls behind, as a frozen one does.
+pub fn save_from_another_tab(tab: BrowserTab, save: Str, is_heard: Bool = true) {
+  tab.store(:local, "game", save, is_heard: is_heard)
+}
+
+pub fn stored_game(tab: BrowserTab) -> Text? { tab.stored(:local, "game") }
 
 pub fn square(number: Square) -> Text { css("#square-{number}") }
 
@@ -44,6 +59,7 @@ pub fn marked(tab: BrowserTab, kind: Str) -> List<Int> {
 }
 
 pub fn army(tab: BrowserTab, side: Str) -> Text { tab.texts(css(".army.{side} .piece")).join(" ") }
+pub fn armies(tab: BrowserTab) -> Text { "{army(tab, "azure")} against {army(tab, "coral")}" }
 pub fn headline(tab: BrowserTab) -> Text { tab.texts(css(".news h2")).join("") }
 pub fn news(tab: BrowserTab) -> Text { tab.texts(css(".news p")).join("") }
 pub fn caption(tab: BrowserTab) -> Text { tab.texts(css(".caption")).join("") }

@@ -1,12 +1,12 @@
 import test_tabs { BrowserTab, css }
-import ./samples { Moves, melee }
+import ./samples { Moves, cramped_start, melee }
 import ./spiral
-import ./steps { headline, make_moves, marked, open_with_friend, square }
+import ./steps { headline, make_moves, marked, open_after, square }
 
 with test_tabs
 
 test "a game starts with no threats" {
-  tab = open_with_friend()
+  tab = open_after([])
   expect tab.texts(css(".threats h3")) == ["Azure can take nothing", "Coral threatens nothing"]
   expect marked(tab, ".sight").is_empty()
 }
@@ -15,8 +15,7 @@ test "a game starts with no threats" {
 const skirmish: Moves = [(44, 2), (32, 4)]
 
 test "both sides' captures are listed, and their targets are ringed" {
-  tab = open_with_friend()
-  make_moves(tab, skirmish)
+  tab = open_after(skirmish)
   expect tab.texts(css(".threats.azure strong")) == ["16 = 2 × 8"]
   expect tab.texts(css(".threats.azure small")) == ["74 or 24 → 8"]
   expect tab.texts(css(".threats.coral strong")) == ["80 = 5 × 16"]
@@ -25,8 +24,7 @@ test "both sides' captures are listed, and their targets are ringed" {
 }
 
 test "a threat's tree runs from the target through the attackers to their primes" {
-  tab = open_with_friend()
-  make_moves(tab, skirmish)
+  tab = open_after(skirmish)
   expect tab.texts(css(".threats.coral .target")) == ["80"]
   expect tab.texts(css(".threats.coral .attacker")) == ["5", "16"]
   expect tab.texts(css(".threats.coral .missing")) == ["5"]
@@ -50,8 +48,7 @@ fn shots(tab: BrowserTab) -> List<(Int?, Int?)> {
 }
 
 test "pointing at a threat draws it on the board" {
-  tab = open_with_friend()
-  make_moves(tab, skirmish)
+  tab = open_after(skirmish)
   tab.hover(css(".threats.coral .lead"))
   expect marked(tab, ".plans.coral") == [5]
   expect shots(tab) == [(5, 80), (16, 80)]
@@ -62,15 +59,13 @@ test "pointing at a threat draws it on the board" {
 }
 
 test "a piece that can be taken by several products gets a tree for each" {
-  tab = open_with_friend()
-  make_moves(tab, [(24, 10), (58, 57), (44, 12), (57, 58), (80, 18), (58, 57)])
+  tab = open_after([(24, 10), (58, 57), (44, 12), (57, 58), (80, 18), (58, 57)])
   expect tab.texts(css(".threats.azure strong")) == ["60 = 5 × 12", "60 = 6 × 10"]
   expect tab.texts(css(".threats.azure small")) == ["18 → 5", "18 → 6"]
 }
 
 test "five threats on three pieces all show, including a product of three factors" {
-  tab = open_with_friend()
-  make_moves(tab, melee)
+  tab = open_after(melee)
   expect tab.texts(css(".threats h3")) == ["Azure can take", "Coral threatens nothing"]
   expect tab.texts(css(".threats.azure strong"))
     == ["64 = 2 × 32", "64 = 2 × 4 × 8", "16 = 2 × 8", "12 = 2 × 6", "12 = 3 × 4"]
@@ -99,8 +94,7 @@ fn branches(tab: BrowserTab, tree: Str) -> List<Text> {
 }
 
 test "a tree's branches join each number to its factors" {
-  tab = open_with_friend()
-  make_moves(tab, melee)
+  tab = open_after(melee)
   expect branches(tab, ".threats.azure .lead:nth-of-type(2)")
     == ["64-2", "64-4", "4-2", "4-2", "64-8", "8-2", "8-2", "8-2"]
   expect branches(tab, ".threats.azure .lead:nth-of-type(4)") == ["12-2", "12-6", "6-2", "6-3"]
@@ -116,8 +110,7 @@ fn arrows(tab: BrowserTab) -> List<(Int?, Int?)> {
 }
 
 test "a traced threat has a shot from every factor, and an arrow for every move" {
-  tab = open_with_friend()
-  make_moves(tab, melee)
+  tab = open_after(melee)
   tab.focus(css(".threats .lead", showing: "2 × 4 × 8"))
   expect shots(tab) == [(2, 64), (4, 64), (8, 64)] and arrows(tab) == [(74, 8), (80, 8)]
 }
@@ -129,7 +122,7 @@ fn is_centered_on(tab: BrowserTab, mark: Str, target: Str) -> Bool {
 }
 
 test "on a desk or a phone, each ring is around its square, and no tree covers another" {
-  tab = open_with_friend()
+  tab = open_after([])
   tab.resize(each(1280, 360), 800)
   make_moves(tab, melee)
   for target in [12, 16, 64] {
@@ -146,7 +139,7 @@ test "on a desk or a phone, each ring is around its square, and no tree covers a
 }
 
 test "on a phone, five trees lie two to a row, below Undo" {
-  tab = open_with_friend()
+  tab = open_after([])
   tab.resize(390, 800)
   make_moves(tab, melee)
   (trees, undo) = (tab.bounding_boxes(css(".threats.azure .tree")), tab.bounding_box("Undo"))
@@ -156,10 +149,7 @@ test "on a phone, five trees lie two to a row, below Undo" {
 
 // Coral threatens 75 with 5 × 15, but Azure's piece on 73 is hemmed in when it's due out.
 test "a trapped side has no next turn, so nothing is ringed" {
-  tab = open_with_friend()
-  tab.store(:local, "game", `{"azure":[72,74,75,76,77],"coral":[21,71,63,65,69],"moves":[]}`)
-  tab.reload()
-  make_moves(tab, [(72, 73), (71, 72), (77, 78), (65, 5)])
+  tab = open_after([(72, 73), (71, 72), (77, 78), (65, 5)], start: cramped_start)
   expect marked(tab, ".sight") == [75]
   make_moves(tab, [(78, 77), (69, 70)])
   expect headline(tab) == "Coral wins: Azure has no legal move"
@@ -173,7 +163,7 @@ const certain_capture = "Whatever Azure plays, Coral can take a piece."
 const pinned: Moves = [(44, 2), (32, 13), (2, 4), (13, 12), (80, 49), (58, 59)]
 
 test "a threat that a move would open is listed and ringed, with hints on or off" {
-  tab = open_with_friend()
+  tab = open_after([])
   if each(true, false) { tab.click("Hints") }
   expect tab.is_visible("Coral threatens nothing") and not tab.is_visible(opened_heading)
   turns = each(4, 6)
@@ -190,16 +180,14 @@ test "a threat that a move would open is listed and ringed, with hints on or off
 }
 
 test "a capture that's certain is announced, even if only the moved piece would fall" {
-  tab = open_with_friend()
-  make_moves(tab, [(74, 73), (16, 15), (44, 43), (15, 4), (43, 21), (64, 37)])
+  tab = open_after([(74, 73), (16, 15), (44, 43), (15, 4), (43, 21), (64, 37)])
   expect tab.is_visible(certain_capture) and not tab.is_visible("Coral threatens nothing")
   expect tab.count(css(".tree.coral")) == 0 and not tab.is_visible(opened_heading)
 }
 
 // As the board stands, 80 → 6 would take 60. But Coral's only move is 2 → 8, which is in the way.
 test "a threat that no legal move would leave open isn't listed" {
-  tab = open_with_friend()
-  make_moves(tab, [(44, 8), (32, 13), (24, 23), (16, 2), (8, 22), (64, 4), (23, 9), (13, 12)])
+  tab = open_after([(44, 8), (32, 13), (24, 23), (16, 2), (8, 22), (64, 4), (23, 9), (13, 12)])
   make_moves(tab, [(9, 10)])
   expect not tab.texts(css(".lead strong")).has("60 = 6 × 10")
   expect not marked(tab, ".sight").has(60)
@@ -207,24 +195,21 @@ test "a threat that no legal move would leave open isn't listed" {
 
 // Azure's 2 × 8 keeps Coral off 16, until either of those pieces moves.
 test "an opened threat names each piece that could open it" {
-  tab = open_with_friend()
-  make_moves(tab, [(44, 2), (16, 4), (74, 8), (4, 5)])
+  tab = open_after([(44, 2), (16, 4), (74, 8), (4, 5)])
   expect tab.texts(css(".openings :is(strong, small)"))
     == ["80 = 5 × 16", "64 or 60 → 16", "opened by the piece on 2 or 8"]
 }
 
 // Coral threatens 12 with 3 × 4, and could make 2 × 6 if Azure left 6.
 test "a standing threat's ring prevails over an opened one's" {
-  tab = open_with_friend()
-  make_moves(tab, [(44, 12), (16, 2), (24, 6), (32, 4)])
+  tab = open_after([(44, 12), (16, 2), (24, 6), (32, 4)])
   expect tab.texts(css(".openings strong")) == ["12 = 2 × 6"]
   expect marked(tab, ".sight.coral").has(12) and marked(tab, ".glimpse").is_empty()
 }
 
 // Azure's own piece on 8 is in the way of 80 → 6, until Coral takes it with 2 × 4.
 test "a standing threat's card names the move that taking its attacker would open" {
-  tab = open_with_friend()
-  make_moves(tab, [(24, 10), (16, 2), (44, 8)])
+  tab = open_after([(24, 10), (16, 2), (44, 8)])
   expect tab.texts(css(".threats.azure :is(strong, small)"))
     == ["60 = 6 × 10", "8 → 6", "also 80 → 6", "opened by the piece on 32 or 64"]
   expect tab.texts(css(".openings :is(strong, small)"))
@@ -234,8 +219,7 @@ test "a standing threat's card names the move that taking its attacker would ope
 }
 
 test "a standing threat's further moves are traced with it, as dotted arrows" {
-  tab = open_with_friend()
-  make_moves(tab, [(24, 18), (32, 6), (44, 2)])
+  tab = open_after([(24, 18), (32, 6), (44, 2)])
   expect tab.texts(css(".threats.azure :is(strong, small)"))
     == ["16 = 2 × 8", "74 or 80 → 8", "also 18 → 8", "opened by the piece on 6"]
   tab.hover(css(".lead", showing: "16 = 2 × 8"))
@@ -244,7 +228,6 @@ test "a standing threat's further moves are traced with it, as dotted arrows" {
 }
 
 test "a standing threat that no move could add to names nothing more" {
-  tab = open_with_friend()
-  make_moves(tab, [(24, 6)])
+  tab = open_after([(24, 6)])
   expect tab.texts(css(".threats.azure :is(strong, small)")) == ["60 = 6 × 10", "76 → 10"]
 }
