@@ -142,7 +142,7 @@ Starts and puzzles are drawn at random, or read from storage, and thrown away un
 
 ## What's only tested
 
-- **That the page shows what the rules say.** site/src/play.tests plays games by clicking, with Undo and reloads. After each step it compares every standing and opened threat's card and tree, with any further moves, the warning of a certain capture, the rings, hatching, pips and score with a slow, plain version of the rules (site/src/model.tests), in positions with up to 17 threats. It does the same for earlier positions, for exercises before and after a move is tried, and for the threats and rings of four puzzles. Other tests read back the forks, the trees' branches, and where rings, shots and arrows are drawn.
+- **That the page shows what the rules say.** site/src/against_model.tests plays games by clicking, with Undo and reloads. After each step it compares every standing and opened threat's card and tree, with any further moves, the warning of a certain capture, the rings, hatching, pips and score with a slow, plain version of the rules (site/src/model.tests), in positions with up to 17 threats. It does the same for earlier positions, for exercises before and after a move is tried, and for the threats and rings of four puzzles. Other tests read back the forks, the trees' branches, and where rings, shots and arrows are drawn.
 - That each product, fork and best move is listed only once.
 - That every move of a finished game is judged, in order, and that the cards, the log's marks and an exercise's verdicts say what was found. Grades, labels and best moves are also compared with the slow version of the rules.
 - That each step shows the position that was meant, that the computer waits meanwhile, and that a change to the game returns to the present.

@@ -1,6 +1,6 @@
-import test_tabs { BrowserTab, css, open_tab }
-import ./samples { quick_win, save_of }
-import ./steps { make_moves, marked, open_after, press_slip, save_from_another_tab }
+import test_tabs { css, open_tab }
+import ./samples { quick_win }
+import ./steps { make_moves, marked, open_after }
 
 with test_tabs
 
@@ -29,42 +29,6 @@ test "the rules are summed up until the first move, and can always be opened in 
   expect tab.is_visible("The finer points") and tab.has_text(css("dialog"), "four moves ahead")
   tab.press("escape")
   expect not tab.is_visible("The finer points")
-}
-
-// These are the narrowest windows of each of the style sheet's layouts, and a common phone's.
-fn expect_to_fit(tab: BrowserTab) {
-  for (width, height) in [(320, 568), (360, 740), (545, 900), (672, 360), (832, 1000)] {
-    tab.resize(width, height)
-    expect not tab.overflows_horizontally(css("html, .standing, .score, .reports, dialog"))
-
-    // Each report has the whole width, and comes after the controls.
-    (column, controls) = (tab.bounding_box(css(".reports")), tab.bounding_box(css(".controls")))
-    for report in tab.bounding_boxes(css(".report")) {
-      expect report.width == column.width and report.y >= controls.y + controls.height
-    }
-  }
-}
-
-test "every screen fits every layout's narrowest window" {
-  set_time_limit(120s)
-  tab = open_after([])
-  expect_to_fit(tab)
-  make_moves(tab, quick_win[..8])
-  expect_to_fit(tab)
-  make_moves(tab, quick_win[8..])
-  expect_to_fit(tab)
-  press_slip(tab, 2)
-  expect_to_fit(tab)
-
-  // These leave an opened threat, and a capture that's certain.
-  save_from_another_tab(tab, save_of([]))
-  make_moves(tab, [(44, 12), (16, 2), (24, 6), (32, 4)])
-  expect tab.count(css(".openings, .certain")) == 2
-  expect_to_fit(tab)
-  for control in ["Puzzles", "Show me", "Rules"] {
-    tab.click(control)
-    expect_to_fit(tab)
-  }
 }
 
 test "every control keeps the focus when it's pressed, unless that disables it" {

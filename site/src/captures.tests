@@ -1,3 +1,4 @@
+// How a capture is played out, logged, and shown once the game is over.
 import test_tabs { css }
 import ./samples { quick_win, set_out }
 import ./steps { make_moves, news, open_after }

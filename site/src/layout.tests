@@ -1,11 +1,48 @@
-// What's in view, mostly on a phone.
+// What fits and what's in view, in windows from a small phone's to a desktop's.
 import test_tabs { BrowserTab, becomes_true, css, wait }
 import ./samples { melee, quick_win, save_of, set_out, slow_win }
 import ./steps {
-  caption, headline, logged_move, make_moves, marked, open_after, open_saved, press_slip, square,
+  caption, headline, logged_move, make_moves, marked, open_after, open_saved, press_slip,
+  save_from_another_tab, square,
 }
 
 with test_tabs
+
+// These are the narrowest windows of each of the style sheet's layouts, and a common phone's.
+fn expect_to_fit(tab: BrowserTab) {
+  for (width, height) in [(320, 568), (360, 740), (545, 900), (672, 360), (832, 1000)] {
+    tab.resize(width, height)
+    expect not tab.overflows_horizontally(css("html, .standing, .score, .reports, dialog"))
+
+    // Each report has the whole width, and comes after the controls.
+    (column, controls) = (tab.bounding_box(css(".reports")), tab.bounding_box(css(".controls")))
+    for report in tab.bounding_boxes(css(".report")) {
+      expect report.width == column.width and report.y >= controls.y + controls.height
+    }
+  }
+}
+
+test "every screen fits every layout's narrowest window" {
+  set_time_limit(120s)
+  tab = open_after([])
+  expect_to_fit(tab)
+  make_moves(tab, quick_win[..8])
+  expect_to_fit(tab)
+  make_moves(tab, quick_win[8..])
+  expect_to_fit(tab)
+  press_slip(tab, 2)
+  expect_to_fit(tab)
+
+  // These leave an opened threat, and a capture that's certain.
+  save_from_another_tab(tab, save_of([]))
+  make_moves(tab, [(44, 12), (16, 2), (24, 6), (32, 4)])
+  expect tab.count(css(".openings, .certain")) == 2
+  expect_to_fit(tab)
+  for control in ["Puzzles", "Show me", "Rules"] {
+    tab.click(control)
+    expect_to_fit(tab)
+  }
+}
 
 fn is_in_view(tab: BrowserTab, target: Str, height: Int) -> Bool {
   box = tab.bounding_box(target)

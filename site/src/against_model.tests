@@ -1,9 +1,10 @@
-// Plays whole games on the page, and compares what it shows with the plain rules after every step.
+// Plays games, exercises and puzzles on the page, and compares what it shows with the plain rules
+// of model.tests after every step.
 import random
 import test_tabs { BrowserTab, css, wait }
 import ./forks { find_forks }
 import ./model { Loss, groups_making, plain_captures, plain_losses, plain_moves, squares }
-import ./position { Position }
+import ./position { Position, Side }
 import ./puzzle { best_defense, compose }
 import ./samples {
   Moves, fair_start, first_game_after, first_start, move, quick_win, save_of, set_out, slow_win,

@@ -1,3 +1,4 @@
+// The threats' cards and trees, and their rings and traces on the board.
 import test_tabs { BrowserTab, css }
 import ./samples { Moves, cramped_start, melee }
 import ./spiral

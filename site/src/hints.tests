@@ -1,3 +1,4 @@
+// What the page says about a square, and the hints about moves and forks.
 import test_tabs { css }
 import ./samples { near_trap, set_out }
 import ./steps { caption, headline, make_moves, marked, open_after, square }

@@ -1,7 +1,9 @@
+// Holding and dragging a piece, with a mouse or a finger.
 import random
 import test_tabs { BrowserTab, css, open_blank_tab }
 import ./model { plain_moves }
 import ./samples { first_start }
+import ./spiral { Square }
 import ./steps { army, caption, marked, open_after, square }
 
 with test_tabs
