@@ -130,10 +130,10 @@ fn expect_further_shown(tab: BrowserTab, side: Side, others: [Loss]) {
       continue
     }
 
-    [moves, openers] = notes else panic("{equation} leaves out a move")
+    [moves, triggers] = notes else panic("{equation} leaves out a move")
     named = moves.strip_prefix("also ") else panic("further moves are set apart")
     expect moves_in(named).sorted() == distinct_replies(losses)
-    expect openers.replace(" or ", ", ") == openers_of(losses)
+    expect triggers.replace(" or ", ", ") == triggers_of(losses)
   }
 }
 
@@ -143,9 +143,9 @@ fn distinct_replies(losses: [Loss]) -> List<Text> {
   replies.sorted()
 }
 
-fn openers_of(losses: [Loss]) -> Text {
-  openers = every_square.filter(square => losses.any(loss => loss.made.from == square))
-  "opened by the piece on {joined(openers, ", ")}"
+fn triggers_of(losses: [Loss]) -> Text {
+  triggers = every_square.filter(square => losses.any(loss => loss.made.from == square))
+  "opened by the piece on {joined(triggers, ", ")}"
 }
 
 fn expect_opened_shown(tab: BrowserTab, mover: Side, opened: [Loss]) {
@@ -155,7 +155,7 @@ fn expect_opened_shown(tab: BrowserTab, mover: Side, opened: [Loss]) {
   notes = tab.texts(css(".openings small:last-child"))
   for i, equation in tab.texts(css(".openings strong")) {
     losses = opened.filter(loss => equation_of(loss.target, loss.factors) == equation)
-    expect notes[i].replace(" or ", ", ") == openers_of(losses)
+    expect notes[i].replace(" or ", ", ") == triggers_of(losses)
   }
 }
 

@@ -4,13 +4,16 @@ import ./position { Move, Position, holds, recipe_held }
 import ./spiral { Square }
 import ./threats { Threat, completes, find_threats, must_allow_capture, targets_of, threats_by }
 
-// Moves that can't make their product as the board stands. `openers` are the pieces whose move
-// could open them.
-pub data OpenedThreat { threat: Threat, openers: List<Square> }
+// A threat as the board stands, less what every move would stop.
+pub data StandingThreat { threat: Threat, further: FurtherMoves? }
 
-// A threat as the board stands, less what every move would stop. `further` has any other moves that
-// could make the same product.
-pub data StandingThreat { threat: Threat, further: OpenedThreat? }
+// Other moves that would make a standing threat's product, if the way were opened for them.
+// `triggers` are the pieces whose move could open it.
+pub data FurtherMoves { moves: List<Move>, triggers: List<Square> } where moves.size > 0
+
+// A product that can't be made as the board stands. `triggers` are the pieces whose move could open
+// the way.
+pub data OpenedThreat { threat: Threat, triggers: List<Square> }
 
 // The waiting side's threats. `opened` are the products that aren't standing threats.
 pub data Dangers {
@@ -35,56 +38,69 @@ spec fn could_happen(now: Position, loss: Loss) -> Bool {
     and completes(now.after(loss.move), loss.reply, loss.factors)
 }
 
-spec fn shows(threat: Threat, loss: Loss) -> Bool {
-  threat.target == loss.target and threat.factors == loss.factors
+// The loss is of the threat's target, to the threat's factors, whichever reply brings it about.
+spec fn Loss.is_by_product_of(self, threat: Threat) -> Bool {
+  threat.target == @target and threat.factors == @factors
 }
 
-// Each of the threat's moves is the reply in one of the losses.
-spec fn is_among(losses: [Loss], threat: Threat) -> Bool {
-  every reply in threat.moves {
-    any loss in losses { shows(threat, loss) and loss.reply == reply }
-  }
+// It's by that product, and the reply is one of the threat's own moves.
+spec fn Loss.is_by_move_of(self, threat: Threat) -> Bool {
+  @is_by_product_of(threat) and threat.moves.has(@reply)
 }
 
-spec fn names_openers(losses: [Loss], opened: OpenedThreat) -> Bool {
-  every square: Square {
-    opened.openers.has(square)
-      == any loss in losses { shows(opened.threat, loss) and loss.move.from == square }
-  }
+spec fn Loss.is_by_move_of_any(self, threats: [Threat]) -> Bool {
+  any threat in threats { @is_by_move_of(threat) }
 }
 
-spec fn names_reply(threat: Threat, loss: Loss) -> Bool {
-  shows(threat, loss) and threat.moves.has(loss.reply)
-}
-
-spec fn lists_reply(threats: [Threat], loss: Loss) -> Bool {
-  any threat in threats { names_reply(threat, loss) }
-}
-
-spec fn StandingThreat.adds_reply(self, loss: Loss) -> Bool {
-  @further is some(further) and names_reply(further.threat, loss)
-}
-
-// The further moves are just the losses' other replies that make the product, and the openers are
-// just the pieces whose move allows one of those.
-spec fn adds_the_rest(losses: [Loss], standing: StandingThreat) -> Bool {
-  (every loss in losses {
-    standing.adds_reply(loss)
-      == (shows(standing.threat, loss) and not names_reply(standing.threat, loss))
-  })
-    and if standing.further is some(further) {
-      is_among(losses, further.threat) and every square: Square {
-        further.openers.has(square)
-          == any loss in losses { standing.adds_reply(loss) and loss.move.from == square }
-      }
-    }
+// It's by that product, and the reply is one of the moves that come after "also".
+spec fn Loss.is_by_further_move_of(self, standing: StandingThreat) -> Bool {
+  @is_by_product_of(standing.threat)
+    and standing.further is some(further)
+    and further.moves.has(@reply)
 }
 
 // Some card names the very reply, with its product.
 spec fn Dangers.warns_of(self, loss: Loss) -> Bool {
   (any standing in @standing {
-    names_reply(standing.threat, loss) or standing.adds_reply(loss)
-  }) or any opened in @opened { names_reply(opened.threat, loss) }
+    loss.is_by_move_of(standing.threat) or loss.is_by_further_move_of(standing)
+  }) or any opened in @opened { loss.is_by_move_of(opened.threat) }
+}
+
+// Each of the threat's moves is the reply in one of the losses.
+spec fn has_only_possible_moves(threat: Threat, losses: [Loss]) -> Bool {
+  every reply in threat.moves {
+    any loss in losses { loss.is_by_product_of(threat) and loss.reply == reply }
+  }
+}
+
+// The triggers are just the pieces whose move allows a loss by the product.
+spec fn has_exact_triggers(opened: OpenedThreat, losses: [Loss]) -> Bool {
+  every square: Square {
+    opened.triggers.has(square) == any loss in losses {
+      loss.is_by_product_of(opened.threat) and loss.move.from == square
+    }
+  }
+}
+
+// The further moves are just the losses' other replies that make the product, and their triggers
+// are just the pieces whose move allows one of those.
+spec fn has_exact_further_moves(standing: StandingThreat, losses: [Loss]) -> Bool {
+  (every loss in losses {
+    loss.is_by_further_move_of(standing)
+      == (loss.is_by_product_of(standing.threat) and not loss.is_by_move_of(standing.threat))
+  })
+    and if standing.further is some(further) {
+      (every reply in further.moves {
+        any loss in losses {
+          loss.is_by_product_of(standing.threat) and loss.reply == reply
+        }
+      })
+        and every square: Square {
+          further.triggers.has(square) == any loss in losses {
+            loss.is_by_further_move_of(standing) and loss.move.from == square
+          }
+        }
+    }
 }
 
 pub fn Dangers.of(now: Position) -> Dangers {
@@ -94,16 +110,17 @@ pub fn Dangers.of(now: Position) -> Dangers {
   claim every loss in possible { result.warns_of(loss) }
 
   // Nothing is listed that couldn't happen.
-  claim every standing in result.standing { is_among(possible, standing.threat) }
-  claim every opened in result.opened { is_among(possible, opened.threat) }
+  claim every standing in result.standing { has_only_possible_moves(standing.threat, possible) }
+  claim every opened in result.opened { has_only_possible_moves(opened.threat, possible) }
 
   // What could happen is called standing just if it's there as the board stands.
   claim every loss in possible {
-    (any standing in result.standing { names_reply(standing.threat, loss) })
-      == lists_reply(threats_by(now, now.turn.other()), loss)
+    (any standing in result.standing { loss.is_by_move_of(standing.threat) })
+      == loss.is_by_move_of_any(threats_by(now, now.turn.other()))
   }
 
-  claim every standing in result.standing { adds_the_rest(possible, standing) }
+  // Every other way to make a standing threat's product is among its further moves.
+  claim every standing in result.standing { has_exact_further_moves(standing, possible) }
 
   // An opened threat isn't listed already, and names just the pieces whose move could open it.
   claim every opened in result.opened {
@@ -113,7 +130,7 @@ pub fn Dangers.of(now: Position) -> Dangers {
     }
   }
 
-  claim every opened in result.opened { names_openers(possible, opened) }
+  claim every opened in result.opened { has_exact_triggers(opened, possible) }
   claim result.is_capture_certain == must_allow_capture(now)
 
   losses = find_losses(now)
@@ -121,7 +138,7 @@ pub fn Dangers.of(now: Position) -> Dangers {
   unlisted = losses.filter(loss => not threats.any(it => loss.is_by(it.target, it.factors)))
   prove every opened in gather(unlisted) {
     any loss in unlisted {
-      shows(opened.threat, loss) and loss.reply == opened.threat.moves[0]
+      loss.is_by_product_of(opened.threat) and loss.reply == opened.threat.moves[0]
     }
   }
 
@@ -209,11 +226,11 @@ fn losses_after(now: Position, move: Move) -> List<Loss> {
 
   threats = find_threats(now.after(move)).filter(threat => threat.target != move.to)
   prove every loss: Loss {
-    if loss.move == move and could_happen(now, loss) { lists_reply(threats, loss) }
+    if loss.move == move and could_happen(now, loss) { loss.is_by_move_of_any(threats) }
   } by {
     if loss.move == move and could_happen(now, loss) {
       prove holds(now.after(move).enemy, loss.target) and recipes(loss.target).has(loss.factors)
-      prove lists_reply(find_threats(now.after(move)), loss)
+      prove loss.is_by_move_of_any(find_threats(now.after(move)))
     }
   }
 
@@ -222,7 +239,7 @@ fn losses_after(now: Position, move: Move) -> List<Loss> {
 
 fn losses_to(threats: [Threat], move: Move) -> List<Loss> {
   claim every loss: Loss {
-    result.has(loss) == (loss.move == move and lists_reply(threats, loss))
+    result.has(loss) == (loss.move == move and loss.is_by_move_of_any(threats))
   }
 
   var losses = List<Loss>()
@@ -236,8 +253,10 @@ fn losses_to(threats: [Threat], move: Move) -> List<Loss> {
 
 // Keeps those of each threat's moves that could still be made in reply, and drops it if none could.
 fn left_open(threats: [Threat], losses: [Loss]) -> List<Threat> {
-  claim every threat in result { is_among(losses, threat) }
-  claim every loss in losses { lists_reply(result, loss) == lists_reply(threats, loss) }
+  claim every threat in result { has_only_possible_moves(threat, losses) }
+  claim every loss in losses {
+    loss.is_by_move_of_any(result) == loss.is_by_move_of_any(threats)
+  }
 
   threats.filter_map(threat => {
     moves = threat.moves.filter(
@@ -248,23 +267,24 @@ fn left_open(threats: [Threat], losses: [Loss]) -> List<Threat> {
 }
 
 fn with_further_moves(threat: Threat, losses: [Loss]) -> StandingThreat {
-  claim result.threat == threat and adds_the_rest(losses, result)
+  claim result.threat == threat and has_exact_further_moves(result, losses)
 
   others = losses.filter(
     loss => loss.is_by(threat.target, threat.factors) and not threat.moves.has(loss.reply)
   )
-  example = others.first() else return StandingThreat { threat, further: none }
-  StandingThreat { threat, further: threat_behind(example, others) }
+  if others.is_empty() { return StandingThreat { threat, further: none } }
+  further = FurtherMoves { moves: replies_in(others), triggers: triggers_of(others) }
+  StandingThreat { threat, further }
 }
 
 // Makes one threat of all the losses to each product.
 fn gather(losses: [Loss]) -> List<OpenedThreat> {
   claim every loss in losses {
-    any opened in result { names_reply(opened.threat, loss) }
+    any opened in result { loss.is_by_move_of(opened.threat) }
   }
 
   claim every opened in result {
-    is_among(losses, opened.threat) and names_openers(losses, opened)
+    has_only_possible_moves(opened.threat, losses) and has_exact_triggers(opened, losses)
   }
 
   distinct(losses.map(loss => threat_behind(loss, losses)))
@@ -272,20 +292,25 @@ fn gather(losses: [Loss]) -> List<OpenedThreat> {
 
 fn threat_behind(example: Loss, losses: [Loss]) -> OpenedThreat {
   proved require losses.has(example)
-  claim shows(result.threat, example)
+  claim example.is_by_product_of(result.threat)
   claim every loss in losses {
-    names_reply(result.threat, loss) == shows(result.threat, loss)
+    loss.is_by_move_of(result.threat) == loss.is_by_product_of(result.threat)
   }
 
-  claim is_among(losses, result.threat)
-  claim names_openers(losses, result)
+  claim has_only_possible_moves(result.threat, losses)
+  claim has_exact_triggers(result, losses)
 
   alike = losses.filter(loss => loss.is_by(example.target, example.factors))
-  moves = distinct(alike.map(loss => loss.reply))
   OpenedThreat {
-    threat: Threat { target: example.target, factors: example.factors, moves },
-    openers: distinct(alike.map(loss => loss.move.from)).sorted(),
+    threat: Threat { target: example.target, factors: example.factors, moves: replies_in(alike) },
+    triggers: triggers_of(alike),
   }
+}
+
+fn replies_in(losses: [Loss]) -> List<Move> { distinct(losses.map(loss => loss.reply)) }
+
+fn triggers_of(losses: [Loss]) -> List<Square> {
+  distinct(losses.map(loss => loss.move.from)).sorted()
 }
 
 fn distinct<T: Equal + Copy>(items: [T]) -> List<T> {

@@ -11,7 +11,7 @@ test "each product that could take a piece has one tree, whose moves land togeth
   expect listed.all(threat => threat.moves.all(move => move.to == threat.landing()))
   for standing in dangers.standing {
     further = standing.further else continue
-    expect further.threat.moves.all(move => move.to == standing.threat.landing())
+    expect further.moves.all(move => move.to == standing.threat.landing())
   }
 
   expect dangers.is_capture_certain == model.every_move_allows_capture(now)

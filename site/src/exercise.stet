@@ -2,10 +2,10 @@
 import ./attention { Plan }
 import ./factor_tree { FactorTree }
 import ./game { Turn, turn_for }
+import ./lead { Lead }
 import ./position { Position }
 import ./review
 import ./slips { Slip, best_moves }
-import ./threat_list { Lead }
 import ./threats { Threat }
 import ./wording
 

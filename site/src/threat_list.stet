@@ -2,22 +2,28 @@
 import ./attention { Plan }
 import ./dangers { Dangers, OpenedThreat, StandingThreat }
 import ./factor_tree { FactorTree }
-import ./position { Position, Side }
+import ./lead { Lead }
+import ./position { Move, Position, Side }
 import ./spiral { Square }
 import ./threats { Threat, threats_by }
 import ./wording
 
 pub view ThreatList(now: Position) {
   for side in Side.all {
-    if side == now.turn {
-      threats = threats_by(now, side).map(threat => StandingThreat { threat, further: none })
-      <StandingThreats side={side} verb="can take" threats={threats}/>
-    } else {
-      <DangerList now={now}/>
-    }
+    if side == now.turn { <CaptureList now={now}/> } else { <DangerList now={now}/> }
   }
 }
 
+// What the side to move could take at once.
+view CaptureList(now: Position) {
+  threats = threats_by(now, now.turn)
+
+  <Threats side={now.turn} verb="can take" is_empty={threats.is_empty()}>
+    for i, threat in threats key i { <ThreatCard side={now.turn} threat={threat}/> }
+  </Threats>
+}
+
+// What the waiting side could take in reply.
 view DangerList(now: Position) {
   dangers = Dangers.of(now)
   side = now.turn.other()
@@ -28,71 +34,70 @@ view DangerList(now: Position) {
     </p>
   }
   if dangers.standing.size > 0 or dangers.is_empty() {
-    <StandingThreats side={side} verb="threatens" threats={dangers.standing}/>
+    <Threats side={side} verb="threatens" is_empty={dangers.standing.is_empty()}>
+      for i, standing in dangers.standing key i { <StandingCard side={side} standing={standing}/> }
+    </Threats>
   }
   if dangers.opened.size > 0 {
     <section class="report openings {side.name}">
       <h3>"{side.title} could take, depending on {now.turn.title}'s move"</h3>
       <div class="trees">
-        for i, opened in dangers.opened key i {
-          <ThreatCard side={side} threat={opened.threat} openers={opened.openers}/>
-        }
+        for i, opened in dangers.opened key i { <OpenedCard side={side} opened={opened}/> }
       </div>
     </section>
   }
 }
 
-view StandingThreats(side: Side, verb: Str, threats: [StandingThreat]) {
+view Threats(side: Side, verb: Str, is_empty: Bool, children: view()) {
   <section class="report threats {side.name}">
     <h3>
       "{side.title} {verb}"
-      if threats.is_empty() { <span class="muted">" nothing"</span> }
+      if is_empty { <span class="muted">" nothing"</span> }
     </h3>
-    <div class="trees">
-      for i, standing in threats key i {
-        <ThreatCard side={side} threat={standing.threat} further={standing.further}/>
-      }
-    </div>
+    <div class="trees">children()</div>
   </section>
 }
 
-view ThreatCard(side: Side, threat: Threat, openers: [Square] = [], further: OpenedThreat? = none) {
-  <Lead plan={Plan { side, threats: [threat], further_moves: further?.threat.moves else [] }}>
-    <FactorTree
-      side={side}
-      target={threat.target}
-      factors={threat.factors}
-      missing={threat.landing()}
-    />
-    <strong>"{threat.target} = {wording.times(threat.factors)}"</strong>
-    <small>{moves_of(threat)}</small>
-    if openers.size > 0 { <small>{opened_by(openers)}</small> }
-    if further is some(opened) {
-      <small class="further">"also {moves_of(opened.threat)}"</small>
-      <small>{opened_by(opened.openers)}</small>
+view ThreatCard(side: Side, threat: Threat) {
+  <Lead plan={Plan { side, threats: [threat] }}><Product side={side} threat={threat}/></Lead>
+}
+
+view StandingCard(side: Side, standing: StandingThreat) {
+  threat = standing.threat
+
+  <Lead plan={Plan { side, threats: [threat], further_moves: standing.further?.moves else [] }}>
+    <Product side={side} threat={threat}/>
+    if standing.further is some(further) {
+      <small class="further">"also {routes(further.moves)}"</small>
+      <Triggers squares={further.triggers}/>
     }
   </Lead>
 }
 
-fn moves_of(threat: Threat) -> Text {
-  "{wording.listed(threat.moves.map(move => move.from), joiner: "or")} → {threat.landing()}"
+view OpenedCard(side: Side, opened: OpenedThreat) {
+  <Lead plan={Plan { side, threats: [opened.threat] }}>
+    <Product side={side} threat={opened.threat}/>
+    <Triggers squares={opened.triggers}/>
+  </Lead>
 }
 
-fn opened_by(openers: [Square]) -> Text {
-  "opened by the piece on {wording.listed(openers, joiner: "or")}"
+// What every kind of card shows: the tree, its equation and the moves that complete it.
+view Product(side: Side, threat: Threat) {
+  <FactorTree
+    side={side}
+    target={threat.target}
+    factors={threat.factors}
+    missing={threat.landing()}
+  />
+  <strong>"{threat.target} = {wording.times(threat.factors)}"</strong>
+  <small>{routes(threat.moves)}</small>
 }
 
-// Draws its plan on the board while it's pointed at, focused or pressed.
-pub view Lead(plan: Plan, children: view()) {
-  <button
-    class="lead"
-    on.pointerenter={attention.brush(plan)}
-    on.pointermove={attention.shine(plan)}
-    on.focus={attention.shine(plan)}
-    on.click={attention.pin(plan)}
-    on.pointerleave={attention.dim()}
-    on.blur={attention.unpin()}
-  >
-    children()
-  </button>
+view Triggers(squares: [Square]) {
+  <small>"opened by the piece on {wording.listed(squares, joiner: "or")}"</small>
+}
+
+// Writes moves that land on one square, as in "74 or 80 → 8".
+fn routes(moves: [Move]) -> Text {
+  "{wording.listed(moves.map(move => move.from), joiner: "or")} → {moves[0].to}"
 }

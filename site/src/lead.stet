@@ -1,0 +1,17 @@
+import ./attention { Plan }
+
+// The card for a threat, a fork or an exercise's move. It draws its plan on the board while it's
+// pointed at, focused or pressed.
+pub view Lead(plan: Plan, children: view()) {
+  <button
+    class="lead"
+    on.pointerenter={attention.brush(plan)}
+    on.pointermove={attention.shine(plan)}
+    on.focus={attention.shine(plan)}
+    on.click={attention.pin(plan)}
+    on.pointerleave={attention.dim()}
+    on.blur={attention.unpin()}
+  >
+    children()
+  </button>
+}
