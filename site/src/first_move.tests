@@ -164,8 +164,8 @@ test "choosing in a tab that has missed the first move leaves that game alone" {
   expect tab.count(css(".redeal")) == 0
 }
 
-test "a side that could force a capture is dealt a new game, and the page says why" {
-  expect model.can_force_capture(first_start.passed())
+test "a side that could make a capture certain is dealt a new game, and the page says why" {
+  expect model.can_make_capture_certain(first_start.passed())
   tab = open_after([])
   choose(tab, "Coral")
   dealt = armies(tab)

@@ -1,3 +1,3 @@
 small { color: var(--faint); font-size: 0.85rem }
-.sure { color: var(--gold); font-weight: 600 }
+.forcing { color: var(--gold); font-weight: 600 }
 .risky { color: var(--foe) }

@@ -6,7 +6,7 @@ import ./position { Position }
 import ./wording
 
 table verdict(prospect: Prospect) -> Str {
-  :sure    => "forces a capture"
+  :forcing => "forces a capture"
   :parried => "can be parried"
   :risky   => "allows a capture"
 }

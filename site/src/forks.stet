@@ -5,9 +5,9 @@ import ./threats {
   Threat, find_threats, is_calm, must_allow_capture, offers_no_capture, targets_of, threats_by,
 }
 
-// A fork is sure if a capture is left after every reply, and no reply takes anything. It's risky if
-// some reply takes a piece, and otherwise the enemy can parry it.
-pub type Prospect = sure | parried | risky
+// A move is forcing if it forces a capture. It's risky if some reply takes a piece, and otherwise
+// the enemy can parry it.
+pub type Prospect = forcing | parried | risky
 
 pub data Fork { move: Move, threats: List<Threat>, prospect: Prospect }
 
@@ -45,7 +45,7 @@ pub fn fork_by(now: Position, move: Move) -> Fork? {
   }
 
   claim if result is some(fork) {
-    fork.move == move and fork.prospect == judge(now.after(move)) and every square: Square {
+    fork.move == move and fork.prospect == prospect_of(now.after(move)) and every square: Square {
       fork.targets().has(square) == is_new_target(now, move, square)
     }
   }
@@ -76,20 +76,32 @@ pub fn fork_by(now: Position, move: Move) -> Fork? {
   prove every square: Square { targets.has(square) == is_new_target(now, move, square) }
   if targets.size < 2 { return none }
   prove targets[0] != targets[1] and targets.has(targets[0]) and targets.has(targets[1])
-  Fork { move, threats, prospect: judge(next) }
+  Fork { move, threats, prospect: prospect_of(next) }
+}
+
+// The game goes on, no reply takes a piece, and each leaves one to be taken. It needn't be a fork.
+pub fn forces_capture(now: Position, move: Move) -> Bool {
+  require now.is_legal(move)
+  spec after = now.after(move)
+  claim result
+    == (after.outcome() is none and offers_no_capture(after) and every reply: Move {
+      if after.is_legal(reply) { not offers_no_capture(after.after(reply)) }
+    })
+
+  prospect_of(now.after(move)) == :forcing
 }
 
 // The prospect for the side that has just moved.
-pub fn judge(forked: Position) -> Prospect {
+fn prospect_of(forked: Position) -> Prospect {
   claim (result == :risky) != offers_no_capture(forked)
 
   // "Forces a capture" is said just when the game goes on, and no reply takes a piece or saves them
   // all. The enemy may still take one back afterward.
-  claim (result == :sure)
+  claim (result == :forcing)
     == (forked.outcome() is none and offers_no_capture(forked) and every reply: Move {
       if forked.is_legal(reply) { not offers_no_capture(forked.after(reply)) }
     })
 
   if not is_calm(forked) { return :risky }
-  if must_allow_capture(forked) { :sure } else { :parried }
+  if must_allow_capture(forked) { :forcing } else { :parried }
 }

@@ -47,7 +47,7 @@ fn plain_prospect(forked: Position) -> Prospect {
   outcomes = plain_moves(forked).map(reply => forked.after(reply))
   if outcomes.any(it => it.own.size < forked.enemy.size) { return :risky }
   if outcomes.size > 0 and outcomes.all(it => plain_targets(it).size > 0) {
-    :sure
+    :forcing
   } else {
     :parried
   }

@@ -88,13 +88,13 @@ pub fn Game.first_turns(self, count: Size) -> Game {
   game
 }
 
-// Gives a side the first move, if that's still to be made. If it could then force a capture, a new
-// game is dealt from the seed.
+// Gives a side the first move, if that's still to be made. If it could then make a capture certain,
+// a new game is dealt from the seed.
 pub fn Game.opened_by(self, side: Side, seed: Int) -> Game {
   claim if not @turns.is_empty() or side == @start.turn { result == self }
   claim if @turns.is_empty() { result.turns.is_empty() and result.now.turn == side }
 
-  // The pieces stay wherever that's fair, and nobody is handed a forced capture.
+  // The pieces stay wherever that's fair, and nobody is handed a certain capture.
   claim if is_fair(@start.with_turn(side)) {
     every either: Side { result.now.army(either) == @now.army(either) }
   }
@@ -103,7 +103,11 @@ pub fn Game.opened_by(self, side: Side, seed: Int) -> Game {
 
   if not @turns.is_empty() or side == @start.turn { return self }
   start = @start.passed()
-  if can_force_capture(start) { deal(seed, side) } else { Game { start, turns: [], now: start } }
+  if can_make_capture_certain(start) {
+    deal(seed, side)
+  } else {
+    Game { start, turns: [], now: start }
+  }
 }
 
 pub fn Game.captures_by(self, side: Side) -> List<Capture> {
@@ -164,7 +168,8 @@ pub fn deal(seed: Int, opener: Side = :azure) -> Game {
     coral = azure.map(opposite)
     if (exposure(azure) - exposure(coral)).abs() > 1 { continue }
     game = Game.begin(azure, coral, opener) else continue
-    if not can_force_capture(game.start) and not can_force_capture(game.start.passed()) {
+    if not can_make_capture_certain(game.start)
+        and not can_make_capture_certain(game.start.passed()) {
       return game
     }
   }
@@ -177,8 +182,10 @@ spec fn is_fair(start: Position) -> Bool {
   }
 }
 
-// Game.begin doesn't ask this, since puzzles and saved games may start with such a move.
-fn can_force_capture(start: Position) -> Bool {
+// Some move leaves a capture after every reply. That's wider than `forces_capture` in forks.stet,
+// since it counts even if a reply takes a piece first. Game.begin doesn't ask this, since puzzles
+// and saved games may start with such a move.
+fn can_make_capture_certain(start: Position) -> Bool {
   start.moves().any(move => must_allow_capture(start.after(move)))
 }
 

@@ -16,7 +16,8 @@ test "a deal has five pieces a side in the open, and no first move takes any" (s
 test "a deal's armies are about as easy to take, and either side's first move can be answered" {
   start = deal(each(0..20), each(Side.all)).start
   expect (exposure(squares(start.own)) - exposure(squares(start.enemy))).abs() <= 1
-  expect not model.can_force_capture(start) and not model.can_force_capture(start.passed())
+  expect not model.can_make_capture_certain(start)
+    and not model.can_make_capture_certain(start.passed())
 }
 
 test "a deal has Azure in the south and Coral in the north, whoever opens" (

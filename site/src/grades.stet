@@ -1,5 +1,5 @@
 // How good a move is, judged by what it does and by the replies that it allows.
-import ./forks { judge }
+import ./forks { forces_capture }
 import ./position { Move, Position }
 import ./threats { is_calm, offers_no_capture }
 
@@ -25,17 +25,6 @@ pub fn takes_a_piece(now: Position, move: Move) -> Bool {
   claim result == any piece in now.enemy { not now.after(move).own.has(piece) }
 
   now.after(move).own.size < now.enemy.size
-}
-
-pub fn forces_capture(now: Position, move: Move) -> Bool {
-  require now.is_legal(move)
-  spec after = now.after(move)
-  claim result
-    == (after.outcome() is none and offers_no_capture(after) and every reply: Move {
-      if after.is_legal(reply) { not offers_no_capture(after.after(reply)) }
-    })
-
-  judge(now.after(move)) == :sure
 }
 
 pub fn grade_of(now: Position, move: Move) -> Grade {

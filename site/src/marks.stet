@@ -37,7 +37,7 @@ pub view Destinations(now: Position, from: Square, shows_hints: Bool) {
     <g class="origin"><Tile square={from}/></g>
     for move in now.moves().filter(it => it.from == from) key move.to {
       <g class="destination">
-        if shows_hints { <JudgedTile now={now} move={move}/> } else { <Tile square={move.to}/> }
+        if shows_hints { <HintedTile now={now} move={move}/> } else { <Tile square={move.to}/> }
       </g>
     }
   </g>
@@ -45,7 +45,7 @@ pub view Destinations(now: Position, from: Square, shows_hints: Bool) {
 
 // A times sign marks a capture, a Y a fork, and an exclamation mark a move that exposes a piece
 // or risks a trap.
-view JudgedTile(now: Position, move: Move) {
+view HintedTile(now: Position, move: Move) {
   outlook = Outlook.of(now, move)
   (captures, forks) = (outlook.captures.size > 0, outlook.forked.size > 0)
   exposes = outlook.exposed.size > 0 or outlook.risks_trap

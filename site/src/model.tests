@@ -102,7 +102,7 @@ pub fn every_move_allows_capture(now: Position) -> Bool {
   moves.size > 0 and moves.all(made => plain_captures(now.after(made)).size > 0)
 }
 
-pub fn can_force_capture(now: Position) -> Bool {
+pub fn can_make_capture_certain(now: Position) -> Bool {
   plain_moves(now).any(made => every_move_allows_capture(now.after(made)))
 }
 

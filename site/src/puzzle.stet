@@ -1,7 +1,6 @@
-// A puzzle is a calm position in which exactly one move forces a capture without allowing one
-// first, and it's a fork.
+// A puzzle is a calm position in which exactly one move forces a capture, and it's a fork.
 import random
-import ./forks { find_forks, fork_by, judge }
+import ./forks { find_forks, forces_capture, fork_by }
 import ./game { Game }
 import ./position { Move, Position }
 import ./spiral { Square }
@@ -13,10 +12,10 @@ pub type Stage = find_fork | take_piece | solved | foiled | missed
 const attacker_limits: List<Square> = [12, 20, 40, 81, 81]
 const defender_limits: List<Square> = [40, 60, 81, 81, 81]
 
-// The move is a fork that's sure of a capture, and no other move is sure of one.
+// The move is a fork that forces a capture, and no other move forces one.
 spec fn is_only_answer(start: Position, answer: Move) -> Bool {
   start.is_legal(answer) and fork_by(start, answer) is not none and every move: Move {
-    if start.is_legal(move) { (judge(start.after(move)) == :sure) == (move == answer) }
+    if start.is_legal(move) { forces_capture(start, move) == (move == answer) }
   }
 }
 
@@ -43,19 +42,19 @@ fn is_puzzle(start: Position) -> Bool {
     return false
   }
 
-  fork = find_forks(start).first_where(it => it.prospect == :sure) else return false
-  answers = sure_moves(start)
+  fork = find_forks(start).first_where(it => it.prospect == :forcing) else return false
+  answers = forcing_moves(start)
   prove answers.has(fork.move)
   prove if answers.size == 1 { is_only_answer(start, fork.move) }
   answers.size == 1
 }
 
-fn sure_moves(start: Position) -> List<Move> {
+fn forcing_moves(start: Position) -> List<Move> {
   claim every move: Move {
-    if start.is_legal(move) { result.has(move) == (judge(start.after(move)) == :sure) }
+    if start.is_legal(move) { result.has(move) == forces_capture(start, move) }
   }
 
-  start.moves().filter(move => judge(start.after(move)) == :sure)
+  start.moves().filter(move => forces_capture(start, move))
 }
 
 // The reply takes a piece, or leaves none to be taken.

@@ -40,7 +40,8 @@ live players_last_turn =
 
 pub live has_player_moved = @players_last_turn is not none
 
-// The start that was dealt because the chosen side could have forced a capture in the one before.
+// The start that was dealt because the chosen side could have made a capture certain in the one
+// before.
 var replacement: Position? = none
 
 pub live was_dealt_again = @replacement == @current.start and not @has_player_moved

@@ -88,8 +88,8 @@ test "a game that's under way is only abandoned after asking" {
   expect army(tab, "coral") != "58 64 16 60 32" and tab.count(css(".threats .lead")) == 0
 }
 
-test "no first move forces a capture in the first game, which isn't dealt" {
-  expect not model.can_force_capture(first_game.start)
+test "no first move makes a capture certain in the first game, which isn't dealt" {
+  expect not model.can_make_capture_certain(first_game.start)
 }
 
 test "each new game is a fresh deal with no threats" {

@@ -1,6 +1,7 @@
 // A slip is a move that has a worse grade than some other legal move.
+import ./forks { forces_capture }
 import ./game { Turn }
-import ./grades { forces_capture, grade_of, takes_a_piece, wins_at_once }
+import ./grades { grade_of, takes_a_piece, wins_at_once }
 import ./position { Move, Position }
 
 pub table Fault  | label: Str {
