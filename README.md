@@ -173,6 +173,6 @@ It's all in site/src.
 | Other plain functions | equation_layout, tree_layout, wording |
 | State | session, attention, review, commands, judgment |
 | The board | board, scenery, marks, pieces, volleys, strike, squares |
-| The rest of the page | app, play, puzzles, standing, controls, lead, threat_list, fork_list, factor_tree, history, stepper, slip_list, exercise, guide |
+| The rest of the page | app, play, puzzles, scoreboard, controls, lead, threat_list, fork_list, factor_tree, move_log, spoils, stepper, slip_list, exercise, guide |
 
 The page uses Stet's look, icons, dialog and tabs. It leaves out extra/undo, since a game is already a saved list of moves; tooltips and toasts, since a line under the board explains things without covering squares; and shortcuts and list_keys, since its only keys move around a grid.

@@ -51,13 +51,13 @@ svg text {
 .masthead [role="tablist"] { border: none; box-shadow: none }
 [role="tabpanel"] { margin: 0; padding: 0 }
 
-/* A screen has a standing, a field with the board, and reports. They stack on a narrow window. */
+/* A screen has a scoreboard, a field with the board, and reports. They stack on a narrow window. */
 .layout { display: grid; grid-template-columns: minmax(0, 1fr); gap: 0.5rem 2rem }
-.standing { display: grid; gap: 0.6rem }
+.scoreboard { display: grid; gap: 0.6rem }
 
 /*
  * The board leaves room below it for the longest caption, which when they stack is also enough for
- * a short one and the step buttons. Scrolling to it shows that room, and the standing if that fits.
+ * a short one and the step buttons. Scrolling to it shows that room, and the scoreboard if that fits.
  */
 .board {
   --room-above: clamp(0rem, 100dvh - min(100vw, 44rem) - var(--room-below), 9.5rem);

@@ -25,12 +25,15 @@ pub var inspected: Square? = none
 // Why the last press didn't make a move.
 pub var complaint: Text? = none
 
-// Threats to draw on the board. If they come of a fork, `preparation` is the move that makes it.
-// `further_moves` would carry them out too, if the other side's move opened the way.
+// What to trace on the board.
 pub data Plan {
   side: Side,
-  threats: List<Threat>,
-  preparation: Move? = none,
+
+  // A move that's drawn as a bare arrow, such as a fork or a quiet move. Any threats come after it.
+  move: Move? = none,
+  threats: List<Threat> = [],
+
+  // These would carry out the threats too, if the other side's move opened the way.
   further_moves: List<Move> = [],
 }
 
@@ -62,8 +65,8 @@ fn reveal_board() { Window.scroll_into_view("board") }
 
 // On a wide window the board is always in view, but the score, the headline and the step buttons
 // may not be.
-pub fn reveal_standing_and_board() {
-  Window.scroll_into_view("standing")
+pub fn reveal_scoreboard_and_board() {
+  Window.scroll_into_view("scoreboard")
   reveal_board()
 }
 

@@ -64,11 +64,8 @@ view TurnCard(turn: Turn) {
 
 // A capture is traced as a threat is, and any other move by its arrow alone.
 fn plan_of(turn: Turn) -> Plan {
+  if turn.captures.is_empty() { return Plan { side: turn.side, move: turn.move } }
   threats =
     turn.captures.map(it => Threat { target: it.target, factors: it.factors, moves: [turn.move] })
-  Plan {
-    side: turn.side,
-    threats,
-    preparation: if threats.is_empty() { some(turn.move) } else { none },
-  }
+  Plan { side: turn.side, threats }
 }

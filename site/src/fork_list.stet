@@ -21,7 +21,7 @@ pub view ForkList(now: Position) {
     </h3>
     <div class="trees">
       for fork in forks key (fork.move.from, fork.move.to) {
-        <Lead plan={Plan { side: now.turn, threats: fork.threats, preparation: fork.move }}>
+        <Lead plan={Plan { side: now.turn, move: fork.move, threats: fork.threats }}>
           <strong>"{fork.move.from} → {fork.move.to}"</strong>
           <small>"forks {wording.listed(fork.targets())}"</small>
           <small class={fork.prospect.name}>{verdict(fork.prospect)}</small>

@@ -12,7 +12,7 @@ with test_tabs
 fn expect_to_fit(tab: BrowserTab) {
   for (width, height) in [(320, 568), (360, 740), (545, 900), (672, 360), (832, 1000)] {
     tab.resize(width, height)
-    expect not tab.overflows_horizontally(css("html, .standing, .score, .reports, dialog"))
+    expect not tab.overflows_horizontally(css("html, .scoreboard, .score, .reports, dialog"))
 
     // Each report has the whole width, and comes after the controls.
     (column, controls) = (tab.bounding_box(css(".reports")), tab.bounding_box(css(".controls")))

@@ -5,12 +5,13 @@ import ./controls { Controls }
 import ./exercise { ExercisePanel }
 import ./fork_list { ForkList }
 import ./guide { Primer }
-import ./history { MoveLog, Spoils }
+import ./move_log { MoveLog }
 import ./position { Side }
 import ./review
+import ./scoreboard { Scoreboard }
 import ./session
 import ./slip_list { SlipList }
-import ./standing { Standing }
+import ./spoils { Spoils }
 import ./stepper { Stepper }
 import ./threat_list { ThreatList }
 
@@ -18,7 +19,7 @@ pub view Play() {
   live is_over = review.shown.now.outcome() is not none
 
   <div class="layout">
-    <Standing/>
+    <Scoreboard/>
     <Board
       now={review.shown.now}
       last={review.shown.turns.last()}

@@ -3,8 +3,8 @@ import storage
 import ./board { Board }
 import ./fork_list { ForkList }
 import ./game { Game }
-import ./history { Spoils }
 import ./puzzle { Stage, best_defense, compose, stage_of }
+import ./spoils { Spoils }
 import ./threat_list { ThreatList }
 import ./wording
 
@@ -54,7 +54,7 @@ view Attempt(number: Int, start: Game, on.next) {
   }
 
   <div class="layout">
-    <section class="standing news" role="status">
+    <section class="scoreboard news" role="status">
       <small class="eyebrow">"Puzzle {number}"</small>
       <h2>{prompt(@stage)}</h2>
       <p>

@@ -49,5 +49,5 @@ fn open(slip: Slip) {
 
   // The next thing to do is on the board, which may be many presses of Shift and Tab away.
   Window.focus("square-{slip.turn.move.from}")
-  attention.reveal_standing_and_board()
+  attention.reveal_scoreboard_and_board()
 }

@@ -44,7 +44,7 @@ pub view Plans(plan: Plan) {
     >
       <path d="M0 0 6 3 0 6Z"/>
     </marker>
-    if plan.preparation is some(move) { <Arrow move={move}/> }
+    if plan.move is some(move) { <Arrow move={move}/> }
     for i, threat in plan.threats key i {
       landing = center_of(threat.landing())
       <circle
@@ -56,7 +56,7 @@ pub view Plans(plan: Plan) {
       />
       for factor in threat.factors { <Shot from={factor} to={threat.target}/> }
       for move in threat.moves key move.from {
-        <Arrow move={move} is_later={plan.preparation is not none}/>
+        <Arrow move={move} is_later={plan.move is not none}/>
       }
     }
     for move in plan.further_moves key move.from { <Arrow move={move} is_later={true}/> }

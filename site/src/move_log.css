@@ -1,6 +1,3 @@
-figure { margin: 0; padding: 0.45rem 0.5rem; border-radius: 0.75rem; background: var(--panel) }
-figcaption { margin: 0; color: var(--ink); font-size: 1em; font-weight: 600; text-align: center }
-
 .log { display: flex; flex-wrap: wrap; gap: 0.1rem; margin: 0.3rem 0 0; padding: 0; list-style: none; counter-reset: move }
 .log li { margin: 0; color: var(--side); font-size: 0.85rem; counter-increment: move }
 .log strong { color: var(--ink) }

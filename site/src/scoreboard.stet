@@ -1,12 +1,12 @@
-// The score, and whose turn it is.
+// The score, and the headline about what's showing.
 import ./game { Game }
 import ./position { Side, captures_to_win, longest_rest }
 import ./review
 import ./session
 import ./wording
 
-pub view Standing() {
-  <section class="standing" id="standing" aria-label="Score">
+pub view Scoreboard() {
+  <section class="scoreboard" id="scoreboard" aria-label="Score">
     <div class="scores">
       for side in Side.all { <Score side={side}/> }
     </div>

@@ -1,27 +1,9 @@
-// Looking back over the game.
+// The list of a game's moves.
 import ./attention
-import ./factor_tree { FactorTree }
-import ./game { Capture, Turn }
+import ./game { Turn }
 import ./judgment
-import ./position { Side }
 import ./review
 import ./wording
-
-pub view Spoils(side: Side, captures: [Capture]) {
-  <section class="report spoils {side.name}">
-    <h3>
-      "{side.title} took" if captures.is_empty() { <span class="muted">" nothing"</span> }
-    </h3>
-    <div class="trees">
-      for i, capture in captures key i {
-        <figure>
-          <FactorTree side={side} target={capture.target} factors={capture.factors}/>
-          <figcaption>"{capture.target} = {wording.times(capture.factors)}"</figcaption>
-        </figure>
-      }
-    </div>
-  </section>
-}
 
 pub view MoveLog(turns: [Turn]) {
   <section class="report">
@@ -33,7 +15,7 @@ pub view MoveLog(turns: [Turn]) {
             aria-current={if review.is_at_step(i + 1) { some("step") } else { none }}
             on.click={
               review.go_to(i + 1)
-              attention.reveal_standing_and_board()
+              attention.reveal_scoreboard_and_board()
             }
           >
             {wording.notation(turn.move)}
