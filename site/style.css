@@ -40,7 +40,9 @@ svg text {
 }
 
 .siege {
-  max-width: 44rem;
+  --stacked-width: 44rem;
+
+  max-width: var(--stacked-width);
   margin-inline: auto;
   padding: 0 clamp(0.5rem, 2.5vw, 2rem) 1rem;
 }
@@ -52,20 +54,28 @@ svg text {
 [role="tabpanel"] { margin: 0; padding: 0 }
 
 /* A screen has a scoreboard, a field with the board, and reports. They stack on a narrow window. */
-.layout { display: grid; grid-template-columns: minmax(0, 1fr); gap: 0.5rem 2rem }
+.layout { --stack-gap: 0.5rem; display: grid; grid-template-columns: minmax(0, 1fr); gap: var(--stack-gap) 2rem }
 .scoreboard { display: grid; gap: 0.6rem }
 
 /*
- * The board leaves room below it for the longest caption, which when they stack is also enough for
- * a short one and the step buttons. Scrolling to it shows that room, and the scoreboard if that fits.
+ * These are what has to fit in the window with the board, and board.css adds them up. The other
+ * layouts, further down, change some of them.
  */
-.board {
-  --room-above: clamp(0rem, 100dvh - min(100vw, 44rem) - var(--room-below), 9.5rem);
-  --room-below: 7.25rem;
+.field {
+  /* The longest caption is a hint for five captures. layout.tests checks that it fits its rows. */
+  --caption-size: 0.92rem;
+  --usual-caption-row: 1.35rem;
+  --caption-row: var(--usual-caption-row);
+  --longest-caption-rows: 5;
 
-  max-width: calc(100dvh - var(--room-below));
-  margin-inline: auto;
-  scroll-margin-block: var(--room-above) var(--room-below);
+  /* Stet's look makes the step buttons 2.75rem high on a touch screen, and less with a mouse. */
+  --steps-below: calc(var(--stack-gap) + 2.75rem);
+
+  /* The scoreboard and its gap take 8.2rem, or about 9.5rem if the news runs to a third row. */
+  --scoreboard-above: 9.5rem;
+
+  /* The height that's kept clear at the window's edge. */
+  --window-margin: 0rem;
 }
 
 .news h2 { margin: 0; font-size: 1.35rem }
@@ -92,22 +102,39 @@ svg text {
 .trees { display: grid; grid-template-columns: repeat(auto-fill, minmax(8.5rem, 1fr)); gap: 0.5rem }
 .trees:has(*) { margin-top: 0.4rem }
 
+/* On a wide window the field stays put, and the scoreboard and the reports scroll beside it. */
 @media (min-width: 52rem), (orientation: landscape) and (min-width: 42rem) {
-  .siege { --board-size: max(20rem, 100dvh - 8rem); max-width: calc(var(--board-size) + 38rem) }
-  .layout { grid-template: auto 1fr / minmax(0, var(--board-size)) minmax(21rem, 1fr) }
-  .field { grid-area: 1 / 1 / 3; position: sticky; top: 0.5rem; align-self: start }
-  .board { --room-above: 0rem; max-width: calc(100dvh - var(--room-below) - 0.5rem) }
+  /* Before any scrolling, 8rem holds the masthead and a caption of two rows, with 1rem to spare. */
+  .siege { --field-width: max(20rem, 100dvh - 8rem); max-width: calc(var(--field-width) + 38rem) }
+  .layout { grid-template: auto 1fr / minmax(0, var(--field-width)) minmax(21rem, 1fr) }
+
+  .field {
+    --steps-below: 0rem;
+    --scoreboard-above: 0rem;
+    --window-margin: 0.5rem;
+
+    grid-area: 1 / 1 / 3;
+    position: sticky;
+    top: var(--window-margin);
+    align-self: start;
+  }
 
   /* Under a board this wide, any caption fits on two rows. */
   @media (min-height: 48rem) {
-    .board { --room-below: 3.25rem }
+    .field { --longest-caption-rows: 2 }
   }
 
-  /* A sideways phone has no height to spare, so the margins and the caption are smaller. */
+  /* A sideways phone has no height to spare, so the caption is smaller, and the margin is shared. */
   @media (max-height: 28rem) {
     .siege { padding-bottom: 0.25rem }
-    .field { --caption-size: min(0.8rem, 1.75vw); --caption-row: 0.95rem; top: 0.25rem }
-    .board { --room-below: 4.25rem }
+
+    .field {
+      --caption-size: min(0.8rem, 1.75vw);
+      --caption-row: 0.95rem;
+      --longest-caption-rows: 4;
+
+      top: calc(var(--window-margin) / 2);
+    }
   }
 }
 
