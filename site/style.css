@@ -102,6 +102,25 @@ svg text {
 .trees { display: grid; grid-template-columns: repeat(auto-fill, minmax(8.5rem, 1fr)); gap: 0.5rem }
 .trees:has(*) { margin-top: 0.4rem }
 
+/* A card that can be pressed, for a threat, a fork, a move or a slip. */
+.report-card {
+  all: unset;
+  display: grid;
+  align-content: start;
+  padding: 0.45rem 0.5rem;
+  border: 1px solid var(--line);
+  border-radius: 0.75rem;
+  background: var(--panel);
+  line-height: 1.3;
+  text-align: center;
+}
+
+.report-card:hover, .report-card[aria-current="true"] { border-color: var(--side) }
+.report-card:focus-visible { outline: 2px solid var(--side) }
+
+/* With :where, a view's own class can color a line, as a fork's verdict does. */
+:where(.report-card) small { color: var(--faint); font-size: 0.85rem }
+
 /* On a wide window the field stays put, and the scoreboard and the reports scroll beside it. */
 @media (min-width: 52rem), (orientation: landscape) and (min-width: 42rem) {
   /* Before any scrolling, 8rem holds the masthead and a caption of two rows, with 1rem to spare. */

@@ -1,3 +1,2 @@
 .exercise { display: grid; grid-template-columns: repeat(3, minmax(0, 1fr)); gap: 0.5rem }
 .exercise button { min-width: 0; padding-inline: 0 }
-small { color: var(--faint); font-size: 0.85rem }

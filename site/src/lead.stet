@@ -4,7 +4,7 @@ import ./attention { Plan }
 // pointed at, focused or pressed.
 pub view Lead(plan: Plan, children: view()) {
   <button
-    class="lead"
+    class="report-card lead"
     on.pointerenter={attention.brush(plan)}
     on.pointermove={attention.shine(plan)}
     on.focus={attention.shine(plan)}

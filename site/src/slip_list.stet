@@ -34,7 +34,7 @@ pub view SlipList() {
 
 view SlipCard(slip: Slip) {
   <button
-    class="slip {slip.turn.side.name}"
+    class="report-card slip {slip.turn.side.name}"
     aria-current={review.slip?.number == slip.number}
     on.click={open(slip)}
   >
