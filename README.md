@@ -171,7 +171,7 @@ It's all in site/src.
 | The rules, with their claims | spiral, factors, position, threats, dangers, game, saved_game |
 | Searches, with their claims | forks, outlook, computer, puzzle, grades, slips |
 | Other plain functions | equation_layout, tree_layout, wording |
-| State | session, attention, review, commands, judgment |
+| State | session, review, commands, judgment, hand, drag, trace, scroll |
 | The board | board, scenery, marks, pieces, volleys, strike, squares |
 | The rest of the page | app, play, puzzles, scoreboard, controls, lead, threat_list, fork_list, factor_tree, move_log, spoils, stepper, slip_list, exercise, guide |
 

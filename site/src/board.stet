@@ -1,6 +1,6 @@
 // The board, layer by layer.
-import ./attention
 import ./game { Turn }
+import ./hand
 import ./marks { BesiegedGround, Destinations, Trail }
 import ./pieces { Armies }
 import ./position { Move, Position }
@@ -8,6 +8,7 @@ import ./scenery { Lamps, Numbers, Road, Triumph, cell }
 import ./spiral { width }
 import ./squares { Squares }
 import ./strike { Strike }
+import ./trace
 import ./volleys { Plans, Sights }
 import ./wording
 
@@ -22,7 +23,7 @@ pub view Board(now: Position, last: Turn?, is_active: Bool, shows_hints: Bool, o
   task empty_hands {
     restart on now, is_active
 
-    attention.clear()
+    hand.clear()
   }
 
   task follow_position {
@@ -40,11 +41,11 @@ pub view Board(now: Position, last: Turn?, is_active: Bool, shows_hints: Bool, o
         <BesiegedGround now={now}/>
         if last is some(turn) { <Trail turn={turn}/> }
         <Lamps/>
-        if attention.selected is some(from) {
+        if hand.selected is some(from) {
           <Destinations now={now} from={from} shows_hints={shows_hints}/>
         }
         <Numbers/>
-        if attention.spotlight is some(plan) { <Plans plan={plan}/> }
+        if trace.spotlight is some(plan) { <Plans plan={plan}/> }
         <Armies now={now}/>
         <Sights now={now}/>
         if @has_just_fallen and last is some(turn) { <Strike key={@piece_count} turn={turn}/> }
@@ -52,7 +53,7 @@ pub view Board(now: Position, last: Turn?, is_active: Bool, shows_hints: Bool, o
       <Squares
         now={now}
         is_active={is_active}
-        on.press={if attention.press(now, value) is some(move) { on.move(move) }}
+        on.press={if hand.press(now, value) is some(move) { on.move(move) }}
       />
     </div>
     <Caption now={now} shows_hints={shows_hints}/>
@@ -61,14 +62,14 @@ pub view Board(now: Position, last: Turn?, is_active: Bool, shows_hints: Bool, o
 
 view Caption(now: Position, shows_hints: Bool) {
   <p class="caption">
-    <span class="complaint" role="alert">{attention.complaint else ""}</span>
-    if attention.complaint is none { {commentary(now, shows_hints)} }
+    <span class="complaint" role="alert">{hand.complaint else ""}</span>
+    if hand.complaint is none { {commentary(now, shows_hints)} }
   </p>
 }
 
 fn commentary(now: Position, shows_hints: Bool) -> Text {
-  to = attention.inspected else return "Point at any square to see its factors."
-  if shows_hints and attention.selected is some(from) and now.is_legal(Move { from, to }) {
+  to = hand.inspected else return "Point at any square to see its factors."
+  if shows_hints and hand.selected is some(from) and now.is_legal(Move { from, to }) {
     return wording.advice(now, Move { from, to })
   }
 

@@ -1,5 +1,4 @@
 // The buttons and answers of "Find a better move".
-import ./attention { Plan }
 import ./factor_tree { FactorTree }
 import ./game { Turn, turn_for }
 import ./lead { Lead }
@@ -7,6 +6,7 @@ import ./position { Position }
 import ./review
 import ./slips { Slip, best_moves }
 import ./threats { Threat }
+import ./trace { Plan }
 import ./wording
 
 pub view ExercisePanel(slip: Slip) {

@@ -1,8 +1,8 @@
-import ./attention { Plan }
 import ./forks { Prospect, find_forks }
 import ./lead { Lead }
 import ./outlook { can_trap }
 import ./position { Position }
+import ./trace { Plan }
 import ./wording
 
 table verdict(prospect: Prospect) -> Str {

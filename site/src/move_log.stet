@@ -1,8 +1,8 @@
 // The list of a game's moves.
-import ./attention
 import ./game { Turn }
 import ./judgment
 import ./review
+import ./scroll
 import ./wording
 
 pub view MoveLog(turns: [Turn]) {
@@ -15,7 +15,7 @@ pub view MoveLog(turns: [Turn]) {
             aria-current={if review.is_at_step(i + 1) { some("step") } else { none }}
             on.click={
               review.go_to(i + 1)
-              attention.reveal_scoreboard_and_board()
+              scroll.reveal_scoreboard_and_board()
             }
           >
             {wording.notation(turn.move)}

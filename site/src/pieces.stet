@@ -1,4 +1,4 @@
-import ./attention
+import ./drag
 import ./position { Piece, Position, Side, longest_rest }
 import ./scenery { cell, center_of }
 
@@ -13,7 +13,7 @@ pub view Armies(now: Position) {
 view Counter(side: Side, piece: Piece) {
   at = center_of(piece.square)
 
-  offset = if attention.grip?.square == piece.square { attention.grip?.offset } else { none }
+  offset = drag.offset_of(piece.square)
   (dx, dy) = offset else (0.0, 0.0)
   (x, y) = (F64(at.x) + dx * F64(cell), F64(at.y) + dy * F64(cell))
 

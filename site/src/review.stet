@@ -1,7 +1,7 @@
 // What the page is showing: the game as it stands, or something from its past. Nothing here changes
 // the game, and commands.stet says what the player may do in each case.
-import ./attention
 import ./game { Game, Turn, turn_for }
+import ./hand
 import ./judgment
 import ./position { Move }
 import ./session
@@ -55,7 +55,7 @@ pub fn pose(slip: Slip, shows_best_moves: Bool = false) {
 
   game = session.current.first_turns(slip.number - 1)
   @showing = :exercise(Exercise { slip, game, shows_best_moves })
-  attention.clear()
+  hand.clear()
 }
 
 pub fn try_move(exercise: Exercise, move: Move) {

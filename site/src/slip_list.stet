@@ -1,7 +1,7 @@
 // The slips of a finished game.
-import ./attention
 import ./judgment
 import ./review
+import ./scroll
 import ./session
 import ./slips { Slip }
 import ./wording
@@ -49,5 +49,5 @@ fn open(slip: Slip) {
 
   // The next thing to do is on the board, which may be many presses of Shift and Tab away.
   Window.focus("square-{slip.turn.move.from}")
-  attention.reveal_scoreboard_and_board()
+  scroll.reveal_scoreboard_and_board()
 }

@@ -1,5 +1,6 @@
 // A grid of clear buttons lies over the drawing, and hears the pointer and the keyboard.
-import ./attention
+import ./drag
+import ./hand
 import ./position { Position, holds }
 import ./spiral { Point, Square, last_square, point_of, rings, square_at }
 import ./wording
@@ -16,41 +17,19 @@ pub view Squares(now: Position, is_active: Bool, on.press: Square) {
   // The Tab key stops at only this square, and the arrow keys go on from it.
   var cursor: Square = 1
 
-  // A browser follows a drag with a click on the square where it began, which has to be ignored.
-  var was_dragged = false
+  task start_afresh { drag.forget() }
 
-  fn grasp(square: Square, event: PointerEvent) {
-    if attention.is_carrying and attention.grip?.pointer != event.id { return }
-    @was_dragged = false
-    if is_active and event.button == 0 and holds(now.own, square) {
-      attention.grasp(square, event.id)
-    }
-  }
-
-  // The pointer has to leave the piece's square first, so an unsteady click is still a click.
-  fn drag(square: Square, event: PointerEvent) {
-    if attention.grip?.pointer != event.id or attention.grip?.square != square { return }
-    (dx, dy) = (event.x / event.width - 0.5, event.y / event.height - 0.5)
-    if max(dx.abs(), dy.abs()) > 0.5 { @was_dragged = true }
-    if @was_dragged { attention.carry(dx, dy) }
-  }
-
+  // Dropping a piece on its own side's square makes no move, and doesn't pick that piece up.
   fn drop(event: PointerEvent) {
-    if attention.grip?.pointer != event.id { return }
-    landing = attention.grip?.landing()
-    attention.let_go()
-    if @was_dragged and landing is some(to) and not holds(now.own, to) { on.press(to) }
-  }
-
-  fn click(square: Square, event: PointerEvent) {
-    is_echo = @was_dragged and event.click_count > 0
-    if is_active and not is_echo and not attention.is_carrying { on.press(square) }
+    if drag.finish(event) is some(to) and not holds(now.own, to) { on.press(to) }
   }
 
   fn steer(event: KeyEvent) {
     (dx, dy) = arrow(event.key) else return
     event.prevent_default()
-    if attention.is_carrying { return }
+
+    // Moving the focus would make the caption describe a square that the piece isn't over.
+    if drag.is_carrying { return }
     here = point_of(@cursor)
     next = square_at(Point { x: here.x + dx, y: here.y + dy }) else return
     Window.focus("square-{next}")
@@ -60,9 +39,9 @@ pub view Squares(now: Position, is_active: Bool, on.press: Square) {
     class="squares"
     role="group"
     aria-label="Board"
-    on.pointerleave={attention.inspect(none)}
+    on.pointerleave={hand.inspect(none)}
     on.keydown={steer(event)}
-    on.keydown.escape={attention.clear()}
+    on.keydown.escape={hand.clear()}
   >
     for square in 1..=last_square {
       point = point_of(square)
@@ -74,17 +53,17 @@ pub view Squares(now: Position, is_active: Bool, on.press: Square) {
         style.grid-row="{point.y + rings + 1}"
         tabindex={if square == @cursor { 0 } else { -1 }}
         aria-label={wording.label(now, square)}
-        aria-pressed={if is_own { some(attention.selected == square) } else { none }}
+        aria-pressed={if is_own { some(hand.selected == square) } else { none }}
         on.focus={
           @cursor = square
-          attention.inspect(square)
+          hand.inspect(square)
         }
-        on.pointerenter={attention.inspect(square)}
-        on.pointerdown={grasp(square, event)}
-        on.pointermove={drag(square, event)}
+        on.pointerenter={hand.inspect(square)}
+        on.pointerdown={drag.begin(square, event, is_own)}
+        on.pointermove={if drag.follow(square, event) { hand.carry(square, drag.landing()) }}
         on.pointerup={drop(event)}
-        on.pointercancel={attention.let_go()}
-        on.click={click(square, event)}
+        on.pointercancel={drag.let_go()}
+        on.click={if is_active and not drag.is_click_ignored(event) { on.press(square) }}
       ></button>
     }
   </div>

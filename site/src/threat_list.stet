@@ -1,11 +1,11 @@
 // The threat display: every capture that either side could make on its next turn.
-import ./attention { Plan }
 import ./dangers { Dangers, OpenedThreat, StandingThreat }
 import ./factor_tree { FactorTree }
 import ./lead { Lead }
 import ./position { Move, Position, Side }
 import ./spiral { Square }
 import ./threats { Threat, threats_by }
+import ./trace { Plan }
 import ./wording
 
 pub view ThreatList(now: Position) {

@@ -1,10 +1,10 @@
 // Attacks, drawn on the board.
-import ./attention { Plan }
 import ./dangers { Dangers }
 import ./position { Move, Position, Side }
 import ./scenery { center_of }
 import ./spiral { Square }
 import ./threats { Threat, targets_of, threats_by }
+import ./trace { Plan }
 
 // Rings every piece that could be taken next turn where it stands. A standing threat has it in
 // sight, and an opened one only has a glimpse of it.
