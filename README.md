@@ -168,7 +168,7 @@ It's all in site/src.
 
 | Part | Files |
 |-|-|
-| The rules, with their claims | spiral, factors, position, threats, dangers, game, saved_game |
+| The rules, with their claims | spiral, factors, position, threats, dangers, game, dealing, saved_game |
 | Searches, with their claims | forks, outlook, computer, puzzle, grades, slips |
 | Other plain functions | equation_layout, tree_layout, wording |
 | State | session, review, commands, judgment, hand, drag, trace, scroll |

@@ -1,9 +1,8 @@
 // A game is a calm starting position and the turns that have been taken since.
-import random
-import ./factors { Recipe, is_recipe, is_shelter, recipes }
-import ./position { Move, Position, Side, army_size, holds, recipe_held }
-import ./spiral { Point, Square, last_square, point_of, square_at }
-import ./threats { is_calm, must_allow_capture, offers_no_capture }
+import ./factors { Recipe, is_recipe }
+import ./position { Move, Position, Side, holds, recipe_held }
+import ./spiral { Square }
+import ./threats { is_calm, offers_no_capture }
 
 pub data Capture { target: Square, factors: Recipe }
 pub data Turn { side: Side, move: Move, captures: List<Capture> }
@@ -88,26 +87,10 @@ pub fn Game.first_turns(self, count: Size) -> Game {
   game
 }
 
-// Gives a side the first move, if that's still to be made. If it could then make a capture certain,
-// a new game is dealt from the seed.
-pub fn Game.opened_by(self, side: Side, seed: Int) -> Game {
-  claim if not @turns.is_empty() or side == @start.turn { result == self }
-  claim if @turns.is_empty() { result.turns.is_empty() and result.now.turn == side }
-
-  // The pieces stay wherever that's fair, and nobody is handed a certain capture.
-  claim if is_fair(@start.with_turn(side)) {
-    every either: Side { result.now.army(either) == @now.army(either) }
-  }
-
-  claim result == self or is_fair(result.start)
-
-  if not @turns.is_empty() or side == @start.turn { return self }
+// A game with no turns, from the same squares, that the other side opens.
+pub fn Game.with_other_opener(self) -> Game {
   start = @start.passed()
-  if can_make_capture_certain(start) {
-    deal(seed, side)
-  } else {
-    Game { start, turns: [], now: start }
-  }
+  Game { start, turns: [], now: start }
 }
 
 pub fn Game.captures_by(self, side: Side) -> List<Capture> {
@@ -152,63 +135,6 @@ pub fn turn_for(now: Position, move: Move) -> Turn {
   )
   Turn { side: now.turn, move, captures }
 }
-
-// Deals Azure five squares in the south, and Coral the five that face them across the middle. The
-// numbers differ, so a deal is only kept if there are as many ways to take one army as the other,
-// give or take one.
-pub fn deal(seed: Int, opener: Side = :azure) -> Game {
-  claim result.turns.is_empty() and result.start.turn == opener
-
-  // The other side may yet be given the first move.
-  claim is_fair(result.start) and is_fair(result.start.passed())
-
-  var rng = random.new(seed)
-  loop {
-    azure = rng.sample(southern_camp, army_size)
-    coral = azure.map(opposite)
-    if (exposure(azure) - exposure(coral)).abs() > 1 { continue }
-    game = Game.begin(azure, coral, opener) else continue
-    if not can_make_capture_certain(game.start)
-        and not can_make_capture_certain(game.start.passed()) {
-      return game
-    }
-  }
-}
-
-// Whatever the first move is, the other side can keep all of its pieces through the next turn.
-spec fn is_fair(start: Position) -> Bool {
-  every move: Move {
-    if start.is_legal(move) { not must_allow_capture(start.after(move)) }
-  }
-}
-
-// Some move leaves a capture after every reply. That's wider than `forces_capture` in forks.stet,
-// since it counts even if a reply takes a piece first. Game.begin doesn't ask this, since puzzles
-// and saved games may start with such a move.
-fn can_make_capture_certain(start: Position) -> Bool {
-  start.moves().any(move => must_allow_capture(start.after(move)))
-}
-
-// Three rows would give only 136 deals, and four give 539.
-const southern_camp = find_southern_camp()
-
-fn find_southern_camp() -> List<Square> {
-  var camp = List<Square>()
-  for square in 1..=last_square {
-    if point_of(square).y >= 1 and not is_shelter(square) and not is_shelter(opposite(square)) {
-      camp.push(square)
-    }
-  }
-
-  camp
-}
-
-fn opposite(square: Square) -> Square {
-  point = point_of(square)
-  square_at(Point { x: -point.x, y: -point.y }) else panic("the board is symmetric")
-}
-
-fn exposure(army: [Square]) -> Int { army.sum(square => recipes(square).size) }
 
 // Each turn of a true record follows from the position that the earlier ones lead to.
 pub proof fn replays(start: Position, turns: [Turn], at: Int) {

@@ -1,7 +1,8 @@
 // The game that's being played and the player's choices, which the browser keeps.
 import storage
 import ./computer { Level }
-import ./game { Game, deal }
+import ./dealing { deal, with_opener }
+import ./game { Game }
 import ./position { Move, Position, Side }
 import ./saved_game { SavedGame }
 
@@ -58,7 +59,7 @@ pub fn start_again() { keep(deal(new_seed(), @opener)) }
 
 // A game that has a move stays as it is.
 pub fn give_first_move(side: Side) {
-  game = @current.opened_by(side, new_seed())
+  game = with_opener(@current, side, new_seed())
   @replacement = if game.start == @current.start.with_turn(game.start.turn) {
     none
   } else {
