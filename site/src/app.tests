@@ -1,6 +1,6 @@
 import test_tabs { css, open_tab }
 import ./samples { quick_win }
-import ./steps { make_moves, marked, open_after }
+import ./steps { army, make_moves, marked, news, open_after }
 
 with test_tabs
 
@@ -18,6 +18,15 @@ test "the board shows 81 numbers with the primes lit, and five pieces a side" {
   )
   expect tab.texts(css(".army.azure .piece")) == ["74", "80", "24", "76", "44"]
   expect tab.texts(css(".army.coral .piece")) == ["58", "64", "16", "60", "32"]
+}
+
+test "the example in README.md leads from the first game to a first capture" {
+  tab = open_after([(24, 6)])
+  expect tab.texts(css(".threats.azure :is(h3, strong, small)"))
+    == ["Azure threatens", "60 = 6 × 10", "76 → 10"]
+  make_moves(tab, [(58, 57), (76, 10)])
+  expect news(tab) == "Azure moved 76 to 10, taking 60 with 6 × 10."
+  expect army(tab, "coral") == "57 64 16 32"
 }
 
 test "the rules are summed up until the first move, and can always be opened in full" {
